@@ -1,0 +1,76 @@
+// The lifters of one session.
+import unicode
+
+// A session rarely has more than 20 lifters. The limit keeps the search quick.
+pub const max_lifters = 40
+
+// No bar weighs less than 15 kg, and nobody has lifted 300.
+pub const lightest_opener = 15
+pub const heaviest_opener = 300
+
+pub type Opener = Int
+  where lightest_opener <= it <= heaviest_opener, "Give whole kilos from 15 to 300."
+
+// The two halves of a session.
+pub table Half | label: Str       | title: Str {
+  snatch       | "snatch"         | "Snatch"
+  jerk         | "clean and jerk" | "Clean and jerk"
+}
+
+// The coach is empty for a lifter who came alone.
+pub data Lifter { name: Text, coach: Text, snatch: Opener, jerk: Opener }
+
+pub fn Lifter.opener(self, half: Half) -> Opener {
+  match half {
+    :snatch => @snatch
+    :jerk => @jerk
+  }
+}
+
+// Everything else knows a lifter by their position here. Since that follows from the names alone,
+// nothing can depend on the order in which they were pasted.
+pub type Roster { pub readonly lifters: List<Lifter> }
+  claim 1 <= @lifters.size <= max_lifters
+  claim every i in 1..@lifters.size { @lifters[i - 1].name < @lifters[i].name }
+
+// Returns none if there are too few or too many lifters, or if two have the same name.
+pub fn Roster.from(lifters: [Lifter]) -> Roster? {
+  claim if result is some(roster) { is_permutation(roster.lifters, lifters) }
+
+  sorted = lifters.sorted_by(lifter => lifter.name)
+  if not (1 <= sorted.size <= max_lifters) { return none }
+  for i in 1..sorted.size {
+    if sorted[i - 1].name >= sorted[i].name { return none }
+  }
+
+  Roster { lifters: sorted }
+}
+
+pub proof fn order_never_matters(pasted: [Lifter], shuffled: [Lifter]) {
+  require is_permutation(pasted, shuffled)
+  claim Roster.from(pasted) == Roster.from(shuffled)
+}
+
+pub fn Roster.set_openers(edit self, lifter: Int, snatch: Opener, jerk: Opener) {
+  require 0 <= lifter < @lifters.size
+  claim @lifters.size == old @lifters.size
+  claim @lifters[lifter] == Lifter { ..old @lifters[lifter], snatch, jerk }
+  claim every i in 0..@lifters.size { i == lifter or @lifters[i] == old @lifters[i] }
+
+  @lifters[lifter].snatch = snatch
+  @lifters[lifter].jerk = jerk
+}
+
+pub data Team { coach: Text, members: List<Int> }
+
+// Groups the lifters by coach, however the coach's name was capitalized.
+pub fn Roster.teams(self) -> List<Team> {
+  var teams = Map<Text, Team>()
+  for index, lifter in @lifters {
+    if lifter.coach.is_empty() { continue }
+    first = Team { coach: lifter.coach, members: [] }
+    teams.get_or_insert(unicode.name_key(lifter.coach), first).members.push(index)
+  }
+
+  teams.values()
+}
