@@ -1,0 +1,124 @@
+// Reads and writes the text that an organizer pastes.
+import csv
+import unicode
+import ./roster { Half, Lifter, Opener, Roster, heaviest_opener, lightest_opener, max_lifters }
+
+pub type Reading = read(Roster) | refused(problems: List<Text>)
+
+data BadLine { reason: Text }
+
+// Which cell holds what, and how many cells a line may have.
+data Columns { name: Int = 0, coach: Int? = 1, snatch: Int = 2, jerk: Int = 3, count: Int = 4 }
+
+const without_coach = Columns { coach: none, snatch: 1, jerk: 2, count: 3 }
+const as_typed = csv.Leniency { quotes: :allow_bare, trim_around_quotes: true }
+
+// One bad line refuses the whole list, since a lifter who was quietly dropped would have no
+// platform.
+pub fn parse(text: Str) -> Reading {
+  rows = text.lines().map(line => cells_of(line))
+  headings = rows.filter_map(cells => as_headings(cells))
+  var lifters = List<Lifter>(), problems = List<Text>(), names = Set<Text>()
+  for index, cells in rows {
+    if cells.is_empty() or as_headings(cells) is not none { continue }
+    lifter = as_lifter(cells, headings.first()) catch bad {
+      problems.push("Line {index + 1}: {bad.reason}")
+      continue
+    }
+
+    if not names.add(unicode.name_key(lifter.name)) {
+      problems.push("Line {index + 1}: {lifter.name} is listed twice.")
+    }
+
+    lifters.push(lifter)
+  }
+
+  if headings.any(it => it != headings[0]) { problems.push("Two rows of headings disagree.") }
+  if not problems.is_empty() { return :refused(problems) }
+  roster = Roster.from(lifters)
+    else return :refused(["A session has 1 to {max_lifters} lifters, and this has {lifters.size}."])
+  :read(roster)
+}
+
+pub fn write(roster: Roster) -> Text {
+  lines = roster.lifters.map(it => "{quoted(it.name)}, {quoted(it.coach)}, {it.snatch}, {it.jerk}")
+  lines.join("\n")
+}
+
+fn quoted(cell: Str) -> Text {
+  if not cell.bytes.any(byte => byte is ',' | ';' | '"' | '\t') { return cell }
+  `"` + cell.replace(`"`, `""`) + `"`
+}
+
+// Each line finds its own separator, so that a line can be typed below some from a spreadsheet.
+fn separator_of(line: Str) -> csv.Separator {
+  var unquoted = ""
+  for index, part in line.split('"').list() {
+    if index % 2 == 0 { unquoted.add(part) }
+  }
+
+  if unquoted.has('\t') { '\t' } else if unquoted.has(';') { ';' } else { ',' }
+}
+
+// Empty cells at the end are dropped, so a blank line has no cells.
+fn cells_of(line: Str) -> List<Text> {
+  separator = separator_of(line)
+  repaired = csv.repair(line, separator, leniency: as_typed)
+  rows = csv.rows(repaired, separator) catch _ { return [line] }
+  var cells = rows.flat_map(row => row.map(cell => Text(unicode.trim(cell))))
+  while cells.last() == "" { _ = cells.pop() }
+  cells
+}
+
+fn as_headings(cells: [Text]) -> Columns? {
+  if cells.any(cell => kilos_in(cell) is not none) { return none }
+  words = cells.map(cell => cell.lower_ascii())
+  Columns {
+    name: try words.find_where(
+      word => not word.contains("coach")
+        and (word.contains("name") or word.contains("lifter") or word.contains("athlete"))
+    ),
+    coach: words.find_where(word => word.contains("coach")),
+    snatch: try words.find_where(word => word.contains("snatch")),
+    jerk: try words.find_where(
+      word => word.contains("jerk") or word.contains("c&j") or word == "cj"
+    ),
+    count: cells.size,
+  }
+}
+
+fn as_lifter(cells: [Text], headings: Columns?) -> Lifter {
+  has_no_coach = cells.size == 3 and kilos_in(cells[1]) is not none
+  columns = headings else if has_no_coach { without_coach } else { Columns {} }
+  if cells.size > columns.count or cells.size <= max(columns.name, columns.snatch) {
+    fail BadLine { reason: "it should have a name, a coach and two openers." }
+  }
+
+  name = cells[columns.name]
+  if name.is_empty() { fail BadLine { reason: "the lifter has no name." } }
+  coach = if columns.coach is some(column) { cells.get(column) else "" } else { "" }
+
+  // In "Ana, 70, 90, 160", the total would otherwise be taken for an opener.
+  if kilos_in(coach) is not none { fail BadLine { reason: "{name}’s coach is a number." } }
+  Lifter {
+    name,
+    coach,
+    snatch: as_opener(cells[columns.snatch], name, :snatch),
+    jerk: as_opener(cells.get(columns.jerk) else "", name, :jerk),
+  }
+}
+
+fn as_opener(cell: Str, name: Str, half: Half) -> Opener {
+  if cell.is_empty() {
+    fail BadLine { reason: "{name} has no {half.label} opener." }
+  }
+
+  if kilos_in(cell) is some(kilos) and Opener.of(kilos) is some(opener) { return opener }
+  range = "whole kilos from {lightest_opener} to {heaviest_opener}"
+  fail BadLine { reason: "{name}’s {half.label} should be {range}, not “{cell}”." }
+}
+
+fn kilos_in(cell: Str) -> Int? {
+  lower = cell.lower_ascii()
+  (lower.strip_suffix("kg") else lower).trim().to_int()
+}
