@@ -1,0 +1,124 @@
+// Everything that the organizer decides: who is lifting, in what room, and on which platform.
+import ./plates { Bar }
+import ./roster { Lifter, Opener, Roster }
+import ./stage { Pace }
+
+pub const max_platforms = 10
+
+pub type PlatformCount = Int where 1 <= it <= max_platforms
+
+// `seconds` is what the worst-off lifter may be made to lose, to spare a coach one more platform.
+// A day is more than any lifter can lose.
+pub table Priority | seconds: Int | label: Str {
+  lifters          | 0            | "Lifters first"
+  balanced         | 30           | "Balanced"
+  coaches          | 86_400       | "Coaches first"
+}
+
+pub data Room {
+  platforms: PlatformCount = 4,
+  priority: Priority = :balanced,
+  bar: Bar = :men,
+  pace: Pace = 60,
+}
+
+pub data Place { platform: Int, is_pinned: Bool = false }
+
+pub type Plan {
+  pub readonly roster: Roster,
+  pub readonly room: Room,
+  pub readonly places: List<Place>,
+}
+  // Every lifter has exactly one platform, and it's one that the room has.
+  claim @places.size == @roster.lifters.size
+  claim every place in @places { 0 <= place.platform < @room.platforms }
+
+// Everyone starts on the first platform, until they're matched.
+pub fn Plan.new(roster: Roster, room: Room) -> Plan {
+  Plan { roster, room, places: List.filled(roster.lifters.size, Place { platform: 0 }) }
+}
+
+pub fn Plan.size(self) -> Int { @places.size }
+
+pub fn Plan.lifter(self, index: Int) -> read Lifter { @roster.lifters[index] }
+
+pub fn Plan.find(self, name: Str) -> Int? { @roster.lifters.find_where(it => it.name == name) }
+
+pub fn Plan.platforms(self) -> List<Int> { @places.map(place => place.platform) }
+
+pub fn Plan.toggle_pin(edit self, lifter: Int) {
+  @places[lifter].is_pinned = not @places[lifter].is_pinned
+}
+
+// A pin only holds against rematching. If the organizer moves a lifter, the pin goes with them.
+pub fn Plan.move(edit self, lifter: Int, platform: Int) {
+  require 0 <= platform < @room.platforms
+
+  @places[lifter].platform = platform
+}
+
+pub fn Plan.swap(edit self, a: Int, b: Int) {
+  require 0 <= a < @places.size, 0 <= b < @places.size
+  claim @places.size == old @places.size
+  claim @places[a].platform == old @places[b].platform
+  claim @places[b].platform == old @places[a].platform
+  claim every i in 0..@places.size { i == a or i == b or @places[i] == old @places[i] }
+
+  (first, second) = (@places[a].platform, @places[b].platform)
+  @places[a].platform = second
+  @places[b].platform = first
+}
+
+pub fn Plan.set_openers(edit self, lifter: Int, snatch: Opener, jerk: Opener) {
+  @roster.set_openers(lifter, snatch, jerk)
+}
+
+pub spec fn keeps_pins(before: Plan, after: Plan) -> Bool {
+  after.roster == before.roster and every i in 0..before.places.size {
+    if before.places[i].is_pinned {
+      after.places[i] == before.places[i]
+    } else {
+      not after.places[i].is_pinned
+    }
+  }
+}
+
+// Takes a search's proposal, except where that would move a pinned lifter.
+pub fn Plan.with_platforms(self, proposed: [Int]) -> Plan {
+  require proposed.size == @places.size, proposed.all(it => 0 <= it < @room.platforms)
+  claim keeps_pins(self, result) and result.room == @room
+  claim every i in 0..@places.size {
+    @places[i].is_pinned or result.places[i].platform == proposed[i]
+  }
+
+  places = List.filled_by(@places.size, i => if @places[i].is_pinned {
+    @places[i]
+  } else {
+    Place { platform: proposed[i] }
+  })
+
+  Plan { ..self, places }
+}
+
+// Returns none if the room lacks a platform that someone is pinned to.
+pub fn Plan.with_room(self, room: Room) -> Plan? {
+  claim (result is none)
+    == any place in @places { place.is_pinned and place.platform >= room.platforms }
+  claim if result is some(changed) { keeps_pins(self, changed) and changed.room == room }
+
+  if @places.any(it => it.is_pinned and it.platform >= room.platforms) { return none }
+  places = @places.map(it => Place { ..it, platform: min(it.platform, room.platforms - 1) })
+  Plan { roster: @roster, room, places }
+}
+
+// Pinned lifters who are on the new list too keep their places.
+pub fn Plan.with_roster(self, roster: Roster) -> Plan {
+  Plan { roster, room: @room, places: roster.lifters.map(it => @place_to_keep(it.name)) }
+}
+
+fn Plan.place_to_keep(self, name: Str) -> Place {
+  claim 0 <= result.platform < @room.platforms
+
+  if @find(name) is some(lifter) and @places[lifter].is_pinned { return @places[lifter] }
+  Place { platform: 0 }
+}
