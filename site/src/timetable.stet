@@ -1,0 +1,152 @@
+// What will happen on every platform, if a plan is followed. Each half has its own clock, which
+// counts seconds from its first call.
+import ./loss { Loss, losses }
+import ./plan { Plan }
+import ./plates { Bar }
+import ./roster { Half }
+import ./sharing { Lift, never_overlap, share }
+import ./stage
+import ./warm_up { WarmUp, lift_seconds }
+
+pub const usual_break_seconds = 600
+
+// What the stage asks of each lifter in one half. It's the same however the platforms are shared.
+pub data Demand { bar: Bar, warm_ups: List<WarmUp>, finishes: List<Int> }
+
+pub fn Demand.new(plan: Plan, half: Half) -> Demand {
+  openers = plan.roster.lifters.map(lifter => Int(lifter.opener(half)))
+  turns = stage.turns(openers, plan.room.pace)
+  bar = plan.room.bar
+  warm_ups = List.filled_by(turns.size, i => WarmUp {
+    weights: warm_up.weights(half, plan.lifter(i).opener(half), bar),
+    call: turns[i].called,
+  })
+
+  Demand { bar, warm_ups, finishes: turns.map(turn => turn.finished) }
+}
+
+pub fn Demand.end(self) -> Int { @finishes.max() else 0 }
+
+// One platform's lifts in one half, and what each seat loses by them.
+pub data Run { lifts: List<Lift>, losses: List<Loss> }
+
+pub fn Demand.run(self, members: [Int]) -> Run {
+  claim never_overlap(result.lifts)
+
+  warm_ups = members.map(lifter => @warm_ups[lifter])
+  lifts = share(warm_ups, @bar)
+  Run { lifts, losses: losses(lifts, warm_ups, @bar) }
+}
+
+// A lifter's seat is their position in `members`.
+pub data Platform { members: List<Int>, snatch: Run, jerk: Run }
+
+pub fn Platform.new(members: [Int], snatch: Demand, jerk: Demand) -> Platform {
+  Platform { members, snatch: snatch.run(members), jerk: jerk.run(members) }
+}
+
+pub fn Platform.run(self, half: Half) -> read Run {
+  if half == :snatch { @snatch } else { @jerk }
+}
+
+pub fn Platform.loss(self, seat: Int) -> Loss { @snatch.losses[seat].plus(@jerk.losses[seat]) }
+
+// `jerk_start` is the time on the snatch's clock at which the clean and jerk's reads zero.
+pub data Timetable {
+  plan: Plan,
+  snatch: Demand,
+  jerk: Demand,
+  platforms: List<Platform>,
+  jerk_start: Int,
+}
+
+pub fn Timetable.new(plan: Plan) -> Timetable {
+  // Every lifter is on their own platform once, and on no other.
+  claim result.platforms.size == plan.room.platforms
+  claim every number in 0..result.platforms.size {
+    every lifter in 0..plan.places.size {
+      result.platforms[number].members.count_of(lifter)
+        == if plan.places[lifter].platform == number { 1 } else { 0 }
+    }
+  }
+
+  // One bar never serves two lifts at once, within a half or across the break.
+  claim every platform in result.platforms {
+    never_overlap(platform.snatch.lifts) and never_overlap(platform.jerk.lifts)
+  }
+
+  claim every platform in result.platforms { is_ready(platform, result.snatch, result.jerk_start) }
+
+  (snatch, jerk) = (Demand(plan, :snatch), Demand(plan, :jerk))
+  platforms =
+    List.filled_by(plan.room.platforms, number => Platform(members_of(plan, number), snatch, jerk))
+  needed = platforms.map(platform => earliest_jerk_start(platform, snatch)).max() else 0
+  Timetable {
+    plan,
+    snatch,
+    jerk,
+    platforms,
+    jerk_start: max(needed, snatch.end() + usual_break_seconds),
+  }
+}
+
+fn members_of(plan: Plan, platform: Int) -> List<Int> {
+  claim every lifter in 0..plan.places.size {
+    result.count_of(lifter) == if plan.places[lifter].platform == platform { 1 } else { 0 }
+  }
+
+  var members = List<Int>()
+  for lifter, place in plan.places {
+    invariant every i in 0..plan.places.size {
+      members.count_of(i) == if i < lifter and plan.places[i].platform == platform { 1 } else { 0 }
+    }
+
+    if place.platform == platform { members.push(lifter) }
+  }
+
+  members
+}
+
+// No warm-up for the clean and jerk begins until both its bar and its lifter are done with the
+// snatch.
+spec fn is_ready(platform: Platform, snatch: Demand, jerk_start: Int) -> Bool {
+  every lift in platform.jerk.lifts {
+    jerk_start + lift.start >= snatch.finishes[platform.members[lift.seat]]
+      and every earlier in platform.snatch.lifts {
+        jerk_start + lift.start >= earlier.start + lift_seconds
+      }
+  }
+}
+
+fn earliest_jerk_start(platform: Platform, snatch: Demand) -> Int {
+  claim is_ready(platform, snatch, result)
+
+  bar_free = platform.snatch.lifts.map(lift => lift.start + lift_seconds).max() else 0
+  starts = platform.jerk.lifts.map(
+    lift => max(bar_free, snatch.finishes[platform.members[lift.seat]]) - lift.start
+  )
+  starts.max() else 0
+}
+
+pub fn Timetable.demand(self, half: Half) -> read Demand {
+  if half == :snatch { @snatch } else { @jerk }
+}
+
+pub fn Timetable.call(self, lifter: Int, half: Half) -> Int { @demand(half).warm_ups[lifter].call }
+
+pub fn Timetable.platform_of(self, lifter: Int) -> read Platform {
+  @platforms[@plan.places[lifter].platform]
+}
+
+pub fn Timetable.seat_of(self, lifter: Int) -> Int {
+  @platform_of(lifter).members.find(lifter) else panic("a lifter is on their own platform")
+}
+
+pub fn Timetable.loss(self, lifter: Int) -> Loss { @platform_of(lifter).loss(@seat_of(lifter)) }
+
+// Every lifter, from the worst off to the best.
+pub fn Timetable.ranking(self) -> List<Int> {
+  List.filled_by(@plan.size(), lifter => Int(lifter)).sorted_by(lifter => -@loss(lifter).seconds())
+}
+
+pub fn Timetable.break_seconds(self) -> Int { @jerk_start - @snatch.end() }

@@ -1,0 +1,29 @@
+import ./helpers { plan_of }
+import ./sample
+import ./plan { Room }
+
+test "with a platform each, nobody loses anything" {
+  alone = Timetable(plan_of("Al,100,120\nBo,100,120", 2).with_platforms([1, 0]))
+  expect alone.platforms.map(it => it.members) == [[1], [0]]
+  expect alone.loss(0) == Loss {} and alone.loss(1) == Loss {}
+}
+
+test "a light and a heavy lifter who are called together strip each other's bar" {
+  // The bar goes 60, 70, 83, 93 for lifters who would otherwise go 60, 83 and 70, 93.
+  warm_ups = [WarmUp { weights: [60, 83], call: 600 }, WarmUp { weights: [70, 93], call: 630 }]
+  run = Demand { bar: :men, warm_ups, finishes: [] }.run([0, 1])
+
+  // The first needs 30 + 8 × 4 seconds before the other's last lift, and has 30. They move 2 + 4
+  // plates in place of 2 + 8, which isn't a loss. The second moves 4 + 8 in place of 2 + 4.
+  expect run.losses == [Loss { waiting: 32, plates: 0 }, Loss { waiting: 0, plates: 6 }]
+}
+
+test "the break stretches until the last to snatch can warm up again" {
+  expect Timetable(plan_of("Al,100,120", 1)).break_seconds() == 5 * 180
+}
+
+test "a full session has the usual break" {
+  spread =
+    Plan(sample.roster(), Room { platforms: 7 }).with_platforms(List.filled_by(14, i => Int(i) % 7))
+  expect Timetable(spread).break_seconds() == 600
+}
