@@ -1,4 +1,5 @@
-import ./plan { Plan, PlatformCount, Room }
+import random
+import ./plan { Plan, PlatformCount, Priority, Room }
 import ./roster { Roster }
 import ./start_list
 
@@ -9,4 +10,16 @@ pub fn roster_of(text: Str) -> Roster {
 
 pub fn plan_of(text: Str, platforms: PlatformCount) -> Plan {
   Plan(roster_of(text), Room { platforms })
+}
+
+// A likely session, with openers close enough together that the lifters get in each other's way.
+pub fn random_plan(seed: Int, lifters: Int, platforms: PlatformCount, priority: Priority) -> Plan {
+  var generator = random.new(seed), text = ""
+  for number in 0..lifters {
+    snatch = generator.between(70, 120)
+    jerk = snatch + generator.between(15, 35)
+    text.add("Lifter {number}, Coach {generator.below(lifters / 3 + 1)}, {snatch}, {jerk}\n")
+  }
+
+  Plan(roster_of(text), Room { platforms, priority })
 }

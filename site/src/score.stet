@@ -1,0 +1,32 @@
+// Which of two ways to share the room is better.
+import ./plan { Plan, Priority }
+import ./roster { Team }
+import ./timetable { Timetable }
+
+// Lower is better, and an earlier field counts before a later one.
+pub data Score {
+  // The worst-off lifter's loss, plus the price of the splits.
+  hardship: Int,
+  // Each platform that a coach has to cover beyond their first.
+  splits: Int,
+  // The squares of everyone's losses, which favors losses that are small and even.
+  squares: Int,
+}
+
+pub Score is Ordered
+
+pub fn Score.new(worst: Int, splits: Int, squares: Int, priority: Priority) -> Score {
+  Score { hardship: worst + splits * priority.seconds, splits, squares }
+}
+
+pub fn score_of(plan: Plan) -> Score {
+  times = Timetable(plan)
+  seconds = List.filled_by(plan.size(), lifter => times.loss(lifter).seconds())
+  splits = plan.roster.teams().sum(team => platforms_of(team, plan).size - 1)
+  Score(seconds.max() else 0, splits, seconds.sum(it => it * it), plan.room.priority)
+}
+
+pub fn platforms_of(team: Team, plan: Plan) -> List<Int> {
+  all = List.filled_by(plan.room.platforms, platform => Int(platform))
+  all.filter(platform => team.members.any(lifter => plan.places[lifter].platform == platform))
+}

@@ -1,0 +1,65 @@
+import ./helpers { plan_of, random_plan }
+import ./plan { Priority, Room }
+import ./sample
+
+// Tries every way to put the lifters from `next` on into the groups.
+fn best_possible(edit judge: Judge, edit groups: List<Int>, next: Int, size: Int) -> Score {
+  if next == size { return judge.score(groups) }
+  var scores = List<Score>()
+  for platform in 0..groups.size {
+    groups[platform] += bit(next)
+    scores.push(best_possible(edit judge, edit groups, next + 1, size))
+    groups[platform] -= bit(next)
+
+    // Empty platforms are all alike.
+    if groups[platform] == 0 { break }
+  }
+
+  scores.min() else panic("there's a platform")
+}
+
+fn optimum(given: Plan) -> Score {
+  var judge = Judge(given), groups = List.filled(given.room.platforms, 0)
+  best_possible(edit judge, edit groups, 0, given.size())
+}
+
+test "the quick score is the real one" (seed: u16) {
+  var generator = random.new(seed)
+  platforms = List.filled_by(7, _ => generator.below(3))
+  given = random_plan(seed, 7, 3, :balanced).with_platforms(platforms)
+  var judge = Judge(given)
+  expect judge.score(groups_of(platforms, 3)) == score_of(given)
+}
+
+test "in a small session it finds the best arrangement that there is" {
+  given = random_plan(each(0..8), 9, 3, each(Priority.lifters, Priority.balanced, Priority.coaches))
+  expect score_of(rematch(given)) == optimum(given)
+}
+
+test "it finds the best arrangement of the sample" {
+  set_time_limit(120s)
+  given = Plan(sample.roster(), Room {})
+  expect score_of(rematch(given)) == optimum(given)
+}
+
+test "a coach's lifters stay together unless it costs too much" {
+  // A bar has time for three lifts in each rest, so the fourth lifter is one too many.
+  given = plan_of("Al,Kim,100,120\nBo,Kim,100,120\nCy,Kim,100,120\nDi,Kim,100,120", 2)
+  for priority in Priority.all {
+    matched =
+      rematch(given.with_room(Room { platforms: 2, priority }) else panic("nobody is pinned"))
+    expect score_of(matched).splits == if priority == :coaches { 0 } else { 1 }
+  }
+}
+
+test "it works around pins, and a second rematch changes nothing" {
+  var given = plan_of("Al,100,120\nBo,100,120\nCy,100,120\nDi,100,120", 2)
+  for lifter in [0, 3] {
+    given.move(lifter, 1)
+    given.toggle_pin(lifter)
+  }
+
+  matched = rematch(given)
+  expect matched.platforms() == [1, 0, 0, 1]
+  expect rematch(matched) == matched
+}
