@@ -23,3 +23,12 @@ pub fn random_plan(seed: Int, lifters: Int, platforms: PlatformCount, priority: 
 
   Plan(roster_of(text), Room { platforms, priority })
 }
+
+// The answers that tests expect for this session were worked out apart from this program.
+pub const five_lifters = """
+  Ana, Kim, 70, 90
+  Bea, Kim, 74, 100
+  Cleo, Lee, 78, 95
+  Dina, Kim, 85, 104
+  Eve, Lee, 95, 120
+  """

@@ -149,4 +149,12 @@ pub fn Timetable.ranking(self) -> List<Int> {
   List.filled_by(@plan.size(), lifter => Int(lifter)).sorted_by(lifter => -@loss(lifter).seconds())
 }
 
+// The lifters who lose the most, or none of them if nobody loses anything.
+pub fn Timetable.hardest_hit(self) -> List<Int> {
+  worst = @worst_seconds()
+  @ranking().filter(lifter => worst > 0 and @loss(lifter).seconds() == worst)
+}
+
+pub fn Timetable.worst_seconds(self) -> Int { @loss(@ranking()[0]).seconds() }
+
 pub fn Timetable.break_seconds(self) -> Int { @jerk_start - @snatch.end() }

@@ -1,0 +1,79 @@
+// Says who has it hardest, and why.
+import ./loss { Loss }
+import ./roster { Half }
+import ./sharing { plates_before }
+import ./timetable { Timetable }
+import ./warm_up { plate_seconds }
+import ./wording { duration, listed }
+
+pub data Story { headline: Text, summary: Text }
+
+table Cause | phrase: Str  | noun: Str {
+  waiting   | "waiting on" | "waiting"
+  plates    | "reloading"  | "reloading"
+}
+
+fn Cause.seconds(self, lost: Loss) -> Int {
+  if self == :waiting { lost.waiting } else { lost.plates * plate_seconds }
+}
+
+pub fn Story.new(times: Timetable) -> Story {
+  lifter = times.hardest_hit().first() else return Story {
+    headline: "Nobody has it hard in this warm-up room",
+    summary: "No lifter waits, or moves more plates than they would on a platform of their own.",
+  }
+
+  (name, lost) = (times.plan.lifter(lifter).name, times.loss(lifter))
+  cause = if 2 * lost.waiting >= lost.seconds() { Cause.waiting } else { Cause.plates }
+  half = worse_half(times, lifter, cause)
+  rival = most_to_blame(times, lifter, cause, half)
+  rival_name = times.plan.lifter(rival).name
+  number = times.plan.places[lifter].platform + 1
+  Story {
+    headline: "{name} has it hardest, {cause.phrase} a bar shared with {rival_name}",
+    summary: "Sharing platform {number} costs {name} {duration(lost.seconds())}: {breakdown(lost)}. "
+      + "The {cause.noun} is worst in the {half.label}, where the two {gap(times, lifter, rival, half)}."
+      + ties(times),
+  }
+}
+
+pub fn breakdown(lost: Loss) -> Text {
+  waiting = if lost.waiting == 0 { "no waiting" } else { "{duration(lost.waiting)} of waiting" }
+  plates = if lost.plates == 0 { "no" } else { "{lost.plates}" }
+  "{waiting} and {plates} extra plates to move"
+}
+
+fn worse_half(times: Timetable, lifter: Int, cause: Cause) -> Half {
+  platform = times.platform_of(lifter)
+  seat = times.seat_of(lifter)
+  in_snatch = cause.seconds(platform.snatch.losses[seat])
+  if in_snatch >= cause.seconds(platform.jerk.losses[seat]) { :snatch } else { :jerk }
+}
+
+// A wait is blamed on whoever needs the bar next, and a reload on whoever had it last.
+fn most_to_blame(times: Timetable, lifter: Int, cause: Cause, half: Half) -> Int {
+  platform = times.platform_of(lifter)
+  (lifts, seat) = (platform.run(half).lifts, times.seat_of(lifter))
+  var blame = List.filled(platform.members.size, 0)
+  for i in 1..lifts.size {
+    (earlier, later) = (lifts[i - 1], lifts[i])
+    if earlier.seat == later.seat { continue }
+    if cause == :waiting and earlier.seat == seat { blame[later.seat] += earlier.wait }
+    if cause == :plates and later.seat == seat {
+      blame[earlier.seat] += plates_before(lifts, i, times.plan.room.bar)
+    }
+  }
+
+  platform.members[blame.find(blame.max() else 0) else panic("the platform has a lifter")]
+}
+
+fn gap(times: Timetable, a: Int, b: Int, half: Half) -> Text {
+  kilos = (times.plan.lifter(a).opener(half) - times.plan.lifter(b).opener(half)).abs()
+  opening = if kilos == 0 { "at the same weight" } else { "{kilos} kg apart" }
+  "open {opening} and are called {duration((times.call(a, half) - times.call(b, half)).abs())} apart"
+}
+
+fn ties(times: Timetable) -> Text {
+  names = times.hardest_hit()[1..].map(lifter => times.plan.lifter(lifter).name)
+  if names.is_empty() { "" } else { " It’s just as hard for {listed(names)}." }
+}

@@ -1,0 +1,34 @@
+import ./helpers { five_lifters, plan_of, random_plan }
+
+fn story_of(text: Str, platforms: [Int]) -> Story {
+  Story(Timetable(plan_of(text, 4).with_platforms(platforms)))
+}
+
+test "a wait is blamed on the lifter who needs the bar next" {
+  expect story_of(five_lifters, [0, 0, 1, 0, 1]) == Story {
+    headline: "Dina has it hardest, waiting on a bar shared with Bea",
+    summary: "Sharing platform 1 costs Dina 3m 08s: 2m 36s of waiting and 8 extra plates to move. "
+      + "The waiting is worst in the clean and jerk, where the two open 4 kg apart and are called 3m apart.",
+  }
+}
+
+test "a reload is blamed on the lifter who had the bar last" {
+  expect story_of(five_lifters, [0, 1, 3, 2, 3]) == Story {
+    headline: "Eve has it hardest, reloading a bar shared with Cleo",
+    summary: "Sharing platform 4 costs Eve 1m 14s: 10s of waiting and 16 extra plates to move. "
+      + "The reloading is worst in the snatch, where the two open 17 kg apart and are called 10m apart.",
+  }
+}
+
+test "lifters who are just as badly off are named too" {
+  text = "A,100,120\nB,100,120\nC,100,120\nD,100,120\nE,100,120\nF,100,120"
+  expect story_of(text, [0, 1, 2, 0, 1, 2]).summary.ends_with("It’s just as hard for E and F.")
+}
+
+expect story_of("Al,100,120", [0]).headline == "Nobody has it hard in this warm-up room"
+
+test "nobody is blamed for their own loss" (seed: u16) {
+  times = Timetable(random_plan(seed, 5, 2, :balanced).with_platforms([0, 1, 0, 1, 0]))
+  name = times.plan.lifter(times.ranking()[0]).name
+  expect not Story(times).headline.ends_with(name)
+}
