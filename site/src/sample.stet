@@ -1,3 +1,4 @@
+import ./plan { Plan, Room }
 import ./roster { Roster }
 import ./start_list
 
@@ -18,6 +19,11 @@ pub const text = """
   Yusuf Bello, Dele Adeyemi, 112, 136
   Diego Ruiz, Rosa Delgado, 120, 150
   """
+
+// This is what the search finds, written out so that the page opens at once.
+pub fn plan() -> Plan {
+  Plan(roster(), Room {}).with_platforms([1, 0, 2, 3, 2, 0, 3, 0, 2, 0, 1, 3, 2, 3])
+}
 
 pub fn roster() -> Roster {
   :read(lifters) = start_list.parse(text) else panic("the sample is a valid list")

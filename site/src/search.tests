@@ -39,7 +39,8 @@ test "in a small session it finds the best arrangement that there is" {
 test "it finds the best arrangement of the sample" {
   set_time_limit(120s)
   given = Plan(sample.roster(), Room {})
-  expect score_of(rematch(given)) == optimum(given)
+  expect rematch(given) == sample.plan()
+  expect score_of(sample.plan()) == optimum(given)
 }
 
 test "a coach's lifters stay together unless it costs too much" {

@@ -1,6 +1,8 @@
 // Says who has it hardest, and why.
 import ./loss { Loss }
+import ./plan { Plan }
 import ./roster { Half }
+import ./score { platforms_of }
 import ./sharing { plates_before }
 import ./timetable { Timetable }
 import ./warm_up { plate_seconds }
@@ -76,4 +78,20 @@ fn gap(times: Timetable, a: Int, b: Int, half: Half) -> Text {
 fn ties(times: Timetable) -> Text {
   names = times.hardest_hit()[1..].map(lifter => times.plan.lifter(lifter).name)
   if names.is_empty() { "" } else { " It’s just as hard for {listed(names)}." }
+}
+
+pub fn coaches_note(plan: Plan) -> Text {
+  teams = plan.roster.teams()
+  var split = List<Text>()
+  for team in teams {
+    numbers = platforms_of(team, plan).map(platform => "{platform + 1}")
+    if numbers.size > 1 {
+      split.push("{team.coach} covers platforms {listed(numbers)}.")
+    }
+  }
+
+  if teams.is_empty() { return "" }
+  if split.is_empty() { return "Every coach has all their lifters on one platform." }
+  if split.size < teams.size { split.push("Every other coach stays on one.") }
+  split.join(" ")
 }

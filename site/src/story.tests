@@ -32,3 +32,11 @@ test "nobody is blamed for their own loss" (seed: u16) {
   name = times.plan.lifter(times.ranking()[0]).name
   expect not Story(times).headline.ends_with(name)
 }
+
+test "the coaches who are split are named" {
+  together = plan_of(five_lifters, 3)
+  expect coaches_note(together) == "Every coach has all their lifters on one platform."
+  expect coaches_note(together.with_platforms([2, 0, 1, 0, 1]))
+    == "Kim covers platforms 1 and 3. Every other coach stays on one."
+  expect coaches_note(plan_of("Al,100,120", 1)) == ""
+}

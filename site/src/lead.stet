@@ -1,0 +1,47 @@
+// The top of the page: the headline, and a chart of what each lifter loses.
+import ./desk
+import ./story { Story, coaches_note }
+import ./wording { duration }
+
+pub view Lead() {
+  live told = Story(desk.times)
+
+  <section class="lead">
+    <div>
+      <p class="kicker">
+        "{desk.plan.size().with_noun("lifter", "lifters")}, "
+        {desk.plan.room.platforms.with_noun("platform", "platforms")}
+      </p>
+      <h1>{@told.headline}</h1>
+      <p class="summary">{@told.summary}</p>
+      <p class="aside" id="coaches">{coaches_note(desk.plan)}</p>
+    </div>
+    <Ranking/>
+  </section>
+}
+
+view Ranking() {
+  live scale = 100.0 / F64(max(desk.times.worst_seconds(), 60))
+  live hardest_hit = desk.times.hardest_hit()
+
+  <figure class="ranking">
+    <figcaption>
+      <strong>"What sharing costs each lifter"</strong>
+      <span class="key"><i class="waiting"></i>"Waiting"</span>
+      <span class="key"><i class="plates"></i>"Moving extra plates"</span>
+    </figcaption>
+    <ol>
+      for lifter in desk.times.ranking() {
+        lost = desk.times.loss(lifter)
+        <li class.hardest={@hardest_hit.has(lifter)}>
+          <span class="name">{desk.plan.lifter(lifter).name}</span>
+          <span class="track">
+            <i class="waiting" style.width="{F64(lost.waiting) * @scale}%"></i>
+            <i class="plates" style.width="{F64(lost.seconds() - lost.waiting) * @scale}%"></i>
+          </span>
+          <span class="amount">{duration(lost.seconds())}</span>
+        </li>
+      }
+    </ol>
+  </figure>
+}
