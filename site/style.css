@@ -26,3 +26,6 @@
 }
 
 .nameplate { font: italic 700 1.7rem var(--font-heading) }
+
+.wide-dialog { width: min(42rem, 100vw - 2rem); max-width: none }
+.start-list { min-height: 14rem; max-height: 40vh; font-family: ui-monospace, monospace }

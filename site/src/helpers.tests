@@ -1,4 +1,5 @@
 import random
+import test_tabs { BrowserTab, css }
 import ./plan { Plan, PlatformCount, Priority, Room }
 import ./roster { Roster }
 import ./start_list
@@ -32,3 +33,9 @@ pub const five_lifters = """
   Dina, Kim, 85, 104
   Eve, Lee, 95, 120
   """
+
+pub fn paste_list(tab: BrowserTab, text: Str) {
+  tab.click(css(".masthead .primary"))
+  tab.type(css("textarea"), text)
+  tab.click("Share out the platforms")
+}

@@ -9,6 +9,7 @@ pub view Lead() {
   <section class="lead">
     <div>
       <p class="kicker">
+        if desk.is_sample { "A made-up session · " }
         "{desk.plan.size().with_noun("lifter", "lifters")}, "
         {desk.plan.room.platforms.with_noun("platform", "platforms")}
       </p>

@@ -1,4 +1,5 @@
 // Everything that the organizer decides: who is lifting, in what room, and on which platform.
+import json { Json }
 import ./plates { Bar }
 import ./roster { Lifter, Opener, Roster }
 import ./stage { Pace }
@@ -32,6 +33,8 @@ pub type Plan {
   // Every lifter has exactly one platform, and it's one that the room has.
   claim @places.size == @roster.lifters.size
   claim every place in @places { 0 <= place.platform < @room.platforms }
+
+pub Plan is Json
 
 // Everyone starts on the first platform, until they're matched.
 pub fn Plan.new(roster: Roster, room: Room) -> Plan {

@@ -1,4 +1,5 @@
 // The lifters of one session.
+import json { Json }
 import unicode
 
 // A session rarely has more than 20 lifters. The limit keeps the search quick.
@@ -32,6 +33,8 @@ pub fn Lifter.opener(self, half: Half) -> Opener {
 pub type Roster { pub readonly lifters: List<Lifter> }
   claim 1 <= @lifters.size <= max_lifters
   claim every i in 1..@lifters.size { @lifters[i - 1].name < @lifters[i].name }
+
+pub Roster is Json
 
 // Returns none if there are too few or too many lifters, or if two have the same name.
 pub fn Roster.from(lifters: [Lifter]) -> Roster? {

@@ -1,0 +1,56 @@
+import test_tabs { css, open_tab }
+import ./helpers { five_lifters, paste_list }
+
+with test_tabs
+
+test "a pasted list replaces the sample, and is still there after a reload" {
+  tab = open_tab("/")
+  expect tab.texts(css(".kicker")) == ["A made-up session · 14 lifters, 4 platforms"]
+  tab.click("Paste your lifters")
+  expect tab.is_disabled("Share out the platforms")
+  tab.type(css("textarea"), five_lifters)
+  expect tab.texts(css("#reading p")) == ["Found 5 lifters and 2 coaches."]
+  tab.click("Share out the platforms")
+  tab.reload()
+  expect tab.texts(css(".kicker")) == ["5 lifters, 4 platforms"]
+  tab.click("Edit the lifters")
+  expect tab.value(css("textarea")) == five_lifters
+}
+
+test "a list with a mistake can't be used, and canceling changes nothing" {
+  tab = open_tab("/")
+  before = tab.screen()
+  tab.click("Paste your lifters")
+  tab.type(css("textarea"), "Ana, Kim, 70, 90\nBea, Kim, 74")
+  expect tab.texts(css("#reading p")) == ["Line 2: Bea has no clean and jerk opener."]
+  expect tab.is_disabled("Share out the platforms")
+  tab.type(css("textarea"), "x\n".repeat(7))
+  expect tab.texts(css("#reading p"))[5] == "And 2 more."
+  tab.click("Cancel")
+  expect tab.screen() == before
+}
+
+test "the order of the names changes nothing on the page, even where openers tie" {
+  lines = List.filled_by(7, i => "Lifter {i}, Coach {i % 3}, {80 + i % 2}, 100")
+  (first, second) = (open_tab("/"), open_tab("/", browser: "another"))
+  paste_list(first, lines.join("\n"))
+  paste_list(second, lines.reversed().join("\n"))
+  expect first.count(css(".ranking li")) == 7
+  expect first.screen() == second.screen()
+}
+
+test "a saved plan that breaks the rules gives way to the sample" {
+  tab = open_tab("/")
+  paste_list(tab, five_lifters)
+  saved = tab.stored(:local, "warm-up-room") else panic("it was saved")
+  tab.store(:local, "warm-up-room", saved.replace(`"platform":`, `"platform":9`))
+  tab.reload()
+  expect tab.count(css(".ranking li")) == 14
+}
+
+test "the largest session is shared out" {
+  set_time_limit(120s)
+  tab = open_tab("/")
+  paste_list(tab, List.filled_by(40, i => "L{i}, C{i % 9}, {60 + 2 * i}, {80 + 3 * i}").join("\n"))
+  expect tab.count(css(".ranking li")) == 40
+}
