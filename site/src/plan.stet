@@ -1,5 +1,6 @@
 // Everything that the organizer decides: who is lifting, in what room, and on which platform.
 import json { Json }
+import time { TimeOfDay }
 import ./plates { Bar }
 import ./roster { Lifter, Opener, Roster }
 import ./stage { Pace }
@@ -21,6 +22,7 @@ pub data Room {
   priority: Priority = :balanced,
   bar: Bar = :men,
   pace: Pace = 60,
+  first_call: TimeOfDay = TimeOfDay { hour: 10, minute: 0, second: 0, ms: 0 },
 }
 
 pub data Place { platform: Int, is_pinned: Bool = false }

@@ -157,4 +157,15 @@ pub fn Timetable.hardest_hit(self) -> List<Int> {
 
 pub fn Timetable.worst_seconds(self) -> Int { @loss(@ranking()[0]).seconds() }
 
+// Turns a time on a half's clock into seconds since midnight.
+pub fn Timetable.clock(self, half: Half, seconds: Int) -> Int {
+  first_call = @plan.room.first_call.ms_since_midnight() / 1000
+  first_call + seconds + (if half == :jerk { @jerk_start } else { 0 })
+}
+
+// A platform's lifters, in the order that they're called to snatch.
+pub fn Timetable.lineup(self, platform: Int) -> List<Int> {
+  @platforms[platform].members.sorted_by(lifter => @call(lifter, :snatch))
+}
+
 pub fn Timetable.break_seconds(self) -> Int { @jerk_start - @snatch.end() }

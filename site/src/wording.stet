@@ -22,6 +22,17 @@ pub fn listed(items: [Text]) -> Text {
   "{items[..items.size - 1].join(", ")} and {items[items.size - 1]}"
 }
 
+pub fn shortened(name: Str, letters: Int) -> Text {
+  if name.char_count() <= letters { return name }
+  var short = ""
+  for letter in name.chars {
+    if short.char_count() < letters - 1 { short.push_char(letter) }
+  }
+
+  "{short}…"
+}
+
+expect shortened("Tomás", 5) == "Tomás" and shortened("Tomás Vega", 5) == "Tomá…"
 expect [0, 59, 60, 126].map(it => duration(it)) == ["0s", "59s", "1m", "2m 06s"]
 expect time_of_day(36_119) == "10:01" and exact_time_of_day(-1) == "23:59:59"
 expect listed(["a"]) == "a" and listed(["a", "b", "c"]) == "a, b and c"
