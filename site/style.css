@@ -29,3 +29,12 @@
 
 .wide-dialog { width: min(42rem, 100vw - 2rem); max-width: none }
 .start-list { min-height: 14rem; max-height: 40vh; font-family: ui-monospace, monospace }
+
+/* A lifter has the same ink on their card as in the charts. Red is kept for the hardest hit. */
+.ink-0 { --ink: light-dark(#1f5fa8, #7db4f5) }
+.ink-1 { --ink: light-dark(#8f6500, #e6b94f) }
+.ink-2 { --ink: light-dark(#0f766e, #56cfc2) }
+.ink-3 { --ink: light-dark(#7a45a3, #c9a2ec) }
+.ink-4 { --ink: light-dark(#557217, #a9cc62) }
+.ink-5 { --ink: light-dark(#55504a, #c4bdb3) }
+.hardest { --ink: var(--alarm) }

@@ -1,4 +1,6 @@
 import icons { Icon }
+import widgets/tooltips
+import ./board { Board }
 import ./desk
 import ./lead { Lead }
 import ./paste_dialog { PasteDialog }
@@ -8,7 +10,9 @@ view Page() {
     <Masthead/>
     <main>
       <Lead/>
+      <Board/>
     </main>
+    <tooltips.Tooltips/>
   </div>
 }
 

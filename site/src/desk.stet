@@ -10,6 +10,7 @@ live saved = storage.slot("warm-up-room", sample.plan())
 
 pub live plan = @saved.value
 pub live times = Timetable(@plan)
+pub live hardest_hit = @times.hardest_hit()
 pub live is_sample = @plan.roster == sample.roster()
 
 pub fn load(roster: Roster) {

@@ -1,5 +1,6 @@
+import json
 import random
-import test_tabs { BrowserTab, css }
+import test_tabs { BrowserTab, css, open_tab }
 import ./plan { Plan, PlatformCount, Priority, Room }
 import ./roster { Roster }
 import ./start_list
@@ -33,6 +34,19 @@ pub const five_lifters = """
   Dina, Kim, 85, 104
   Eve, Lee, 95, 120
   """
+
+// Opens the page with Bea and Dina on platform 1, and Ana, Cleo and Eve on platform 2.
+pub fn open_five() -> BrowserTab {
+  tab = open_tab("/")
+  tab.store(:local, "warm-up-room", json.encode(plan_of(five_lifters, 2)
+    .with_platforms([1, 0, 1, 0, 1])))
+  tab.reload()
+  tab
+}
+
+pub fn lineup(tab: BrowserTab, platform: Int) -> List<Text> {
+  tab.texts(css("#platform-{platform} .lifter .name"))
+}
 
 pub fn paste_list(tab: BrowserTab, text: Str) {
   tab.click(css(".masthead .primary"))

@@ -23,7 +23,6 @@ pub view Lead() {
 
 view Ranking() {
   live scale = 100.0 / F64(max(desk.times.worst_seconds(), 60))
-  live hardest_hit = desk.times.hardest_hit()
 
   <figure class="ranking">
     <figcaption>
@@ -34,7 +33,7 @@ view Ranking() {
     <ol>
       for lifter in desk.times.ranking() {
         lost = desk.times.loss(lifter)
-        <li class.hardest={@hardest_hit.has(lifter)}>
+        <li class.hardest={desk.hardest_hit.has(lifter)}>
           <span class="name">{desk.plan.lifter(lifter).name}</span>
           <span class="track">
             <i class="waiting" style.width="{F64(lost.waiting) * @scale}%"></i>
