@@ -25,7 +25,7 @@
   border-bottom: 4px double var(--foreground);
 }
 
-.nameplate { font: italic 700 1.7rem var(--font-heading) }
+.nameplate { margin: 0; font: italic 700 1.7rem var(--font-heading) }
 
 .wide-dialog { width: min(42rem, 100vw - 2rem); max-width: none }
 .start-list { min-height: 14rem; max-height: 40vh; font-family: ui-monospace, monospace }
@@ -38,3 +38,9 @@
 .ink-4 { --ink: light-dark(#557217, #a9cc62) }
 .ink-5 { --ink: light-dark(#55504a, #c4bdb3) }
 .hardest { --ink: var(--alarm) }
+
+/* The controls stay in view above the charts, if there's room for both. */
+@media (min-width: 60rem) and (min-height: 36rem) {
+  .controls { position: sticky; top: 0; z-index: 2; background: var(--background) }
+  html { scroll-padding-top: 8rem }
+}

@@ -1,18 +1,40 @@
 import icons { Icon }
+import widgets/shortcuts
+import widgets/toasts
 import widgets/tooltips
 import ./board { Board }
 import ./desk
 import ./lead { Lead }
 import ./paste_dialog { PasteDialog }
+import ./toolbar { Toolbar }
+
+type Shortcut = undo | redo
 
 view Page() {
-  <div class="paper">
+  var listener = shortcuts.Listener()
+  live commands = [
+    shortcuts.Command { id: Shortcut.undo, label: "Undo", keys: "mod+z" },
+    shortcuts.Command { id: Shortcut.redo, label: "Redo", keys: "mod+shift+z" },
+  ]
+
+  fn run(shortcut: Shortcut) {
+    match shortcut {
+      :undo => desk.undo()
+      :redo => desk.redo()
+    }
+  }
+
+  <div class="paper" on.keydown={if @listener.press(event, @commands) is some(id) { run(id) }}>
     <Masthead/>
     <main>
       <Lead/>
+      <div class="controls">
+        <Toolbar/>
+      </div>
       <Board/>
     </main>
     <tooltips.Tooltips/>
+    <toasts.ToastList/>
   </div>
 }
 

@@ -5,3 +5,6 @@
 small { color: var(--muted-foreground); font-size: 0.75rem }
 .lost { margin-inline: 0.4rem; font-size: 0.82rem; font-variant-numeric: tabular-nums }
 .hardest .lost { color: var(--ink); font-weight: 700 }
+
+.icon { flex: none; color: var(--muted-foreground) }
+.icon[aria-pressed="true"] { background: var(--foreground); color: var(--background) }

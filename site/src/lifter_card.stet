@@ -1,3 +1,4 @@
+import icons { Icon }
 import ./desk
 import ./wording { duration }
 
@@ -15,5 +16,14 @@ pub view LifterCard(lifter: Int, ...div) {
       </small>
     </div>
     <span class="lost">{duration(desk.times.loss(lifter).seconds())}</span>
+    <button
+      class="ghost icon small"
+      aria-label="Pin {who.name}"
+      aria-pressed={place.is_pinned}
+      data-tip={if place.is_pinned { "Unpin" } else { "Pin here, so that rematching leaves them" }}
+      on.click={desk.toggle_pin(lifter)}
+    >
+      <Icon name={icons.pin}/>
+    </button>
   </div>
 }
