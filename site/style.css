@@ -44,3 +44,6 @@
   .controls { position: sticky; top: 0; z-index: 2; background: var(--background) }
   html { scroll-padding-top: 8rem }
 }
+
+.better { --verdict: var(--relief) }
+.worse { --verdict: var(--alarm) }

@@ -8,19 +8,21 @@ import ./lead { Lead }
 import ./paste_dialog { PasteDialog }
 import ./toolbar { Toolbar }
 
-type Shortcut = undo | redo
+type Shortcut = undo | redo | cancel_swap
 
 view Page() {
   var listener = shortcuts.Listener()
   live commands = [
     shortcuts.Command { id: Shortcut.undo, label: "Undo", keys: "mod+z" },
     shortcuts.Command { id: Shortcut.redo, label: "Redo", keys: "mod+shift+z" },
+    shortcuts.Command { id: Shortcut.cancel_swap, label: "Cancel the swap", keys: "escape" },
   ]
 
   fn run(shortcut: Shortcut) {
     match shortcut {
       :undo => desk.undo()
       :redo => desk.redo()
+      :cancel_swap => desk.cancel_swap()
     }
   }
 

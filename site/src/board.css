@@ -35,3 +35,22 @@ h2 { margin-bottom: 0.5rem; font-size: 1.45rem; font-weight: 700 }
 @media screen and (max-width: 46rem) {
   .platform { grid-template-columns: minmax(0, 1fr) }
 }
+
+.cards { flex: 1; min-height: 3rem }
+
+.swap-prompt {
+  position: fixed;
+  inset: auto 1rem 1rem;
+  z-index: 3;
+  display: flex;
+  align-items: center;
+  gap: 1rem;
+  width: fit-content;
+  margin-inline: auto;
+  padding: 0.5rem 0.5rem 0.5rem 1rem;
+  border-radius: var(--radius);
+  background: var(--foreground);
+  color: var(--background);
+}
+
+.swap-prompt button { flex: none; background: var(--background); color: var(--foreground) }

@@ -1,4 +1,5 @@
 // A row for each platform, with its lifters and its charts.
+import extra/sortable
 import ./axes { Axes }
 import ./bar_chart { BarChart }
 import ./desk
@@ -8,20 +9,36 @@ pub view Board() {
   var spotlit: Int? = none
   live snatch_scale = Axes([desk.times], :snatch)
   live jerk_scale = Axes([desk.times], :jerk)
+  live lineups = List.filled_by(desk.plan.room.platforms, platform => desk.times.lineup(platform))
+  live cards =
+    sortable.board(@lineups, lifter => lifter, lifter => name_of(lifter), on.move: drop(value))
+
+  // Only the platform counts, since a platform's lifters are always in the order of their calls.
+  fn drop(move: sortable.Move<Int>) {
+    @spotlit = none
+    desk.move(move.id, move.to.list)
+  }
 
   <Legend/>
-  for platform in 0..desk.plan.room.platforms {
-    lineup = desk.times.lineup(platform)
+  <SwapPrompt/>
+  for platform, lineup in @lineups key platform {
     <section class="platform" id="platform-{platform + 1}">
       <div class="lineup">
         <h2>"Platform {platform + 1}"</h2>
-        for lifter in lineup {
-          <LifterCard
-            lifter={lifter}
-            on.pointerenter={@spotlit = lifter}
-            on.pointerleave={@spotlit = none}
-          />
-        }
+        <sortable.Column
+          board={@cards}
+          index={platform}
+          label="Platform {platform + 1}"
+          class="cards"
+        >
+          view row(lifter) {
+            <LifterCard
+              lifter={lifter}
+              on.pointerenter={@spotlit = lifter}
+              on.pointerleave={@spotlit = none}
+            />
+          }
+        </sortable.Column>
       </div>
       if lineup.is_empty() {
         <p class="unused">"Nobody is on this platform."</p>
@@ -31,6 +48,17 @@ pub view Board() {
       }
     </section>
   }
+}
+
+fn name_of(lifter: Int) -> Text { desk.plan.roster.lifters.get(lifter)?.name else "" }
+
+view SwapPrompt() {
+  lifter = desk.swapping else return
+
+  <div class="swap-prompt" role="status">
+    "Pick a lifter on another platform to swap with {name_of(lifter)}."
+    <button class="small" on.click={desk.cancel_swap()}>"Cancel the swap"</button>
+  </div>
 }
 
 view Legend() {

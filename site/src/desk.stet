@@ -8,8 +8,11 @@ import ./sample
 import ./search
 import ./timetable { Timetable }
 
-live saved = storage.slot("warm-up-room", sample.plan(), on.outside_change: forget_history())
+live saved = storage.slot("warm-up-room", sample.plan(), on.outside_change: follow_other_tab())
 var history = undoing.History<Plan>.new(max_steps: 200)
+
+// The first lifter of a swap that's under way. Any change to the plan calls the swap off.
+pub var swapping: Int? = none
 
 pub live plan = @saved.value
 pub live times = Timetable(@plan)
@@ -22,20 +25,28 @@ pub live can_redo = @history.can_redo()
 fn change_to(next: Plan) {
   if next == @plan { return }
   @history.record(@saved.value)
+  show(next)
+}
+
+fn show(next: Plan) {
+  cancel_swap()
   @saved.set(next)
 }
 
 // Undo would otherwise erase what another tab has done.
-fn forget_history() { @history.clear() }
+fn follow_other_tab() {
+  @history.clear()
+  cancel_swap()
+}
 
 pub fn undo() {
   var state = copy @saved.value
-  if @history.undo(edit state) { @saved.set(state) }
+  if @history.undo(edit state) { show(state) }
 }
 
 pub fn redo() {
   var state = copy @saved.value
-  if @history.redo(edit state) { @saved.set(state) }
+  if @history.redo(edit state) { show(state) }
 }
 
 pub fn load(roster: Roster) {
@@ -73,4 +84,27 @@ pub fn toggle_pin(lifter: Int) {
   var next = copy @plan
   next.toggle_pin(lifter)
   change_to(next)
+}
+
+pub fn move(lifter: Int, platform: Int) {
+  var next = copy @plan
+  next.move(lifter, platform)
+  change_to(next)
+}
+
+// A swap takes two picks, on different platforms. Picking the same lifter again calls it off.
+pub fn pick_for_swap(lifter: Int) {
+  if swapped_with(lifter) is some(next) { return change_to(next) }
+  @swapping = if @swapping == lifter { none } else { some(lifter) }
+}
+
+pub fn cancel_swap() { @swapping = none }
+
+// The plan that picking this lifter would lead to, if that would finish a swap.
+pub fn swapped_with(lifter: Int) -> Plan? {
+  first = try @swapping
+  if @plan.places[first].platform == @plan.places[lifter].platform { return none }
+  var next = @plan
+  next.swap(first, lifter)
+  next
 }

@@ -1,10 +1,21 @@
-.lifter { display: flex; flex: 1; align-items: center; min-width: 0 }
-.who { display: grid; flex: 1; justify-items: start; min-width: 0; line-height: 1.3 }
-.who > * { max-width: 100%; overflow: hidden; text-overflow: ellipsis; white-space: nowrap }
-.name { display: block; color: var(--ink); font-weight: 700 }
-small { color: var(--muted-foreground); font-size: 0.75rem }
-.lost { margin-inline: 0.4rem; font-size: 0.82rem; font-variant-numeric: tabular-nums }
+.lifter {
+  display: grid;
+  flex: 1;
+  grid-template: "name lost swap pin" "note note swap pin" / minmax(0, 1fr) auto auto auto;
+  align-items: center;
+  column-gap: 0.25rem;
+  min-width: 0;
+  line-height: 1.3;
+}
+
+.name, small { max-width: 100%; overflow: hidden; text-overflow: ellipsis; white-space: nowrap }
+.name { display: block; justify-self: start; color: var(--ink); font-weight: 700 }
+small { grid-area: note; color: var(--verdict, var(--muted-foreground)); font-size: 0.75rem }
+.lost { margin-inline-end: 0.25rem; font-size: 0.82rem; font-variant-numeric: tabular-nums }
 .hardest .lost { color: var(--ink); font-weight: 700 }
 
-.icon { flex: none; color: var(--muted-foreground) }
+.swap { grid-area: swap }
+.pin { grid-area: pin }
+.icon { color: var(--muted-foreground) }
+.icon.offered { box-shadow: inset 0 0 0 1px; color: var(--foreground) }
 .icon[aria-pressed="true"] { background: var(--foreground); color: var(--background) }
