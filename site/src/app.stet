@@ -6,6 +6,7 @@ import ./board { Board }
 import ./desk
 import ./lead { Lead }
 import ./paste_dialog { PasteDialog }
+import ./scoreboard { Scoreboard }
 import ./toolbar { Toolbar }
 
 type Shortcut = undo | redo | cancel_swap
@@ -32,6 +33,7 @@ view Page() {
       <Lead/>
       <div class="controls">
         <Toolbar/>
+        <Scoreboard/>
       </div>
       <Board/>
     </main>

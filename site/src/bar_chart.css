@@ -29,3 +29,4 @@ g { fill: var(--ink); transition: opacity 0.15s }
 .lane-name { font-size: 11px }
 .late { text-anchor: end }
 .call { fill: var(--background); stroke: var(--ink); stroke-width: 1.4 }
+.kept { fill: none; stroke: var(--muted-foreground); stroke-dasharray: 2 2; opacity: 0.6 }

@@ -13,6 +13,7 @@ const lane_height = 25.0
 // `spotlit` is the lifter to pick out from the others, if any.
 pub view BarChart(platform: Int, half: Half, scale: Axes, spotlit: Int?) {
   live entries = running_order.entries(desk.times, platform, half)
+  live kept_entries = running_order.entries(desk.kept_times, platform, half)
   live lineup = desk.times.lineup(platform)
   live height = first_lane + lane_height * (F64(@lineup.size) - 0.6)
 
@@ -24,6 +25,9 @@ pub view BarChart(platform: Int, half: Half, scale: Axes, spotlit: Int?) {
       aria-label="The weight on platform {platform + 1}’s bar through the {half.label} warm-ups"
     >
       <Grid scale={scale}/>
+      if @kept_entries != @entries {
+        <polyline class="kept" points={bar_line(@kept_entries, scale)}/>
+      }
       <polyline class="bar" points={bar_line(@entries, scale)}/>
       <Notes entries={@entries} scale={scale}/>
       for lane, lifter in @lineup key lifter {

@@ -58,3 +58,13 @@ test "the axes, lanes and notes are labeled" {
   ]
   expect tab.texts(css("#platform-2 .lost")) == ["10s", "1m 58s", "1m 30s"]
 }
+
+test "after a change, the kept plan's line is drawn behind the new one" {
+  tab = open_five()
+  before = corners(tab, "#platform-1 .jerk .bar")
+  expect tab.count(css(".chart .kept")) == 0
+  tab.click("Swap Cleo")
+  tab.click("Swap with Bea")
+  expect corners(tab, "#platform-1 .jerk .kept") == before
+  expect corners(tab, "#platform-1 .jerk .bar") != before
+}

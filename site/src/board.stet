@@ -7,8 +7,8 @@ import ./lifter_card { LifterCard }
 
 pub view Board() {
   var spotlit: Int? = none
-  live snatch_scale = Axes([desk.times], :snatch)
-  live jerk_scale = Axes([desk.times], :jerk)
+  live snatch_scale = Axes([desk.times, desk.kept_times], :snatch)
+  live jerk_scale = Axes([desk.times, desk.kept_times], :jerk)
   live lineups = List.filled_by(desk.plan.room.platforms, platform => desk.times.lineup(platform))
   live cards =
     sortable.board(@lineups, lifter => lifter, lifter => name_of(lifter), on.move: drop(value))
@@ -64,6 +64,7 @@ view SwapPrompt() {
 view Legend() {
   <p class="legend">
     <span><i class="line"></i>"Weight on the bar"</span>
+    if desk.is_changed { <span><i class="line kept"></i>"In the kept plan"</span> }
     <span><i class="dot"></i>"A warm-up lift"</span>
     <span><i class="block"></i>"Waiting beyond the usual rest"</span>
     <span><i class="diamond"></i>"Called to the stage"</span>

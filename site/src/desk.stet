@@ -2,33 +2,47 @@
 import storage
 import extra/undo as undoing
 import widgets/toasts
+import ./comparison { Comparison }
 import ./plan { Plan, Room }
 import ./roster { Roster }
 import ./sample
 import ./search
 import ./timetable { Timetable }
 
-live saved = storage.slot("warm-up-room", sample.plan(), on.outside_change: follow_other_tab())
-var history = undoing.History<Plan>.new(max_steps: 200)
+live saved = storage.slot(
+  "warm-up-room",
+  Comparison(sample.plan(), sample.plan()),
+  on.outside_change: follow_other_tab(),
+)
+
+var history = undoing.History<Comparison>.new(max_steps: 200)
 
 // The first lifter of a swap that's under way. Any change to the plan calls the swap off.
 pub var swapping: Int? = none
 
-pub live plan = @saved.value
+pub live plan = @saved.value.plan
 pub live times = Timetable(@plan)
+pub live kept_times = @saved.value.kept_times()
+pub live is_changed = @plan != @saved.value.kept
 pub live hardest_hit = @times.hardest_hit()
 pub live is_sample = @plan.roster == sample.roster()
 pub live can_undo = @history.can_undo()
 pub live can_redo = @history.can_redo()
 
 // Every change goes through here, as one step that can be undone.
-fn change_to(next: Plan) {
-  if next == @plan { return }
+fn step_to(next: Comparison) {
+  if next == @saved.value { return }
   @history.record(@saved.value)
   show(next)
 }
 
-fn show(next: Plan) {
+fn change_to(next: Plan) { step_to(Comparison(next, @saved.value.kept)) }
+
+pub fn keep() { step_to(Comparison(@plan, @plan)) }
+
+pub fn go_back() { change_to(@saved.value.kept) }
+
+fn show(next: Comparison) {
   cancel_swap()
   @saved.set(next)
 }
@@ -57,7 +71,7 @@ pub fn load(roster: Roster) {
 
 pub fn rematch() {
   matched = search.rematch(@plan)
-  moved = matched.count_moved_since(@plan)
+  moved = @times.ranking().count(lifter => matched.places[lifter] != @plan.places[lifter])
   change_to(matched)
   toasts.show(
     if moved == 0 {

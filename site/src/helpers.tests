@@ -1,6 +1,7 @@
 import json
 import random
-import test_tabs { BrowserTab, css, open_tab }
+import test_tabs { BrowserTab, css, open_blank_tab }
+import ./comparison { Comparison }
 import ./plan { Plan, PlatformCount, Priority, Room }
 import ./roster { Roster }
 import ./start_list
@@ -37,10 +38,10 @@ pub const five_lifters = """
 
 // Opens the page with Bea and Dina on platform 1, and Ana, Cleo and Eve on platform 2.
 pub fn open_five() -> BrowserTab {
-  tab = open_tab("/")
-  tab.store(:local, "warm-up-room", json.encode(plan_of(five_lifters, 2)
-    .with_platforms([1, 0, 1, 0, 1])))
-  tab.reload()
+  five = plan_of(five_lifters, 2).with_platforms([1, 0, 1, 0, 1])
+  tab = open_blank_tab()
+  tab.store(:local, "warm-up-room", json.encode(Comparison(five, five)))
+  tab.visit("/")
   tab
 }
 

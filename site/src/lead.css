@@ -48,6 +48,8 @@ li {
 .track i { transition: width 0.25s }
 .waiting { background: var(--tone, var(--slate)) }
 .plates { background: var(--tone, var(--slate)); opacity: 0.4 }
+i.kept { width: 2px; background: var(--foreground) }
+.track .kept { position: absolute; inset-block: -2px; outline: 1px solid var(--background) }
 .hardest { --tone: var(--alarm); color: var(--alarm); font-weight: 700 }
 
 @media (max-width: 56rem) {

@@ -22,13 +22,17 @@ pub view Lead() {
 }
 
 view Ranking() {
-  live scale = 100.0 / F64(max(desk.times.worst_seconds(), 60))
+  live longest = max(desk.times.worst_seconds(), desk.kept_times.worst_seconds())
+  live scale = 100.0 / F64(max(@longest, 60))
 
   <figure class="ranking">
     <figcaption>
       <strong>"What sharing costs each lifter"</strong>
       <span class="key"><i class="waiting"></i>"Waiting"</span>
       <span class="key"><i class="plates"></i>"Moving extra plates"</span>
+      if desk.is_changed {
+        <span class="key"><i class="kept"></i>"In the kept plan"</span>
+      }
     </figcaption>
     <ol>
       for lifter in desk.times.ranking() {
@@ -38,6 +42,12 @@ view Ranking() {
           <span class="track">
             <i class="waiting" style.width="{F64(lost.waiting) * @scale}%"></i>
             <i class="plates" style.width="{F64(lost.seconds() - lost.waiting) * @scale}%"></i>
+            if desk.is_changed {
+              <i
+                class="kept"
+                style.left="{F64(desk.kept_times.loss(lifter).seconds()) * @scale}%"
+              ></i>
+            }
           </span>
           <span class="amount">{duration(lost.seconds())}</span>
         </li>

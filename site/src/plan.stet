@@ -51,16 +51,7 @@ pub fn Plan.find(self, name: Str) -> Int? { @roster.lifters.find_where(it => it.
 
 pub fn Plan.platforms(self) -> List<Int> { @places.map(place => place.platform) }
 
-// Lifters are matched by name, and one who's in only one of the plans hasn't moved.
-pub fn Plan.count_moved_since(self, earlier: Plan) -> Int {
-  var count = 0
-  for lifter, place in @places {
-    before = earlier.find(@lifter(lifter).name) else continue
-    if earlier.places[before].platform != place.platform { count += 1 }
-  }
-
-  count
-}
+pub fn Plan.names(self) -> List<Text> { @roster.lifters.map(lifter => lifter.name) }
 
 pub fn Plan.toggle_pin(edit self, lifter: Int) {
   @places[lifter].is_pinned = not @places[lifter].is_pinned

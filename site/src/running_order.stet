@@ -14,7 +14,9 @@ pub data Entry {
   wait: Int,
 }
 
+// A platform that the room doesn't have has no lifts.
 pub fn entries(times: Timetable, platform: Int, half: Half) -> List<Entry> {
+  if platform >= times.platforms.size { return [] }
   (lifts, bar) = (times.platforms[platform].run(half).lifts, times.plan.room.bar)
   List.filled_by(lifts.size, i => {
     lifter = times.platforms[platform].members[lifts[i].seat]

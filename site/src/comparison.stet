@@ -1,0 +1,46 @@
+// The plan that's being tried, and the one that it's measured against.
+import json { Json }
+import ./plan { Plan, Room }
+import ./score { platforms_of }
+import ./timetable { Timetable }
+import ./wording { duration }
+
+pub type Comparison { pub readonly plan: Plan, pub readonly kept: Plan }
+  // A position means the same lifter in both plans.
+  claim @plan.names() == @kept.names()
+
+pub Comparison is Json
+
+// A plan for other lifters is nothing to measure against, so then the new plan is the kept one.
+pub fn Comparison.new(plan: Plan, kept: Plan) -> Comparison {
+  claim result.plan == plan
+
+  Comparison { plan, kept: if plan.names() == kept.names() { kept } else { plan } }
+}
+
+// If the session is put off, the kept plan goes with it, so that their charts still line up.
+pub fn Comparison.kept_times(self) -> Timetable {
+  room = Room { ..@kept.room, first_call: @plan.room.first_call }
+  Timetable(@kept.with_room(room) else panic("the room has the same platforms"))
+}
+
+// For each of these, less is better.
+pub table Measure | label: Str {
+  worst           | "Worst loss"
+  waiting         | "Total waiting"
+  plates          | "Extra plates"
+  coaches         | "Coaches split"
+}
+
+pub fn Measure.value(self, times: Timetable) -> Int {
+  match self {
+    :worst => times.worst_seconds()
+    :waiting => times.ranking().sum(lifter => times.loss(lifter).waiting)
+    :plates => times.ranking().sum(lifter => times.loss(lifter).plates)
+    :coaches => times.plan.roster.teams().count(team => platforms_of(team, times.plan).size > 1)
+  }
+}
+
+pub fn Measure.format(self, value: Int) -> Text {
+  if self is :worst | :waiting { duration(value) } else { "{value}" }
+}
