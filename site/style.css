@@ -1,6 +1,6 @@
 @import "stet/look";
 
-@palette { color: #b3261e; gray: warm; buttons: ink }
+@palette { color: #2f4a6b; gray: warm; buttons: ink }
 
 :root {
   --background: light-dark(#fbf7ef, #1a1816);
@@ -27,6 +27,7 @@
 
 .nameplate { margin: 0; font: italic 700 1.7rem var(--font-heading) }
 
+dialog h2 { font-size: 1.5rem }
 .wide-dialog { width: min(42rem, 100vw - 2rem); max-width: none }
 .start-list { min-height: 14rem; max-height: 40vh; font-family: ui-monospace, monospace }
 
@@ -47,3 +48,9 @@
 
 .better { --verdict: var(--relief) }
 .worse { --verdict: var(--alarm) }
+
+.fields, .halves { display: grid; gap: 0.75rem 1.5rem }
+.fields { grid-template-columns: repeat(auto-fit, minmax(8rem, 1fr)); align-items: end }
+.halves { grid-template-columns: repeat(auto-fit, minmax(min(var(--half-width, 18rem), 100%), 1fr)) }
+.lift-table :is(th, td) { height: auto; padding-block: 0.25rem }
+.halves h3 { margin-bottom: 0.4rem; font-size: 1.05rem }

@@ -5,6 +5,7 @@ import widgets/tooltips
 import ./board { Board }
 import ./desk
 import ./lead { Lead }
+import ./lifter_dialog { LifterDialog }
 import ./paste_dialog { PasteDialog }
 import ./scoreboard { Scoreboard }
 import ./toolbar { Toolbar }
@@ -37,6 +38,7 @@ view Page() {
       </div>
       <Board/>
     </main>
+    if desk.opened is some(lifter) { <LifterDialog key={lifter} lifter={lifter}/> }
     <tooltips.Tooltips/>
     <toasts.ToastList/>
   </div>

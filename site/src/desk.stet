@@ -20,6 +20,9 @@ var history = undoing.History<Comparison>.new(max_steps: 200)
 // The first lifter of a swap that's under way. Any change to the plan calls the swap off.
 pub var swapping: Int? = none
 
+// The lifter whose dialog is open.
+pub var opened: Int? = none
+
 pub live plan = @saved.value.plan
 pub live times = Timetable(@plan)
 pub live kept_times = @saved.value.kept_times()
@@ -36,7 +39,7 @@ fn step_to(next: Comparison) {
   show(next)
 }
 
-fn change_to(next: Plan) { step_to(Comparison(next, @saved.value.kept)) }
+pub fn change_to(next: Plan) { step_to(Comparison(next, @saved.value.kept)) }
 
 pub fn keep() { step_to(Comparison(@plan, @plan)) }
 
@@ -47,9 +50,10 @@ fn show(next: Comparison) {
   @saved.set(next)
 }
 
-// Undo would otherwise erase what another tab has done.
+// Undo, or a half-made change, would otherwise erase what another tab has done.
 fn follow_other_tab() {
   @history.clear()
+  close_lifter()
   cancel_swap()
 }
 
@@ -122,3 +126,7 @@ pub fn swapped_with(lifter: Int) -> Plan? {
   next.swap(first, lifter)
   next
 }
+
+pub fn open_lifter(lifter: Int) { @opened = lifter }
+
+pub fn close_lifter() { @opened = none }

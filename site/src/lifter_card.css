@@ -10,6 +10,7 @@
 
 .name, small { max-width: 100%; overflow: hidden; text-overflow: ellipsis; white-space: nowrap }
 .name { display: block; justify-self: start; color: var(--ink); font-weight: 700 }
+.name:hover { text-decoration: underline }
 small { grid-area: note; color: var(--verdict, var(--muted-foreground)); font-size: 0.75rem }
 .lost { margin-inline-end: 0.25rem; font-size: 0.82rem; font-variant-numeric: tabular-nums }
 .hardest .lost { color: var(--ink); font-weight: 700 }

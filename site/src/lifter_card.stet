@@ -11,7 +11,12 @@ pub view LifterCard(lifter: Int, ...div) {
   swapped = desk.swapped_with(lifter)
 
   <div class="lifter ink-{lane % 6}" class.hardest={desk.hardest_hit.has(lifter)} ...>
-    <span class="name">{who.name}</span>
+    <button
+      class="plain name"
+      on.click={if swapped is none { desk.open_lifter(lifter) } else { pick_for_swap(lifter) }}
+    >
+      {who.name}
+    </button>
     <span class="lost">{duration(desk.times.loss(lifter).seconds())}</span>
     if swapped is some(outcome) {
       <Preview outcome={outcome}/>

@@ -1,0 +1,35 @@
+import fields
+import extra/data_table { column }
+import ./running_order { Entry }
+import ./wording { duration, exact_time_of_day }
+
+// A table with no pages has wide, fixed columns. So this has one, which any running order fits on.
+const one_page = data_table.Query { page_size: 500 }
+
+data Row { time: Text, name: Text, kilos: Int, plates: Int, wait: Text }
+Row is fields.Fields
+
+fn Row.new(entry: Entry) -> Row {
+  Row {
+    time: exact_time_of_day(entry.time),
+    name: entry.name,
+    kilos: entry.kilos,
+    plates: entry.plates,
+    wait: if entry.wait == 0 { "–" } else { duration(entry.wait) },
+  }
+}
+
+// The columns don't sort, since a running order only makes sense in order of time.
+pub view LiftTable(entries: List<Entry>, label: Str, shows_names: Bool) {
+  live columns = [
+    column("time", "Time", sortable: false),
+    column("name", "Lifter", sortable: false, hidden: not shows_names),
+    column("kilos", "Kg", sortable: false, numeric: true),
+    column("plates", "Plates", sortable: false, numeric: true),
+    column("wait", "Wait after", sortable: false, numeric: true),
+  ]
+  live rows = entries.map(entry => Row(entry))
+  live table = data_table.table(@rows, row => row.time, @columns, one_page)
+
+  <data_table.Table table={@table} label={label} cards={false} class="lift-table"/>
+}

@@ -1,0 +1,81 @@
+// One lifter's openers and platform, with the warm-up that follows from them.
+import widgets/dialog
+import ./desk
+import ./lift_table { LiftTable }
+import ./plan { Plan }
+import ./roster { Half, Opener }
+import ./running_order
+import ./story { breakdown }
+import ./timetable { Timetable }
+import ./wording { duration, time_of_day }
+
+fn revised(take draft: Plan, lifter: Int, snatch: Opener?, jerk: Opener?, platform: Int) -> Plan? {
+  draft.set_openers(lifter, try snatch, try jerk)
+  draft.move(lifter, platform)
+  draft
+}
+
+pub view LifterDialog(lifter: Int) {
+  var snatch: Opener? = desk.plan.lifter(lifter).snatch
+  var jerk: Opener? = desk.plan.lifter(lifter).jerk
+  var platform = desk.plan.places[lifter].platform
+  live draft = revised(desk.plan, lifter, @snatch, @jerk, @platform)
+  live times = Timetable(@draft else desk.plan)
+  live who = desk.plan.lifter(lifter)
+
+  fn save() {
+    desk.change_to(@draft else return)
+    desk.close_lifter()
+  }
+
+  <dialog.Dialog aria-label={@who.name} class="wide-dialog" on.close={desk.close_lifter()}>
+    <form on.submit={save()}>
+      <hgroup>
+        <h2>{@who.name}</h2>
+        if not @who.coach.is_empty() { <p>"Coached by {@who.coach}"</p> }
+      </hgroup>
+      <div class="fields">
+        <label>"Snatch opener" <input inputmode="numeric" value={edit @snatch}/></label>
+        <label>"Clean and jerk opener" <input inputmode="numeric" value={edit @jerk}/></label>
+        <label>
+          "Platform"
+          <select value={edit @platform}>
+            for choice in 0..desk.plan.room.platforms {
+              <option value="{choice}">"Platform {choice + 1}"</option>
+            }
+          </select>
+        </label>
+      </div>
+      <p id="outcome" role="status" class.danger={@draft is none}>
+        lost = @times.loss(lifter)
+        if @draft is none {
+          "Give both openers, in whole kilos from {roster.lightest_opener} to {roster.heaviest_opener}."
+        } else {
+          "Sharing costs {duration(lost.seconds())}: {breakdown(lost)}."
+        }
+      </p>
+      <div class="halves">
+        for half in Half.all {
+          <WarmUpCard times={@times} lifter={lifter} half={half}/>
+        }
+      </div>
+      <footer>
+        <button type="button" on.click={desk.close_lifter()}>"Cancel"</button>
+        <button class="primary" disabled={@draft is none}>"Save"</button>
+      </footer>
+    </form>
+  </dialog.Dialog>
+}
+
+view WarmUpCard(times: Timetable, lifter: Int, half: Half) {
+  live entries = running_order.entries(times, times.plan.places[lifter].platform, half)
+
+  <div class={half.name}>
+    <h3>"{half.title}, called at {time_of_day(times.clock(half, times.call(lifter, half)))}"</h3>
+    <LiftTable
+      entries={@entries.filter(entry => entry.lifter == lifter)}
+      label="{half.title} warm-up"
+      shows_names={false}
+    />
+  </div>
+}
