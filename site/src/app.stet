@@ -6,8 +6,10 @@ import ./board { Board }
 import ./desk
 import ./lead { Lead }
 import ./lifter_dialog { LifterDialog }
+import ./method { Method }
 import ./paste_dialog { PasteDialog }
 import ./scoreboard { Scoreboard }
+import ./timing_dialog { TimingDialog }
 import ./toolbar { Toolbar }
 
 type Shortcut = undo | redo | cancel_swap
@@ -38,6 +40,7 @@ view Page() {
       </div>
       <Board/>
     </main>
+    <Method/>
     if desk.opened is some(lifter) { <LifterDialog key={lifter} lifter={lifter}/> }
     <tooltips.Tooltips/>
     <toasts.ToastList/>
@@ -46,15 +49,20 @@ view Page() {
 
 view Masthead() {
   var is_pasting = false
+  var is_timing = false
 
   <header class="masthead">
     <p class="nameplate">"The Warm-Up Room"</p>
     <div class="row">
+      <button class="ghost" on.click={@is_timing = true}>
+        <Icon name={icons.clock}/>"Timing and bar"
+      </button>
       <button class="primary" on.click={@is_pasting = true}>
         <Icon name={icons.clipboard_paste}/>
         if desk.is_sample { "Paste your lifters" } else { "Edit the lifters" }
       </button>
     </div>
   </header>
+  if @is_timing { <TimingDialog on.close={@is_timing = false}/> }
   if @is_pasting { <PasteDialog on.close={@is_pasting = false}/> }
 }

@@ -22,7 +22,7 @@ h1 {
 }
 
 .summary { font: 1.25rem / 1.45 var(--font-heading); overflow-wrap: anywhere }
-.aside { margin-top: 0.75rem; color: var(--muted-foreground) }
+.aside { margin: 0.2rem 0 0; color: var(--muted-foreground) }
 
 .ranking { margin: 0 }
 figcaption { display: flex; flex-wrap: wrap; gap: 0.2rem 1rem; margin: 0 0 0.6rem }

@@ -1,6 +1,6 @@
 // The top of the page: the headline, and a chart of what each lifter loses.
 import ./desk
-import ./story { Story, coaches_note }
+import ./story { Story, coaches_note, timing_note }
 import ./wording { duration }
 
 pub view Lead() {
@@ -15,7 +15,8 @@ pub view Lead() {
       </p>
       <h1>{@told.headline}</h1>
       <p class="summary">{@told.summary}</p>
-      <p class="aside" id="coaches">{coaches_note(desk.plan)}</p>
+      <p class="aside">{coaches_note(desk.plan)}</p>
+      <p class="aside" id="timing">{timing_note(desk.times)}</p>
     </div>
     <Ranking/>
   </section>

@@ -4,9 +4,9 @@ import ./plan { Plan }
 import ./roster { Half }
 import ./score { platforms_of }
 import ./sharing { plates_before }
-import ./timetable { Timetable }
+import ./timetable { Timetable, usual_break_seconds }
 import ./warm_up { plate_seconds }
-import ./wording { duration, listed }
+import ./wording { duration, listed, time_of_day }
 
 pub data Story { headline: Text, summary: Text }
 
@@ -94,4 +94,12 @@ pub fn coaches_note(plan: Plan) -> Text {
   if split.is_empty() { return "Every coach has all their lifters on one platform." }
   if split.size < teams.size { split.push("Every other coach stays on one.") }
   split.join(" ")
+}
+
+pub fn timing_note(times: Timetable) -> Text {
+  (snatch, jerk) = (time_of_day(times.clock(:snatch, 0)), time_of_day(times.clock(:jerk, 0)))
+  pause = duration(times.break_seconds())
+  starts = "The snatch starts at {snatch}, and the clean and jerk at about {jerk}"
+  if times.break_seconds() == usual_break_seconds { return "{starts}, after a {pause} break." }
+  "{starts}. The break has to stretch to {pause} for everyone to warm up again."
 }

@@ -40,3 +40,8 @@ test "the coaches who are split are named" {
     == "Kim covers platforms 1 and 3. Every other coach stays on one."
   expect coaches_note(plan_of("Al,100,120", 1)) == ""
 }
+
+test "a longer break is pointed out" {
+  expect timing_note(Timetable(plan_of("Al,100,120", 1)))
+    .ends_with("at about 10:20. The break has to stretch to 15m for everyone to warm up again.")
+}

@@ -1,0 +1,43 @@
+import time { TimeOfDay }
+import widgets/dialog
+import ./desk
+import ./plan { Room }
+import ./plates { Bar }
+import ./stage { Pace }
+
+fn retimed(room: Room, first_call: TimeOfDay?, pace: Pace?, bar: Bar) -> Room? {
+  Room { ..room, first_call: try first_call, pace: try pace, bar }
+}
+
+pub view TimingDialog(on.close) {
+  var first_call: TimeOfDay? = desk.plan.room.first_call
+  var pace: Pace? = desk.plan.room.pace
+  var bar = desk.plan.room.bar
+  live draft = retimed(desk.plan.room, @first_call, @pace, @bar)
+
+  fn save() {
+    room = @draft else return
+    desk.change_to(desk.plan.with_room(room) else panic("the room has the same platforms"))
+    on.close()
+  }
+
+  <dialog.Dialog aria-label="The session’s timing" on.close={on.close()}>
+    <form on.submit={save()}>
+      <h2>"How does the session run?"</h2>
+      <label>"First snatch is called at" <input type="time" value={edit @first_call}/></label>
+      <label>
+        "Seconds for each attempt (30 to 180)" <input inputmode="numeric" value={edit @pace}/>
+      </label>
+      <label>
+        "Bar"
+        <select value={edit @bar}>
+          for choice in Bar.all { <option value={choice.name}>{choice.label}</option> }
+        </select>
+      </label>
+      <footer>
+        <button type="button" on.click={on.close()}>"Cancel"</button>
+        <button class="primary" disabled={@draft is none}>"Save"</button>
+      </footer>
+    </form>
+  </dialog.Dialog>
+}
