@@ -54,3 +54,10 @@ dialog h2 { font-size: 1.5rem }
 .halves { grid-template-columns: repeat(auto-fit, minmax(min(var(--half-width, 18rem), 100%), 1fr)) }
 .lift-table :is(th, td) { height: auto; padding-block: 0.25rem }
 .halves h3 { margin-bottom: 0.4rem; font-size: 1.05rem }
+
+.views { justify-content: space-between; margin-top: 0.5rem }
+
+@media print {
+  .controls, .views, .masthead .row { display: none }
+  i { print-color-adjust: exact }
+}

@@ -1,18 +1,25 @@
 import icons { Icon }
 import widgets/shortcuts
+import widgets/tabs
 import widgets/toasts
 import widgets/tooltips
-import ./board { Board }
+import ./board { Board, Legend }
 import ./desk
 import ./lead { Lead }
 import ./lifter_dialog { LifterDialog }
 import ./method { Method }
 import ./paste_dialog { PasteDialog }
 import ./scoreboard { Scoreboard }
+import ./sheets { Sheets }
 import ./timing_dialog { TimingDialog }
 import ./toolbar { Toolbar }
 
 type Shortcut = undo | redo | cancel_swap
+
+table Display | label: Str {
+  charts      | "Charts"
+  sheets      | "Running order"
+}
 
 view Page() {
   var listener = shortcuts.Listener()
@@ -38,13 +45,36 @@ view Page() {
         <Toolbar/>
         <Scoreboard/>
       </div>
-      <Board/>
+      <Platforms/>
     </main>
     <Method/>
     if desk.opened is some(lifter) { <LifterDialog key={lifter} lifter={lifter}/> }
     <tooltips.Tooltips/>
     <toasts.ToastList/>
   </div>
+}
+
+view Platforms() {
+  var shown = Display.charts
+
+  <div class="row views">
+    <tabs.Tabs
+      id="views"
+      aria-label="Views"
+      items={Display.all}
+      selected={@shown}
+      on.select={@shown = value}
+    >
+      view label(choice) { {choice.label} }
+    </tabs.Tabs>
+    if @shown == :charts { <Legend/> }
+  </div>
+  <tabs.Panel id="views">
+    match @shown {
+      :charts => <Board/>
+      :sheets => <Sheets/>
+    }
+  </tabs.Panel>
 }
 
 view Masthead() {
@@ -56,6 +86,9 @@ view Masthead() {
     <div class="row">
       <button class="ghost" on.click={@is_timing = true}>
         <Icon name={icons.clock}/>"Timing and bar"
+      </button>
+      <button class="ghost wide-only" on.click={Window.print()}>
+        <Icon name={icons.printer}/>"Print"
       </button>
       <button class="primary" on.click={@is_pasting = true}>
         <Icon name={icons.clipboard_paste}/>

@@ -94,7 +94,7 @@ view Notes(entries: List<Entry>, scale: Axes) {
 
 view Lane(lifter: Int, half: Half, entries: List<Entry>, scale: Axes) {
   first = entries.first() else return
-  call = desk.times.clock(half, desk.times.call(lifter, half))
+  call = desk.times.call(lifter, half)
   (from, to) = (scale.x(first.time), scale.x(call))
   is_late = from + to > axes.width
 

@@ -1,9 +1,8 @@
 .legend {
   display: flex;
   flex-wrap: wrap;
-  justify-content: end;
   gap: 0.2rem 1.4rem;
-  padding-block: 0.8rem 0;
+  margin: 0;
   color: var(--muted-foreground);
   font-size: 0.8rem;
 }
@@ -20,6 +19,7 @@
   grid-template-columns: 20rem 1fr 1fr;
   gap: 0.75rem 1.75rem;
   padding-block: 1.1rem;
+  break-inside: avoid;
   border-bottom: 1px solid var(--foreground);
 }
 
@@ -30,7 +30,6 @@ h2 { margin-bottom: 0.5rem; font-size: 1.45rem; font-weight: 700 }
 @media (max-width: 72rem) {
   .platform { grid-template-columns: 1fr 1fr }
   .lineup { grid-column: 1 / -1 }
-  .legend { justify-content: start }
 }
 
 @media screen and (max-width: 46rem) {

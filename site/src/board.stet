@@ -19,7 +19,6 @@ pub view Board() {
     desk.move(move.id, move.to.list)
   }
 
-  <Legend/>
   <SwapPrompt/>
   for platform, lineup in @lineups key platform {
     <section class="platform" id="platform-{platform + 1}">
@@ -61,7 +60,7 @@ view SwapPrompt() {
   </div>
 }
 
-view Legend() {
+pub view Legend() {
   <p class="legend">
     <span><i class="line"></i>"Weight on the bar"</span>
     if desk.is_changed { <span><i class="line kept"></i>"In the kept plan"</span> }

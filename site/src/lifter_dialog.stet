@@ -71,7 +71,7 @@ view WarmUpCard(times: Timetable, lifter: Int, half: Half) {
   live entries = running_order.entries(times, times.plan.places[lifter].platform, half)
 
   <div class={half.name}>
-    <h3>"{half.title}, called at {time_of_day(times.clock(half, times.call(lifter, half)))}"</h3>
+    <h3>"{half.title}, called at {time_of_day(times.call(lifter, half))}"</h3>
     <LiftTable
       entries={@entries.filter(entry => entry.lifter == lifter)}
       label="{half.title} warm-up"

@@ -132,7 +132,10 @@ pub fn Timetable.demand(self, half: Half) -> read Demand {
   if half == :snatch { @snatch } else { @jerk }
 }
 
-pub fn Timetable.call(self, lifter: Int, half: Half) -> Int { @demand(half).warm_ups[lifter].call }
+// In seconds since midnight.
+pub fn Timetable.call(self, lifter: Int, half: Half) -> Int {
+  @clock(half, @demand(half).warm_ups[lifter].call)
+}
 
 pub fn Timetable.platform_of(self, lifter: Int) -> read Platform {
   @platforms[@plan.places[lifter].platform]

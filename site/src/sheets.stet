@@ -1,0 +1,34 @@
+// A running order for each platform, to print and tape to the wall.
+import ./desk
+import ./lift_table { LiftTable }
+import ./roster { Half }
+import ./running_order
+import ./timetable { Timetable }
+import ./wording { listed, time_of_day }
+
+fn calls(times: Timetable, platform: Int, half: Half) -> Text {
+  lifters = times.lineup(platform).sorted_by(lifter => times.call(lifter, half))
+  listed(lifters.map(it => "{times.plan.lifter(it).name} at {time_of_day(times.call(it, half))}"))
+}
+
+pub view Sheets() {
+  for platform in 0..desk.plan.room.platforms {
+    if desk.times.lineup(platform).is_empty() { continue }
+    <section class="running-order" id="sheet-{platform + 1}">
+      <h2>"Platform {platform + 1}"</h2>
+      <div class="halves">
+        for half in Half.all {
+          <div class={half.name}>
+            <h3>{half.title}</h3>
+            <p class="muted">"Calls: {calls(desk.times, platform, half)}."</p>
+            <LiftTable
+              entries={running_order.entries(desk.times, platform, half)}
+              label="Platform {platform + 1}’s {half.label} warm-ups"
+              shows_names={true}
+            />
+          </div>
+        }
+      </div>
+    </section>
+  }
+}
