@@ -12,7 +12,7 @@ pub fn groups_of(platforms: [Int], count: Int) -> List<Int> {
   groups
 }
 
-data Verdict { worst: Int, squares: Int, coaches: Int }
+data Verdict { worst: Int, squares: Int, coaches: Int, crowding: Int }
 
 // Lifters only affect those on their own platform, so each group is worked out just once.
 pub type Judge {
@@ -37,15 +37,16 @@ pub fn Judge.new(plan: Plan) -> Judge {
 }
 
 pub fn Judge.score(edit self, groups: [Int]) -> Score {
-  var worst = 0, squares = 0, coaches = 0
+  var worst = 0, squares = 0, coaches = 0, crowding = 0
   for group in groups {
     verdict = @verdicts.get(group) else @work_out(group)
     worst = max(worst, verdict.worst)
     squares += verdict.squares
     coaches += verdict.coaches
+    crowding += verdict.crowding
   }
 
-  Score(worst, coaches - @teams.size, squares, @priority)
+  Score(worst, coaches - @teams.size, squares, crowding, @priority)
 }
 
 fn Judge.work_out(edit self, group: Int) -> Verdict {
@@ -56,6 +57,7 @@ fn Judge.work_out(edit self, group: Int) -> Verdict {
     worst: seconds.max() else 0,
     squares: seconds.sum(it => it * it),
     coaches: @teams.count(team => team.any(lifter => members.has(lifter))),
+    crowding: members.size * members.size,
   }
 
   @verdicts[group] = verdict

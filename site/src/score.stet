@@ -11,19 +11,28 @@ pub data Score {
   splits: Int,
   // The squares of everyone's losses, which favors losses that are small and even.
   squares: Int,
+  // The squares of the platforms' head counts, so that a spare platform gets used.
+  crowding: Int,
 }
 
 pub Score is Ordered
 
-pub fn Score.new(worst: Int, splits: Int, squares: Int, priority: Priority) -> Score {
-  Score { hardship: worst + splits * priority.seconds, splits, squares }
+pub fn Score.new(
+  worst: Int,
+  splits: Int,
+  squares: Int,
+  crowding: Int,
+  priority: Priority,
+) -> Score {
+  Score { hardship: worst + splits * priority.seconds, splits, squares, crowding }
 }
 
 pub fn score_of(plan: Plan) -> Score {
   times = Timetable(plan)
   seconds = List.filled_by(plan.size(), lifter => times.loss(lifter).seconds())
   splits = plan.roster.teams().sum(team => platforms_of(team, plan).size - 1)
-  Score(seconds.max() else 0, splits, seconds.sum(it => it * it), plan.room.priority)
+  crowding = times.platforms.sum(platform => Int(platform.members.size).pow(2))
+  Score(seconds.max() else 0, splits, seconds.sum(it => it * it), crowding, plan.room.priority)
 }
 
 pub fn platforms_of(team: Team, plan: Plan) -> List<Int> {

@@ -21,7 +21,15 @@ pub fn rematch(plan: Plan) -> Plan {
   if score_of(proposed) < score_of(plan) { proposed } else { plan }
 }
 
-type Search { judge: Judge, free: List<Int>, platforms: List<Int>, groups: List<Int>, score: Score }
+// A free lifter is one who isn't pinned, and `free_teams` has each coach's free lifters.
+type Search {
+  judge: Judge,
+  free: List<Int>,
+  free_teams: List<List<Int>>,
+  platforms: List<Int>,
+  groups: List<Int>,
+  score: Score,
+}
 
 fn propose(plan: Plan) -> List<Int> {
   var search = Search(plan), generator = random.new(1)
@@ -47,7 +55,8 @@ fn Search.new(plan: Plan) -> Search {
   score = judge.score(groups)
   free =
     List.filled_by(plan.size(), i => Int(i)).filter(lifter => not plan.places[lifter].is_pinned)
-  Search { judge, free, platforms, groups, score }
+  free_teams = plan.roster.teams().map(team => team.members.filter(lifter => free.has(lifter)))
+  Search { judge, free, free_teams, platforms, groups, score }
 }
 
 fn Search.start_from(edit self, platforms: [Int]) {
@@ -65,11 +74,17 @@ fn Search.shake(edit self, lifters: Int, edit generator: random.Rng) {
 }
 
 fn Search.descend(edit self) {
-  free = copy @free
+  (free, free_teams) = (copy @free, copy @free_teams)
   loop {
     before = @score
+
+    // A team that's split down the middle gains nothing from moving one lifter at a time.
+    for team in free_teams {
+      for platform in 0..@groups.size { @try_move(team, platform) }
+    }
+
     for index, lifter in free {
-      for platform in 0..@groups.size { @try_move(lifter, platform) }
+      for platform in 0..@groups.size { @try_move([lifter], platform) }
       for other in free[..index] { @try_swap(lifter, other) }
     }
 
@@ -77,10 +92,11 @@ fn Search.descend(edit self) {
   }
 }
 
-fn Search.try_move(edit self, lifter: Int, to: Int) {
-  from = @platforms[lifter]
-  @put(lifter, to)
-  if not @keep_if_better() { @put(lifter, from) }
+fn Search.try_move(edit self, lifters: [Int], to: Int) {
+  origins = lifters.map(lifter => @platforms[lifter])
+  for lifter in lifters { @put(lifter, to) }
+  if @keep_if_better() { return }
+  for index, lifter in lifters { @put(lifter, origins[index]) }
 }
 
 fn Search.try_swap(edit self, a: Int, b: Int) {

@@ -64,3 +64,12 @@ test "it works around pins, and a second rematch changes nothing" {
   expect matched.platforms() == [1, 0, 0, 1]
   expect rematch(matched) == matched
 }
+
+test "with coaches first, no coach is split even in a large session" {
+  given = random_plan(each(0..3), 36, 6, :coaches)
+  expect score_of(rematch(given)).splits == 0
+}
+
+test "strangers don't share while a platform stands empty, even if it costs them nothing" {
+  expect rematch(plan_of("Al,100,120\nBo,100,120", 2)).platforms().sorted() == [0, 1]
+}
