@@ -75,7 +75,7 @@ pub fn load(roster: Roster) {
 
 pub fn rematch() {
   matched = search.rematch(@plan)
-  moved = @times.ranking().count(lifter => matched.places[lifter] != @plan.places[lifter])
+  moved = @plan.count_moved(matched.platforms())
   change_to(matched)
   toasts.show(
     if moved == 0 {

@@ -34,7 +34,7 @@ pub view Method() {
       <strong>"The matching. "</strong>
       "The search tries moves and swaps to make the worst loss as small as it can, weighing that "
       "against splitting a coach’s lifters, and then evens out the rest. It can miss the very best "
-      "plan. The same lifters always get the same answer, in whatever order they’re pasted."
+      "plan. The order in which the names are pasted never changes the answer."
     </p>
   </footer>
 }

@@ -53,6 +53,15 @@ pub fn Plan.platforms(self) -> List<Int> { @places.map(place => place.platform) 
 
 pub fn Plan.names(self) -> List<Text> { @roster.lifters.map(lifter => lifter.name) }
 
+pub fn Plan.count_moved(self, platforms: [Int]) -> Int {
+  var count = 0
+  for lifter, place in @places {
+    if place.platform != platforms[lifter] { count += 1 }
+  }
+
+  count
+}
+
 pub fn Plan.toggle_pin(edit self, lifter: Int) {
   @places[lifter].is_pinned = not @places[lifter].is_pinned
 }
@@ -118,7 +127,7 @@ pub fn Plan.with_room(self, room: Room) -> Plan? {
   Plan { roster: @roster, room, places }
 }
 
-// Pinned lifters who are on the new list too keep their places.
+// Lifters who are on the new list too keep their places and their pins.
 pub fn Plan.with_roster(self, roster: Roster) -> Plan {
   Plan { roster, room: @room, places: roster.lifters.map(it => @place_to_keep(it.name)) }
 }
@@ -126,6 +135,6 @@ pub fn Plan.with_roster(self, roster: Roster) -> Plan {
 fn Plan.place_to_keep(self, name: Str) -> Place {
   claim 0 <= result.platform < @room.platforms
 
-  if @find(name) is some(lifter) and @places[lifter].is_pinned { return @places[lifter] }
+  if @find(name) is some(lifter) { return @places[lifter] }
   Place { platform: 0 }
 }

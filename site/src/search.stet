@@ -17,8 +17,26 @@ pub fn rematch(plan: Plan) -> Plan {
   claim keeps_pins(plan, result) and result.room == plan.room
   claim result == plan or score_of(result) < score_of(plan)
 
-  proposed = plan.with_platforms(propose(plan))
+  proposed = plan.with_platforms(renumbered(propose(plan), plan))
   if score_of(proposed) < score_of(plan) { proposed } else { plan }
+}
+
+// Platforms are all alike, so two that have no pins trade numbers if fewer lifters then have to
+// move.
+fn renumbered(take proposed: List<Int>, plan: Plan) -> List<Int> {
+  pinned = plan.places.filter(place => place.is_pinned).map(place => place.platform)
+  loop {
+    before = plan.count_moved(proposed)
+    for a in 0..plan.room.platforms {
+      for b in 0..a {
+        if pinned.has(a) or pinned.has(b) { continue }
+        traded = proposed.map(it => if it == a { b } else if it == b { a } else { it })
+        if plan.count_moved(traded) < plan.count_moved(proposed) { proposed = traded }
+      }
+    }
+
+    if plan.count_moved(proposed) == before { return proposed }
+  }
 }
 
 // A free lifter is one who isn't pinned, and `free_teams` has each coach's free lifters.

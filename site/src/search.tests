@@ -1,4 +1,4 @@
-import ./helpers { plan_of, random_plan }
+import ./helpers { five_lifters, plan_of, random_plan }
 import ./plan { Priority, Room }
 import ./sample
 
@@ -72,4 +72,10 @@ test "with coaches first, no coach is split even in a large session" {
 
 test "strangers don't share while a platform stands empty, even if it costs them nothing" {
   expect rematch(plan_of("Al,100,120\nBo,100,120", 2)).platforms().sorted() == [0, 1]
+}
+
+test "a rematch doesn't move a whole group just to change its platform's number" {
+  (a, b) = each((0, 1), (1, 0))
+  given = plan_of(five_lifters, 2).with_platforms([a, b, a, b, b])
+  expect rematch(given).platforms() == [a, b, a, b, a]
 }
