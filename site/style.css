@@ -25,9 +25,19 @@
   border-bottom: 4px double var(--foreground);
 }
 
-.nameplate { margin: 0; font: italic 700 1.7rem var(--font-heading) }
+.nameplate {
+  display: flex;
+  flex-wrap: wrap;
+  align-items: baseline;
+  gap: 0.1rem 1rem;
+  margin: 0;
+  font: italic 700 1.7rem var(--font-heading);
+}
 
-dialog h2 { font-size: 1.5rem }
+.nameplate small { color: var(--muted-foreground); font: 0.85rem var(--font-sans) }
+
+h2 { font: 700 1.5rem / 1.2 var(--font-heading) }
+
 .wide-dialog { width: min(42rem, 100vw - 2rem); max-width: none }
 .start-list { min-height: 14rem; max-height: 40vh; font-family: ui-monospace, monospace }
 
@@ -58,6 +68,7 @@ dialog h2 { font-size: 1.5rem }
 .views { justify-content: space-between; margin-top: 0.5rem }
 
 @media print {
-  .controls, .views, .masthead .row { display: none }
+  :root { --background: white }
+  .controls, [role="tablist"], .masthead .row, .lineup button:not(.name) { display: none }
   i { print-color-adjust: exact }
 }

@@ -82,7 +82,10 @@ view Masthead() {
   var is_timing = false
 
   <header class="masthead">
-    <p class="nameplate">"The Warm-Up Room"</p>
+    <p class="nameplate">
+      "The Warm-Up Room"
+      <small>"Fair shares of the platforms backstage at a weightlifting meet"</small>
+    </p>
     <div class="row">
       <button class="ghost" on.click={@is_timing = true}>
         <Icon name={icons.clock}/>"Timing and bar"

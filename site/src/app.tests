@@ -1,4 +1,5 @@
 import test_tabs { css, open_tab }
+import ./helpers { paste_list }
 
 with test_tabs
 
@@ -6,6 +7,16 @@ test "the page opens on a sample that's already matched" {
   tab = open_tab("/")
   expect tab.texts(css("h1"))[0].contains("has it hardest")
   expect tab.count(css(".ranking li")) == 14
-  expect tab.has_text(css("#timing"), "at about 10:56, after a 10m break.")
+  expect tab.has_text(css("#timing"), "at about 10:56, after a break of 10 min.")
   expect tab.texts(css(".ranking .hardest .amount")) == ["2m 06s"]
+}
+
+test "the page fits a phone, even with a very long name" {
+  tab = open_tab("/")
+  tab.resize(390, 800)
+  paste_list(tab, "{"Wolfeschlegelstein".repeat(3)}, Kim, 70, 90\nBea, Kim, 74, 100")
+  tab.click("Coaches first")
+  expect not tab.overflows_horizontally(css("html"))
+  tab.click("Running order")
+  expect not tab.overflows_horizontally(css("html"))
 }

@@ -23,7 +23,7 @@
   border-bottom: 1px solid var(--foreground);
 }
 
-h2 { margin-bottom: 0.5rem; font-size: 1.45rem; font-weight: 700 }
+h2 { margin-bottom: 0.5rem }
 .lineup { display: flex; flex-direction: column; min-width: 0 }
 .unused { align-self: center; color: var(--muted-foreground); font: italic 1.1rem var(--font-heading) }
 

@@ -25,7 +25,7 @@ pub view LiftTable(entries: List<Entry>, label: Str, shows_names: Bool) {
     column("time", "Time", sortable: false),
     column("name", "Lifter", sortable: false, hidden: not shows_names),
     column("kilos", "Kg", sortable: false, numeric: true),
-    column("plates", "Plates", sortable: false, numeric: true),
+    column("plates", "Plates moved", sortable: false, numeric: true),
     column("wait", "Wait after", sortable: false, numeric: true),
   ]
   live rows = entries.map(entry => Row(entry))

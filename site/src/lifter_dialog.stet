@@ -5,9 +5,9 @@ import ./lift_table { LiftTable }
 import ./plan { Plan }
 import ./roster { Half, Opener }
 import ./running_order
-import ./story { breakdown }
+import ./story { loss_sentence }
 import ./timetable { Timetable }
-import ./wording { duration, time_of_day }
+import ./wording { time_of_day }
 
 fn revised(take draft: Plan, lifter: Int, snatch: Opener?, jerk: Opener?, platform: Int) -> Plan? {
   draft.set_openers(lifter, try snatch, try jerk)
@@ -47,11 +47,10 @@ pub view LifterDialog(lifter: Int) {
         </label>
       </div>
       <p id="outcome" role="status" class.danger={@draft is none}>
-        lost = @times.loss(lifter)
         if @draft is none {
           "Give both openers, in whole kilos from {roster.lightest_opener} to {roster.heaviest_opener}."
         } else {
-          "Sharing costs {duration(lost.seconds())}: {breakdown(lost)}."
+          {loss_sentence(@times, lifter)}
         }
       </p>
       <div class="halves">

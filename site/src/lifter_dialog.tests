@@ -16,7 +16,9 @@ test "a new opener is previewed, and when it's saved nobody moves" {
   tab = open_five()
   tab.click("Eve")
   tab.type("Snatch opener", "80")
-  expect tab.is_visible("Sharing costs 1m 30s: 58s of waiting and 8 extra plates to move.")
+  expect tab.is_visible(
+    "Eve loses 1m 30s by sharing platform 2, with 58s of waiting and 8 extra plates to move."
+  )
   expect tab.is_visible("Snatch, called at 10:08")
   tab.click("Save")
   expect lineup(tab, 2) == ["Ana", "Cleo", "Eve"]

@@ -5,5 +5,5 @@
   margin-top: 2.5rem;
 }
 
-h2 { grid-column: 1 / -1; margin: 0; font-size: 1.45rem; font-weight: 700 }
+h2 { grid-column: 1 / -1; margin: 0 }
 p { margin: 0; font: 1rem / 1.45 var(--font-heading) }

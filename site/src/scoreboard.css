@@ -11,10 +11,10 @@ dl { display: grid; flex: 1 1 36rem; grid-template-columns: repeat(4, 1fr); gap:
 dt { margin: 0; color: var(--muted-foreground); font-size: 0.75rem; font-weight: 400 }
 dd { margin: 0; color: var(--verdict); font-size: 0.8rem; line-height: 1.25 }
 strong { color: var(--foreground); font: 700 1.35rem / 1.15 var(--font-heading) }
-.row { flex: 0 1 21rem; justify-content: end; outline: none }
+.row { flex: 0 1 21rem; justify-content: end; margin-inline-start: auto; outline: none }
 .hint { color: var(--muted-foreground); font: italic 0.95rem / 1.25 var(--font-heading) }
 
 @media (max-width: 46rem) {
   dl { grid-template-columns: 1fr 1fr }
-  .row { justify-content: start }
+  .row { justify-content: start; margin: 0 }
 }

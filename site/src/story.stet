@@ -30,19 +30,22 @@ pub fn Story.new(times: Timetable) -> Story {
   half = worse_half(times, lifter, cause)
   rival = most_to_blame(times, lifter, cause, half)
   rival_name = times.plan.lifter(rival).name
-  number = times.plan.places[lifter].platform + 1
   Story {
     headline: "{name} has it hardest, {cause.phrase} a bar shared with {rival_name}",
-    summary: "Sharing platform {number} costs {name} {duration(lost.seconds())}: {breakdown(lost)}. "
+    summary: "{loss_sentence(times, lifter)} "
       + "The {cause.noun} is worst in the {half.label}, where the two {gap(times, lifter, rival, half)}."
       + ties(times),
   }
 }
 
-pub fn breakdown(lost: Loss) -> Text {
+pub fn loss_sentence(times: Timetable, lifter: Int) -> Text {
+  (name, lost) = (times.plan.lifter(lifter).name, times.loss(lifter))
+  platform = "platform {times.plan.places[lifter].platform + 1}"
+  if lost.seconds() == 0 { return "{name} loses no time on {platform}." }
   waiting = if lost.waiting == 0 { "no waiting" } else { "{duration(lost.waiting)} of waiting" }
   plates = if lost.plates == 0 { "no" } else { "{lost.plates}" }
-  "{waiting} and {plates} extra plates to move"
+  "{name} loses {duration(lost.seconds())} by sharing {platform}, "
+    + "with {waiting} and {plates} extra plates to move."
 }
 
 fn worse_half(times: Timetable, lifter: Int, cause: Cause) -> Half {
@@ -100,6 +103,6 @@ pub fn timing_note(times: Timetable) -> Text {
   (snatch, jerk) = (time_of_day(times.clock(:snatch, 0)), time_of_day(times.clock(:jerk, 0)))
   pause = duration(times.break_seconds())
   starts = "The snatch starts at {snatch}, and the clean and jerk at about {jerk}"
-  if times.break_seconds() == usual_break_seconds { return "{starts}, after a {pause} break." }
+  if times.break_seconds() == usual_break_seconds { return "{starts}, after a break of {pause}." }
   "{starts}. The break has to stretch to {pause} for everyone to warm up again."
 }

@@ -7,16 +7,16 @@ fn story_of(text: Str, platforms: [Int]) -> Story {
 test "a wait is blamed on the lifter who needs the bar next" {
   expect story_of(five_lifters, [0, 0, 1, 0, 1]) == Story {
     headline: "Dina has it hardest, waiting on a bar shared with Bea",
-    summary: "Sharing platform 1 costs Dina 3m 08s: 2m 36s of waiting and 8 extra plates to move. "
-      + "The waiting is worst in the clean and jerk, where the two open 4 kg apart and are called 3m apart.",
+    summary: "Dina loses 3m 08s by sharing platform 1, with 2m 36s of waiting and 8 extra plates to move. "
+      + "The waiting is worst in the clean and jerk, where the two open 4 kg apart and are called 3 min apart.",
   }
 }
 
 test "a reload is blamed on the lifter who had the bar last" {
   expect story_of(five_lifters, [0, 1, 3, 2, 3]) == Story {
     headline: "Eve has it hardest, reloading a bar shared with Cleo",
-    summary: "Sharing platform 4 costs Eve 1m 14s: 10s of waiting and 16 extra plates to move. "
-      + "The reloading is worst in the snatch, where the two open 17 kg apart and are called 10m apart.",
+    summary: "Eve loses 1m 14s by sharing platform 4, with 10s of waiting and 16 extra plates to move. "
+      + "The reloading is worst in the snatch, where the two open 17 kg apart and are called 10 min apart.",
   }
 }
 
@@ -26,6 +26,7 @@ test "lifters who are just as badly off are named too" {
 }
 
 expect story_of("Al,100,120", [0]).headline == "Nobody has it hard in this warm-up room"
+expect loss_sentence(Timetable(plan_of("Al,100,120", 1)), 0) == "Al loses no time on platform 1."
 
 test "nobody is blamed for their own loss" (seed: u16) {
   times = Timetable(random_plan(seed, 5, 2, :balanced).with_platforms([0, 1, 0, 1, 0]))
@@ -43,5 +44,5 @@ test "the coaches who are split are named" {
 
 test "a longer break is pointed out" {
   expect timing_note(Timetable(plan_of("Al,100,120", 1)))
-    .ends_with("at about 10:20. The break has to stretch to 15m for everyone to warm up again.")
+    .ends_with("at about 10:20. The break has to stretch to 15 min for everyone to warm up again.")
 }

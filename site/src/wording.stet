@@ -3,7 +3,7 @@
 // Lengths of time have units, so that they can't be taken for times of day.
 pub fn duration(seconds: Int) -> Text {
   if seconds < 60 { return "{seconds}s" }
-  if seconds % 60 == 0 { return "{seconds / 60}m" }
+  if seconds % 60 == 0 { return "{seconds / 60} min" }
   "{seconds / 60}m {(seconds % 60).zero_pad(2)}s"
 }
 
@@ -33,6 +33,6 @@ pub fn shortened(name: Str, letters: Int) -> Text {
 }
 
 expect shortened("Tomás", 5) == "Tomás" and shortened("Tomás Vega", 5) == "Tomá…"
-expect [0, 59, 60, 126].map(it => duration(it)) == ["0s", "59s", "1m", "2m 06s"]
+expect [0, 59, 60, 126].map(it => duration(it)) == ["0s", "59s", "1 min", "2m 06s"]
 expect time_of_day(36_119) == "10:01" and exact_time_of_day(-1) == "23:59:59"
 expect listed(["a"]) == "a" and listed(["a", "b", "c"]) == "a, b and c"
