@@ -129,6 +129,11 @@ pub fn Plan.with_room(self, room: Room) -> Plan? {
 
 // Lifters who are on the new list too keep their places and their pins.
 pub fn Plan.with_roster(self, roster: Roster) -> Plan {
+  claim result.roster == roster
+  claim every i in 0..roster.lifters.size {
+    if @find(roster.lifters[i].name) is some(before) { result.places[i] == @places[before] }
+  }
+
   Plan { roster, room: @room, places: roster.lifters.map(it => @place_to_keep(it.name)) }
 }
 

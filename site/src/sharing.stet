@@ -12,6 +12,13 @@ pub spec fn never_overlap(lifts: [Lift]) -> Bool {
   }
 }
 
+spec fn leave_time_to_load(lifts: [Lift], bar: Bar) -> Bool {
+  every i in 1..lifts.size {
+    lifts[i].start - lifts[i - 1].start
+      >= lift_seconds + bar.plates_moved(lifts[i - 1].kilos, lifts[i].kilos) * plate_seconds
+  }
+}
+
 spec fn are_rested(lifts: [Lift]) -> Bool {
   every later in 0..lifts.size {
     every earlier in 0..later {
@@ -21,7 +28,7 @@ spec fn are_rested(lifts: [Lift]) -> Bool {
   }
 }
 
-pub spec fn are_on_time(lifts: [Lift], warm_ups: [WarmUp]) -> Bool {
+spec fn are_on_time(lifts: [Lift], warm_ups: [WarmUp]) -> Bool {
   every lift in lifts {
     0 <= lift.seat < warm_ups.size and lift.start + rest_seconds <= warm_ups[lift.seat].call
   }
@@ -37,7 +44,9 @@ data Pending { count: Int, deadline: Int }
 // The stage waits for nobody, so this works backward from the calls. Where two lifters want the bar
 // at once, one of them lifts early, and so do all of that lifter's lighter lifts.
 pub fn share(warm_ups: [WarmUp], bar: Bar) -> List<Lift> {
-  claim never_overlap(result)
+  claim never_overlap(result) and leave_time_to_load(result, bar)
+
+  // Sharing never rushes a lifter, makes them late or costs them a lift.
   claim are_rested(result) and are_on_time(result, warm_ups)
   claim every seat in 0..warm_ups.size { weights_of(result, seat) == warm_ups[seat].weights }
 
@@ -47,6 +56,7 @@ pub fn share(warm_ups: [WarmUp], bar: Bar) -> List<Lift> {
   loop {
     invariant pending.size == warm_ups.size
     invariant never_overlap(lifts) and are_rested(lifts) and are_on_time(lifts, warm_ups)
+    invariant leave_time_to_load(lifts, bar)
     invariant every lift in lifts { pending[lift.seat].deadline + rest_seconds <= lift.start }
     invariant every i in 0..pending.size {
       0 <= pending[i].count <= warm_ups[i].weights.size

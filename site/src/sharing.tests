@@ -5,7 +5,7 @@ test "a lifter alone lifts every three minutes" {
   ]
 }
 
-test "when two want the bar, the one who's called first lifts early" {
+test "when two want the bar, the one who wants it first lifts early" {
   // Going from 60 to 83 moves 8 plates, which takes 32 seconds after a lift of 30.
   warm_ups = [WarmUp { weights: [50, 60], call: 600 }, WarmUp { weights: [83], call: 640 }]
   expect share(warm_ups, :men) == [
