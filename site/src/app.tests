@@ -1,5 +1,5 @@
 import test_tabs { css, open_tab }
-import ./helpers { paste_list }
+import ./helpers { open_five, paste_list }
 
 with test_tabs
 
@@ -19,4 +19,14 @@ test "the page fits a phone, even with a very long name" {
   expect not tab.overflows_horizontally(css("html"))
   tab.click("Running order")
   expect not tab.overflows_horizontally(css("html"))
+}
+
+test "whatever is clicked or typed, every lifter is on exactly one platform" {
+  set_time_limit(5m)
+  tab = open_five()
+  for _ in 0..6 {
+    tab.run_random_steps(15)
+    tab.reload()
+    expect tab.texts(css(".lifter .name")).sorted() == tab.texts(css(".ranking .name")).sorted()
+  }
 }
