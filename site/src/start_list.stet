@@ -74,10 +74,7 @@ fn as_headings(cells: [Text]) -> Columns? {
   if cells.any(cell => kilos_in(cell) is not none) { return none }
   words = cells.map(cell => cell.lower_ascii())
   Columns {
-    name: try words.find_where(
-      word => not word.contains("coach")
-        and (word.contains("name") or word.contains("lifter") or word.contains("athlete"))
-    ),
+    name: try name_column(words),
     coach: words.find_where(word => word.contains("coach")),
     snatch: try words.find_where(word => word.contains("snatch")),
     jerk: try words.find_where(
@@ -85,6 +82,17 @@ fn as_headings(cells: [Text]) -> Columns? {
     ),
     count: cells.size,
   }
+}
+
+// A spreadsheet may also have a "Club name" or an "Athlete ID", so a plain heading is tried first.
+fn name_column(words: [Text]) -> Int? {
+  words.find_where(
+    word => word is "name" | "lifter" | "athlete" | "lifter name" | "athlete name" | "full name"
+  )
+    else words.find_where(
+      word => not word.contains("coach")
+        and ["name", "lifter", "athlete"].any(it => word.contains(it))
+    )
 }
 
 fn as_lifter(cells: [Text], headings: Columns?) -> Lifter {

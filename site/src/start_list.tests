@@ -16,6 +16,8 @@ test "a line can be typed, or come from a spreadsheet" {
     "Ana;Kim;70;90;;",
     "\nAna\tKim\t70 kg\t90KG\r\n\t\t\r\n",
     "Name, Coach, Snatch, C&J\nAna, Kim, 70, 90",
+    "Club name, Athlete ID, Name, Coach, Snatch, CJ\nNorth, 12, Ana, Kim, 70, 90",
+    "Lifters, Coaches, Snatch, CJ\nAna, Kim, 70, 90",
     "Lot\tCoach name\tAthlete\tClean & jerk\tSnatch\n4\tKim\tAna\t90\t70",
   )
   expect lifters_in(text) == [ana]
