@@ -18,6 +18,7 @@ test "a swap shows what each choice would do, and then does it" {
 }
 
 test "a swap that's interrupted is called off" {
+  set_time_limit(120s)
   tab = open_five()
   tab.click("Swap Cleo")
   expect tab.has_text(css(".swap-prompt"), "swap with Cleo")

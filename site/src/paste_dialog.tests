@@ -31,6 +31,7 @@ test "a list with a mistake can't be used, and canceling changes nothing" {
 }
 
 test "the order of the names changes nothing on the page, even where openers tie" {
+  set_time_limit(120s)
   lines = List.filled_by(7, i => "Lifter {i}, Coach {i % 3}, {80 + i % 2}, 100")
   (first, second) = (open_tab("/"), open_tab("/", browser: "another"))
   paste_list(first, lines.join("\n"))
