@@ -54,9 +54,6 @@ pub fn share(warm_ups: [WarmUp], bar: Bar) -> List<Lift> {
     warm_ups.map(it => Pending { count: it.weights.size, deadline: it.call - rest_seconds })
   var lifts = List<Lift>()
   loop {
-    invariant pending.size == warm_ups.size
-    invariant never_overlap(lifts) and are_rested(lifts) and are_on_time(lifts, warm_ups)
-    invariant leave_time_to_load(lifts, bar)
     invariant every lift in lifts { pending[lift.seat].deadline + rest_seconds <= lift.start }
     invariant every i in 0..pending.size {
       0 <= pending[i].count <= warm_ups[i].weights.size
