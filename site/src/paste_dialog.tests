@@ -1,5 +1,5 @@
 import test_tabs { css, open_tab }
-import ./helpers { five_lifters, paste_list }
+import ./helpers { five_lifters, lineup, open_five, paste_list }
 
 with test_tabs
 
@@ -38,6 +38,14 @@ test "the order of the names changes nothing on the page, even where openers tie
   paste_list(second, lines.reversed().join("\n"))
   expect first.count(css(".ranking li")) == 7
   expect first.screen() == second.screen()
+}
+
+test "sending the same list again keeps the moves that were made by hand" {
+  tab = open_five()
+  tab.click("Swap Cleo")
+  tab.click("Swap with Bea")
+  paste_list(tab, five_lifters)
+  expect lineup(tab, 1) == ["Cleo", "Dina"]
 }
 
 test "a saved plan that breaks the rules gives way to the sample" {

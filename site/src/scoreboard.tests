@@ -14,6 +14,8 @@ test "a swap is compared with the kept plan, until it's kept or dropped" {
   expect figures(tab)
     == ["2m 14s ▲ from 1m 58s", "3m 14s ▲ from 2m 56s", "20 ▼ from 32", "2 ▲ from 1"]
 
+  expect tab.texts(css(".scoreboard .better dt")) == ["Extra plates"]
+
   // Cleo now loses least, and had lost 118 seconds on a scale of 134.
   expect tab.attribute(css(".ranking li:last-child .kept"), "style")?.contains(" 88.05") == true
   tab.click("Back to the kept plan")
