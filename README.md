@@ -44,7 +44,7 @@ checked against a real meet. Where the brief was silent:
 |-|-|-|
 | Every lifter has exactly one platform. | A plan gives each lifter one of the room's platforms, and the timetable has them there once and nowhere else. | That the pasted text is read into the right lifters. |
 | One bar never serves two lifts at once. | No two lifts on a platform overlap, within a half or across the break. | That the times of day on the page are those lifts' times. |
-| Rematching leaves pinned lifters alone. | A rematch, or a change of room, moves no pinned lifter and changes no pin. Taking a new list keeps the pins of those who are still on it. | That the buttons use those functions. |
+| Rematching leaves pinned lifters alone. | A rematch, or a change of room, moves no pinned lifter and changes no pin. Taking a new list keeps the pins of those who are still on it. | Finding a lifter on the old list by name, and that the buttons use those functions. |
 | The order of the names never affects the result. | The same lifters in any order make the same roster, and the roster is all that the rest of the page is given. | That shuffled lines of text are read as the same lifters. |
 
 These are proved too:
