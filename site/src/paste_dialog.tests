@@ -1,4 +1,4 @@
-import test_tabs { css, open_tab }
+import test_tabs { BrowserTab, css, open_tab }
 import ./helpers { five_lifters, lineup, open_five, paste_list }
 
 with test_tabs
@@ -52,7 +52,8 @@ test "a saved plan that breaks the rules gives way to the sample" {
   tab = open_tab("/")
   paste_list(tab, five_lifters)
   saved = tab.stored(:local, "warm-up-room") else panic("it was saved")
-  tab.store(:local, "warm-up-room", saved.replace(`"platform":`, `"platform":9`))
+  (sound, broken) = each((`"platform":`, `"platform":9`), ("Bea", "Ana "))
+  tab.store(:local, "warm-up-room", saved.replace(sound, broken))
   tab.reload()
   expect tab.count(css(".ranking li")) == 14
 }
@@ -62,4 +63,23 @@ test "the largest session is shared out" {
   tab = open_tab("/")
   paste_list(tab, List.filled_by(40, i => "L{i}, C{i % 9}, {60 + 2 * i}, {80 + 3 * i}").join("\n"))
   expect tab.count(css(".ranking li")) == 40
+}
+
+fn pinned_on(tab: BrowserTab, platform: Int) -> List<Text> {
+  lineup(tab, platform).filter(name => tab.attribute("Pin {name}", "aria-pressed") == "true")
+}
+
+test "pins hold through a new list, however the names are capitalized" {
+  set_time_limit(120s)
+  tab = open_five()
+  tab.click("Pin Ana")
+  tab.click("Pin Bea")
+
+  // Only their pins now keep these two of Kim's apart, and Abi shifts everyone's position.
+  tab.click("Coaches first")
+  (ana, bea) = each(("Ana", "Bea"), ("ana", "BEA"))
+  paste_list(tab, five_lifters.replace("Ana", ana).replace("Bea", bea) + "\nAbi, Lee, 60, 80")
+  tab.reload()
+  expect tab.count(css(".lifter")) == 6
+  expect pinned_on(tab, 1) == [bea] and pinned_on(tab, 2) == [ana]
 }

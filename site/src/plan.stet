@@ -2,7 +2,7 @@
 import json { Json }
 import time { TimeOfDay }
 import ./plates { Bar }
-import ./roster { Lifter, Opener, Roster }
+import ./roster { Lifter, Opener, Roster, are_same_person }
 import ./stage { Pace }
 
 pub const max_platforms = 10
@@ -46,8 +46,6 @@ pub fn Plan.new(roster: Roster, room: Room) -> Plan {
 pub fn Plan.size(self) -> Int { @places.size }
 
 pub fn Plan.lifter(self, index: Int) -> read Lifter { @roster.lifters[index] }
-
-pub fn Plan.find(self, name: Str) -> Int? { @roster.lifters.find_where(it => it.name == name) }
 
 pub fn Plan.platforms(self) -> List<Int> { @places.map(place => place.platform) }
 
@@ -129,17 +127,28 @@ pub fn Plan.with_room(self, room: Room) -> Plan? {
 
 // Lifters who are on the new list too keep their places and their pins.
 pub fn Plan.with_roster(self, roster: Roster) -> Plan {
-  claim result.roster == roster
-  claim every i in 0..roster.lifters.size {
-    if @find(roster.lifters[i].name) is some(before) { result.places[i] == @places[before] }
+  claim result.roster == roster and result.room == @room
+  claim every now in 0..roster.lifters.size {
+    every was in 0..@places.size {
+      if are_same_person(@roster.lifters[was], roster.lifters[now]) {
+        result.places[now] == @places[was]
+      }
+    }
   }
 
-  Plan { roster, room: @room, places: roster.lifters.map(it => @place_to_keep(it.name)) }
-}
+  // A newcomer never inherits a pin.
+  claim every now in 0..roster.lifters.size {
+    if result.places[now].is_pinned {
+      any known in @roster.lifters { are_same_person(known, roster.lifters[now]) }
+    }
+  }
 
-fn Plan.place_to_keep(self, name: Str) -> Place {
-  claim 0 <= result.platform < @room.platforms
+  identities = @roster.lifters.map(lifter => lifter.identity())
+  places = roster.lifters.map(lifter => if identities.find(lifter.identity()) is some(was) {
+    @places[was]
+  } else {
+    Place { platform: 0 }
+  })
 
-  if @find(name) is some(lifter) { return @places[lifter] }
-  Place { platform: 0 }
+  Plan { roster, room: @room, places }
 }

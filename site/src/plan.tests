@@ -27,3 +27,14 @@ test "pins follow names into a new list" {
   changed = spread_out().with_roster(roster_of("Di,70,90\nCy,101,121"))
   expect changed.places == [Place { platform: 2, is_pinned: true }, Place { platform: 0 }]
 }
+
+test "a pin follows a name that's typed in other capitals, or with its accent apart" {
+  var before = plan_of("Al,80,100\nZoé Chen,90,110", 3).with_platforms([1, 2])
+  before.toggle_pin(1)
+  name = each("Zoé CHEN", "ZOÉ CHEN", "Zoe\u{301} Chen")
+  expect before.with_roster(roster_of("Al,80,100\n{name},90,110")).places == before.places
+
+  // In small letters, "al" goes to the end of the roster.
+  expect before.with_roster(roster_of("al,80,100\n{name},90,110")).places
+    == before.places.reversed()
+}

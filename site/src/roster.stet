@@ -28,24 +28,43 @@ pub fn Lifter.opener(self, half: Half) -> Opener {
   }
 }
 
+// A name is the same name in any capitals, both within a list and from one list to the next.
+pub fn Lifter.identity(self) -> Text { unicode.name_key(@name) }
+
+pub spec fn are_same_person(a: Lifter, b: Lifter) -> Bool {
+  unicode.name_key(a.name) == unicode.name_key(b.name)
+}
+
+fn are_all_different(identities: [Text]) -> Bool {
+  claim result == every later in 0..identities.size {
+    every earlier in 0..later { identities[earlier] != identities[later] }
+  }
+
+  for i, identity in identities {
+    if identities[..i].has(identity) { return false }
+  }
+
+  true
+}
+
 // Everything else knows a lifter by their position here. Since that follows from the names alone,
 // nothing can depend on the order in which they were pasted.
 pub type Roster { pub readonly lifters: List<Lifter> }
   claim 1 <= @lifters.size <= max_lifters
   claim every i in 1..@lifters.size { @lifters[i - 1].name < @lifters[i].name }
+  claim are_all_different(@lifters.map(lifter => lifter.identity()))
 
 pub Roster is Json
 
 // Returns none if there are too few or too many lifters, or if two have the same name.
 pub fn Roster.from(lifters: [Lifter]) -> Roster? {
   claim if result is some(roster) { is_permutation(roster.lifters, lifters) }
+  claim (result is not none)
+    == (1 <= lifters.size <= max_lifters and lifters.all_distinct(lifter => lifter.identity()))
 
   sorted = lifters.sorted_by(lifter => lifter.name)
   if not (1 <= sorted.size <= max_lifters) { return none }
-  for i in 1..sorted.size {
-    if sorted[i - 1].name >= sorted[i].name { return none }
-  }
-
+  if not are_all_different(sorted.map(lifter => lifter.identity())) { return none }
   Roster { lifters: sorted }
 }
 

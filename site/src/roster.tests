@@ -12,6 +12,7 @@ test "a roster has 1 to 40 lifters" {
 }
 
 expect Roster.from([lifter("Al"), lifter("Bo"), lifter("Al", coach: "Kim")]) is none
+expect Roster.from([lifter("Al"), lifter("Bo"), lifter("al")]) is none
 
 test "teams ignore capitals, and lifters with no coach aren't a team" {
   lifters = [lifter("Di", coach: "KIM"), lifter("Al", coach: "Kim"), lifter("Bo"), lifter("Cy")]
