@@ -8,6 +8,7 @@ import ./roster { Roster }
 import ./sample
 import ./search
 import ./timetable { Timetable }
+import ./wording { listed }
 
 live saved = storage.slot(
   "warm-up-room",
@@ -70,7 +71,11 @@ pub fn redo() {
 pub fn load(roster: Roster) {
   // Sending the list back as it was shouldn't undo the moves that were made by hand.
   if roster == @plan.roster { return }
+  lost = @plan.pins_lost_to(roster).map(lifter => @plan.lifter(lifter).name)
   change_to(search.rematch(@plan.with_roster(roster)))
+  if not lost.is_empty() {
+    toasts.show("Pinned, but not on the new list: {listed(lost)}.", kind: :warning)
+  }
 }
 
 pub fn rematch() {

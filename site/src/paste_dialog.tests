@@ -79,7 +79,18 @@ test "pins hold through a new list, however the names are capitalized" {
   tab.click("Coaches first")
   (ana, bea) = each(("Ana", "Bea"), ("ana", "BEA"))
   paste_list(tab, five_lifters.replace("Ana", ana).replace("Bea", bea) + "\nAbi, Lee, 60, 80")
+  expect tab.count(css(".toast")) == 0
   tab.reload()
   expect tab.count(css(".lifter")) == 6
   expect pinned_on(tab, 1) == [bea] and pinned_on(tab, 2) == [ana]
+}
+
+test "the page says whose pins a new list has lost, and undo brings them back" {
+  tab = open_five()
+  for name in ["Ana", "Cleo", "Eve"] { tab.click("Pin {name}") }
+  paste_list(tab, "Anna, Kim, 70, 90\nBea, Kim, 74, 100\nCleo, Lee, 78, 95")
+  expect tab.is_visible("Pinned, but not on the new list: Ana and Eve.")
+  expect pinned_on(tab, 1) == [] and pinned_on(tab, 2) == ["Cleo"]
+  tab.click("Undo")
+  expect pinned_on(tab, 2) == ["Ana", "Cleo", "Eve"]
 }

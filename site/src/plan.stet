@@ -152,3 +152,17 @@ pub fn Plan.with_roster(self, roster: Roster) -> Plan {
 
   Plan { roster, room: @room, places }
 }
+
+// The pinned lifters whom a new list leaves out, or spells so differently that they're lost.
+pub fn Plan.pins_lost_to(self, roster: Roster) -> List<Int> {
+  claim every was in 0..@places.size {
+    result.has(was)
+      == (@places[was].is_pinned
+        and not any now in roster.lifters { are_same_person(@roster.lifters[was], now) })
+  }
+
+  identities = roster.lifters.map(lifter => lifter.identity())
+  List
+    .filled_by(@size(), lifter => Int(lifter))
+    .filter(lifter => @places[lifter].is_pinned and not identities.has(@lifter(lifter).identity()))
+}
