@@ -23,7 +23,16 @@ pub fn weights(half: Half, opener: Opener, bar: Bar) -> List<Int> {
   // Nobody is asked to lift more than their opener, unless the empty bar is already heavier.
   claim every kilos in result { bar.kilos <= kilos <= max(opener, bar.kilos) }
 
-  percents(half).map(percent => max(share_of(opener, percent), bar.kilos))
+  // No step is left out, and none is lighter than the one before.
+  claim result.size == if half == :snatch { 7 } else { 5 }
+  claim every i in 1..result.size { result[i - 1] <= result[i] }
+
+  // With a very light opener, rounding up to 5 kg could pass the first exact weight.
+  first_exact = percents(half).first_where(percent => percent >= exact_from_percent) else 100
+  percents(half).map(percent => {
+    ceiling = share_of(opener, max(percent, first_exact))
+    max(min(share_of(opener, percent), ceiling), bar.kilos)
+  })
 }
 
 fn share_of(opener: Opener, percent: Int) -> Int {
