@@ -12,14 +12,14 @@ pub spec fn never_overlap(lifts: [Lift]) -> Bool {
   }
 }
 
-spec fn leave_time_to_load(lifts: [Lift], bar: Bar) -> Bool {
+pub spec fn leave_time_to_load(lifts: [Lift], bar: Bar) -> Bool {
   every i in 1..lifts.size {
     lifts[i].start - lifts[i - 1].start
       >= lift_seconds + bar.plates_moved(lifts[i - 1].kilos, lifts[i].kilos) * plate_seconds
   }
 }
 
-spec fn are_rested(lifts: [Lift]) -> Bool {
+pub spec fn are_rested(lifts: [Lift]) -> Bool {
   every later in 0..lifts.size {
     every earlier in 0..later {
       lifts[earlier].seat != lifts[later].seat
@@ -34,7 +34,7 @@ spec fn are_on_time(lifts: [Lift], warm_ups: [WarmUp]) -> Bool {
   }
 }
 
-spec fn weights_of(lifts: [Lift], seat: Int) -> [Int] {
+pub spec fn weights_of(lifts: [Lift], seat: Int) -> [Int] {
   lifts.filter(lift => lift.seat == seat).map(lift => lift.kilos)
 }
 

@@ -4,16 +4,32 @@ import ./loss { Loss, losses }
 import ./plan { Plan }
 import ./plates { Bar }
 import ./roster { Half }
-import ./sharing { Lift, never_overlap, share }
+import ./sharing { Lift, are_rested, leave_time_to_load, never_overlap, share, weights_of }
 import ./stage
-import ./warm_up { WarmUp, lift_seconds }
+import ./warm_up { WarmUp, lift_seconds, rest_seconds }
 
 pub const usual_break_seconds = 600
 
 // What the stage asks of each lifter in one half. It's the same however the platforms are shared.
 pub data Demand { bar: Bar, warm_ups: List<WarmUp>, finishes: List<Int> }
 
+// Each lifter's weights and times follow from their own opener in this half.
+spec fn is_demand_of(demand: Demand, plan: Plan, half: Half) -> Bool {
+  lifters = plan.roster.lifters
+  turns = stage.turns(lifters.map(lifter => Int(lifter.opener(half))), plan.room.pace)
+  demand.bar == plan.room.bar
+    and demand.warm_ups.size == lifters.size
+    and demand.finishes.size == lifters.size
+    and every i in 0..lifters.size {
+      demand.warm_ups[i].weights == warm_up.weights(half, lifters[i].opener(half), plan.room.bar)
+        and demand.warm_ups[i].call == turns[i].called
+        and demand.finishes[i] == turns[i].finished
+    }
+}
+
 pub fn Demand.new(plan: Plan, half: Half) -> Demand {
+  claim is_demand_of(result, plan, half)
+
   openers = plan.roster.lifters.map(lifter => Int(lifter.opener(half)))
   turns = stage.turns(openers, plan.room.pace)
   bar = plan.room.bar
@@ -30,8 +46,23 @@ pub fn Demand.end(self) -> Int { @finishes.max() else 0 }
 // One platform's lifts in one half, and what each seat loses by them.
 pub data Run { lifts: List<Lift>, losses: List<Loss> }
 
+// The lifts are all of the members' warm-ups and nothing else. Each member takes their own in
+// order, and has a full rest before the next one and before their own call.
+spec fn warm_everyone_up(lifts: [Lift], members: [Int], demand: Demand) -> Bool {
+  are_rested(lifts)
+    and leave_time_to_load(lifts, demand.bar)
+    and (every seat in 0..members.size {
+      weights_of(lifts, seat) == demand.warm_ups[members[seat]].weights
+    })
+    and every lift in lifts {
+      0 <= lift.seat < members.size
+        and lift.start + rest_seconds <= demand.warm_ups[members[lift.seat]].call
+    }
+}
+
 pub fn Demand.run(self, members: [Int]) -> Run {
   claim never_overlap(result.lifts)
+  claim warm_everyone_up(result.lifts, members, self)
 
   warm_ups = members.map(lifter => @warm_ups[lifter])
   lifts = share(warm_ups, @bar)
@@ -52,30 +83,40 @@ pub fn Platform.run(self, half: Half) -> read Run {
 pub fn Platform.loss(self, seat: Int) -> Loss { @snatch.losses[seat].plus(@jerk.losses[seat]) }
 
 // `jerk_start` is the time on the snatch's clock at which the clean and jerk's reads zero.
-pub data Timetable {
-  plan: Plan,
-  snatch: Demand,
-  jerk: Demand,
-  platforms: List<Platform>,
-  jerk_start: Int,
+// Other files can't make or change a timetable, so its claims hold of any that the page shows.
+pub type Timetable {
+  pub readonly plan: Plan,
+  pub readonly snatch: Demand,
+  pub readonly jerk: Demand,
+  pub readonly platforms: List<Platform>,
+  pub readonly jerk_start: Int,
 }
-
-pub fn Timetable.new(plan: Plan) -> Timetable {
   // Every lifter is on their own platform once, and on no other.
-  claim result.platforms.size == plan.room.platforms
-  claim every number in 0..result.platforms.size {
-    every lifter in 0..plan.places.size {
-      result.platforms[number].members.count_of(lifter)
-        == if plan.places[lifter].platform == number { 1 } else { 0 }
+  claim @platforms.size == @plan.room.platforms
+  claim every number in 0..@platforms.size {
+    every lifter in 0..@plan.places.size {
+      @platforms[number].members.count_of(lifter)
+        == if @plan.places[lifter].platform == number { 1 } else { 0 }
     }
   }
-
+  claim every platform in @platforms {
+    every lifter in platform.members { 0 <= lifter < @plan.places.size }
+  }
+  // Every lifter gets all of their own warm-ups, in both halves.
+  claim is_demand_of(@snatch, @plan, :snatch) and is_demand_of(@jerk, @plan, :jerk)
+  claim every platform in @platforms {
+    warm_everyone_up(platform.snatch.lifts, platform.members, @snatch)
+      and warm_everyone_up(platform.jerk.lifts, platform.members, @jerk)
+  }
   // One bar never serves two lifts at once, within a half or across the break.
-  claim every platform in result.platforms {
+  claim every platform in @platforms {
     never_overlap(platform.snatch.lifts) and never_overlap(platform.jerk.lifts)
   }
+  claim every platform in @platforms { is_ready(platform, @snatch, @jerk_start) }
+  claim every finish in @snatch.finishes { finish + usual_break_seconds <= @jerk_start }
 
-  claim every platform in result.platforms { is_ready(platform, result.snatch, result.jerk_start) }
+pub fn Timetable.new(plan: Plan) -> Timetable {
+  claim result.plan == plan
 
   (snatch, jerk) = (Demand(plan, :snatch), Demand(plan, :jerk))
   platforms =
