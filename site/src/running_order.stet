@@ -1,7 +1,8 @@
 // One platform's lifts as people read them, with names and times of day.
 import ./roster { Half }
-import ./sharing { kilos_before, plates_before }
+import ./sharing { Lift, kilos_before, plates_before, weights_of }
 import ./timetable { Timetable }
+import ./warm_up { lift_seconds, plate_seconds, rest_seconds }
 
 // The lifter finds `from` kilos on the bar, and moves `plates` to make it `kilos`.
 pub data Entry {
@@ -16,10 +17,46 @@ pub data Entry {
 
 // A platform that the room doesn't have has no lifts.
 pub fn entries(times: Timetable, platform: Int, half: Half) -> List<Entry> {
+  spec plan = times.plan
+
+  // A lifter's whole warm-up is listed on their own platform, and none of it on any other.
+  claim every lifter in 0..plan.places.size {
+    kilos_for(result, lifter)
+      == if plan.places[lifter].platform == platform {
+        warm_up.weights(half, plan.roster.lifters[lifter].opener(half), plan.room.bar)
+      } else {
+        []
+      }
+  }
+
+  // Each lift has its lifter's name, and leaves them a full rest before their call.
+  claim every entry in result {
+    0 <= entry.lifter < plan.places.size and entry.name == plan.roster.lifters[entry.lifter].name
+  }
+
+  claim every entry in result {
+    if times.call(entry.lifter, half) returns call { entry.time + rest_seconds <= call }
+  }
+
+  // By the times that are shown, the bar has one lift at a time, and each lifter is rested.
+  claim every later in 0..result.size {
+    every earlier in 0..later {
+      result[later].time - result[earlier].time
+        >= if result[later].lifter == result[earlier].lifter { rest_seconds } else { lift_seconds }
+    }
+  }
+
+  // There's time to move the plates that are listed.
+  claim every i in 1..result.size {
+    result[i].from == result[i - 1].kilos
+      and result[i].time - result[i - 1].time >= lift_seconds + result[i].plates * plate_seconds
+  }
+
   if platform >= times.platforms.size { return [] }
   (lifts, bar) = (times.platforms[platform].run(half).lifts, times.plan.room.bar)
-  List.filled_by(lifts.size, i => {
-    lifter = times.platforms[platform].members[lifts[i].seat]
+  members = times.platforms[platform].members
+  listed = List.filled_by(lifts.size, i => {
+    lifter = members[lifts[i].seat]
     Entry {
       time: times.clock(half, lifts[i].start),
       lifter,
@@ -30,4 +67,53 @@ pub fn entries(times: Timetable, platform: Int, half: Half) -> List<Entry> {
       wait: lifts[i].wait,
     }
   })
+
+  prove every seat in 0..members.size {
+    kilos_for(listed, members[seat]) == weights_of(lifts, seat)
+  } by {
+    same_weights(listed, lifts, members[seat], seat)
+  }
+
+  prove every lifter in 0..plan.places.size {
+    if plan.places[lifter].platform == platform {
+      members.has(lifter)
+    } else {
+      not members.has(lifter)
+    }
+  } by {
+    count_of_positive(members, lifter)
+  }
+
+  prove every lifter in members {
+    kilos_for(listed, lifter)
+      == warm_up.weights(half, plan.roster.lifters[lifter].opener(half), plan.room.bar)
+  }
+
+  prove every entry in listed { members.has(entry.lifter) }
+  prove every lifter in 0..plan.places.size {
+    members.has(lifter) or kilos_for(listed, lifter) == []
+  }
+
+  listed
+}
+
+spec fn kilos_for(listed: [Entry], lifter: Int) -> [Int] {
+  listed.filter(entry => entry.lifter == lifter).map(entry => entry.kilos)
+}
+
+proof fn same_weights(listed: [Entry], lifts: [Lift], lifter: Int, seat: Int) {
+  require listed.size == lifts.size
+  require every i in 0..lifts.size {
+    listed[i].kilos == lifts[i].kilos and (listed[i].lifter == lifter) == (lifts[i].seat == seat)
+  }
+
+  claim kilos_for(listed, lifter) == weights_of(lifts, seat)
+
+  if lifts.size > 0 { same_weights(listed[1..], lifts[1..], lifter, seat) }
+}
+
+pub proof fn halves_never_overlap(times: Timetable, platform: Size) {
+  claim every snatch in entries(times, platform, :snatch) {
+    every jerk in entries(times, platform, :jerk) { snatch.time + lift_seconds <= jerk.time }
+  }
 }

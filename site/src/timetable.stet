@@ -100,7 +100,8 @@ pub type Timetable {
     }
   }
   claim every platform in @platforms {
-    every lifter in platform.members { 0 <= lifter < @plan.places.size }
+    platform.members.all_distinct(lifter => lifter)
+      and every lifter in platform.members { 0 <= lifter < @plan.places.size }
   }
   // Every lifter gets all of their own warm-ups, in both halves.
   claim is_demand_of(@snatch, @plan, :snatch) and is_demand_of(@jerk, @plan, :jerk)
@@ -132,6 +133,8 @@ pub fn Timetable.new(plan: Plan) -> Timetable {
 }
 
 fn members_of(plan: Plan, platform: Int) -> List<Int> {
+  claim result.all_distinct(lifter => lifter)
+  claim every lifter in result { 0 <= lifter < plan.places.size }
   claim every lifter in 0..plan.places.size {
     result.count_of(lifter) == if plan.places[lifter].platform == platform { 1 } else { 0 }
   }
