@@ -3,8 +3,8 @@ import storage
 import extra/undo as undoing
 import widgets/toasts
 import ./comparison { Comparison }
-import ./plan { Plan, Room }
-import ./roster { Roster }
+import ./plan { Plan, Room, carries_pins, changes_only, keeps_pins }
+import ./roster { Opener, Roster }
 import ./sample
 import ./search
 import ./timetable { Timetable }
@@ -40,7 +40,9 @@ fn step_to(next: Comparison) {
   show(next)
 }
 
-pub fn change_to(next: Plan) { step_to(Comparison(next, @saved.value.kept)) }
+// This is private, so a view can only change the plan by one of the functions below, whose claims
+// say what they may save.
+fn change_to(next: Plan) { step_to(Comparison(next, @saved.value.kept)) }
 
 pub fn keep() { step_to(Comparison(@plan, @plan)) }
 
@@ -69,6 +71,8 @@ pub fn redo() {
 }
 
 pub fn load(roster: Roster) {
+  claim before change_to(next) { next.roster == roster and carries_pins(@plan, next) }
+
   // Sending the list back as it was shouldn't undo the moves that were made by hand.
   if roster == @plan.roster { return }
   lost = @plan.pins_lost_to(roster).map(lifter => @plan.lifter(lifter).name)
@@ -79,6 +83,8 @@ pub fn load(roster: Roster) {
 }
 
 pub fn rematch() {
+  claim before change_to(next) { keeps_pins(@plan, next) }
+
   matched = search.rematch(@plan)
   moved = @plan.count_moved(matched.platforms())
   change_to(matched)
@@ -92,6 +98,8 @@ pub fn rematch() {
 }
 
 pub fn rematch_in(room: Room) {
+  claim before change_to(next) { next.room == room and keeps_pins(@plan, next) }
+
   changed = @plan.with_room(room) else {
     toasts.show(
       "Unpin the lifters on the platform that would go, or move them first.",
@@ -103,20 +111,44 @@ pub fn rematch_in(room: Room) {
   change_to(search.rematch(changed))
 }
 
+// The number of platforms and whom to favor only change with a rematch.
+pub fn retime(timing: Room) {
+  claim before change_to(next) { next.roster == @plan.roster and next.places == @plan.places }
+
+  room = Room { ..timing, platforms: @plan.room.platforms, priority: @plan.room.priority }
+  change_to(@plan.with_room(room) else panic("the room has the same platforms"))
+}
+
 pub fn toggle_pin(lifter: Int) {
+  claim before change_to(changed) { changes_only(@plan, changed, lifter) }
+
   var next = copy @plan
   next.toggle_pin(lifter)
   change_to(next)
 }
 
 pub fn move(lifter: Int, platform: Int) {
+  claim before change_to(changed) { changes_only(@plan, changed, lifter) }
+
   var next = copy @plan
   next.move(lifter, platform)
   change_to(next)
 }
 
+pub fn revise(lifter: Int, snatch: Opener, jerk: Opener, platform: Int) {
+  claim before change_to(next) { changes_only(@plan, next, lifter) }
+
+  change_to(@plan.revised(lifter, snatch, jerk, platform))
+}
+
 // A swap takes two picks, on different platforms. Picking the same lifter again calls it off.
 pub fn pick_for_swap(lifter: Int) {
+  claim before change_to(changed) {
+    changed.roster == @plan.roster and every i in 0..@plan.places.size {
+      i == lifter or @swapping == i or changed.places[i] == @plan.places[i]
+    }
+  }
+
   if swapped_with(lifter) is some(next) { return change_to(next) }
   @swapping = if @swapping == lifter { none } else { some(lifter) }
 }

@@ -9,10 +9,8 @@ import ./story { loss_sentence }
 import ./timetable { Timetable }
 import ./wording { time_of_day }
 
-fn revised(take draft: Plan, lifter: Int, snatch: Opener?, jerk: Opener?, platform: Int) -> Plan? {
-  draft.set_openers(lifter, try snatch, try jerk)
-  draft.move(lifter, platform)
-  draft
+fn revised(plan: Plan, lifter: Int, snatch: Opener?, jerk: Opener?, platform: Int) -> Plan? {
+  plan.revised(lifter, try snatch, try jerk, platform)
 }
 
 pub view LifterDialog(lifter: Int) {
@@ -24,7 +22,7 @@ pub view LifterDialog(lifter: Int) {
   live who = desk.plan.lifter(lifter)
 
   fn save() {
-    desk.change_to(@draft else return)
+    desk.revise(lifter, @snatch else return, @jerk else return, @platform)
     desk.close_lifter()
   }
 

@@ -34,6 +34,22 @@ test "a lifter can be moved from their dialog" {
   expect lineup(tab, 1) == ["Bea", "Dina", "Eve"]
 }
 
+test "a pinned lifter's dialog changes only them, though a rematch would move others" {
+  tab = open_five()
+  tab.click("Pin Eve")
+  tab.click("Eve")
+  tab.type("Snatch opener", "60")
+  tab.type("Clean and jerk opener", "99")
+  tab.type(css("dialog select"), "Platform 1")
+  tab.click("Save")
+  expect lineup(tab, 1) == ["Eve", "Bea", "Dina"] and lineup(tab, 2) == ["Ana", "Cleo"]
+  expect tab.texts(css("#platform-1 .lifter small"))
+    == ["60 / 99 kg · Lee", "74 / 100 kg · Kim", "85 / 104 kg · Kim"]
+  expect tab.attribute("Pin Eve", "aria-pressed") == "true"
+  tab.click("Rematch")
+  expect tab.has_text(css(".toast"), "Rematching moved") and lineup(tab, 1).has("Eve")
+}
+
 test "a bad opener can't be saved, and a form that's left is forgotten" {
   tab = open_five()
   tab.click("Eve")

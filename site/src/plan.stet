@@ -60,22 +60,40 @@ pub fn Plan.count_moved(self, platforms: [Int]) -> Int {
   count
 }
 
+// The room is as it was, and so are everyone else's platform, pin, name, coach and openers.
+pub spec fn changes_only(before: Plan, after: Plan, lifter: Int) -> Bool {
+  after.room == before.room
+    and after.places.size == before.places.size
+    and every i in 0..before.places.size {
+      if i != lifter {
+        after.places[i] == before.places[i] and after.roster.lifters[i] == before.roster.lifters[i]
+      }
+    }
+}
+
 pub fn Plan.toggle_pin(edit self, lifter: Int) {
+  require 0 <= lifter < @places.size
+  claim changes_only(old self, self, lifter) and @roster == old @roster
+  claim @places[lifter].platform == old @places[lifter].platform
+  claim @places[lifter].is_pinned != old @places[lifter].is_pinned
+
   @places[lifter].is_pinned = not @places[lifter].is_pinned
 }
 
 // A pin only holds against rematching. If the organizer moves a lifter, the pin goes with them.
 pub fn Plan.move(edit self, lifter: Int, platform: Int) {
-  require 0 <= platform < @room.platforms
+  require 0 <= lifter < @places.size, 0 <= platform < @room.platforms
+  claim changes_only(old self, self, lifter) and @roster == old @roster
+  claim @places[lifter] == Place { ..old @places[lifter], platform }
 
   @places[lifter].platform = platform
 }
 
 pub fn Plan.swap(edit self, a: Int, b: Int) {
   require 0 <= a < @places.size, 0 <= b < @places.size
-  claim @places.size == old @places.size
-  claim @places[a].platform == old @places[b].platform
-  claim @places[b].platform == old @places[a].platform
+  claim @places.size == old @places.size and @roster == old @roster and @room == old @room
+  claim @places[a] == Place { ..old @places[a], platform: old @places[b].platform }
+  claim @places[b] == Place { ..old @places[b], platform: old @places[a].platform }
   claim every i in 0..@places.size { i == a or i == b or @places[i] == old @places[i] }
 
   (first, second) = (@places[a].platform, @places[b].platform)
@@ -84,7 +102,24 @@ pub fn Plan.swap(edit self, a: Int, b: Int) {
 }
 
 pub fn Plan.set_openers(edit self, lifter: Int, snatch: Opener, jerk: Opener) {
+  require 0 <= lifter < @places.size
+  claim changes_only(old self, self, lifter) and @places == old @places
+  claim @roster.lifters[lifter] == Lifter { ..old @roster.lifters[lifter], snatch, jerk }
+
   @roster.set_openers(lifter, snatch, jerk)
+}
+
+// All that a lifter's dialog can change.
+pub fn Plan.revised(self, lifter: Int, snatch: Opener, jerk: Opener, platform: Int) -> Plan {
+  require 0 <= lifter < @places.size, 0 <= platform < @room.platforms
+  claim changes_only(self, result, lifter)
+  claim result.places[lifter] == Place { ..@places[lifter], platform }
+  claim result.roster.lifters[lifter] == Lifter { ..@roster.lifters[lifter], snatch, jerk }
+
+  var draft = self
+  draft.set_openers(lifter, snatch, jerk)
+  draft.move(lifter, platform)
+  draft
 }
 
 pub spec fn keeps_pins(before: Plan, after: Plan) -> Bool {
@@ -120,9 +155,28 @@ pub fn Plan.with_room(self, room: Room) -> Plan? {
     == any place in @places { place.is_pinned and place.platform >= room.platforms }
   claim if result is some(changed) { keeps_pins(self, changed) and changed.room == room }
 
+  // Only a lifter whose platform has gone is moved.
+  claim if result is some(changed) {
+    every i in 0..@places.size {
+      if @places[i].platform < room.platforms { changed.places[i] == @places[i] }
+    }
+  }
+
   if @places.any(it => it.is_pinned and it.platform >= room.platforms) { return none }
   places = @places.map(it => Place { ..it, platform: min(it.platform, room.platforms - 1) })
   Plan { roster: @roster, room, places }
+}
+
+// Whoever was pinned, and is still listed, is pinned to the same platform.
+pub spec fn carries_pins(before: Plan, after: Plan) -> Bool {
+  every was in 0..before.places.size {
+    every now in 0..after.places.size {
+      if before.places[was].is_pinned
+          and are_same_person(before.roster.lifters[was], after.roster.lifters[now]) {
+        after.places[now] == before.places[was]
+      }
+    }
+  }
 }
 
 // Lifters who are on the new list too keep their places and their pins.

@@ -16,8 +16,7 @@ pub view TimingDialog(on.close) {
   live draft = retimed(desk.plan.room, @first_call, @pace, @bar)
 
   fn save() {
-    room = @draft else return
-    desk.change_to(desk.plan.with_room(room) else panic("the room has the same platforms"))
+    desk.retime(@draft else return)
     on.close()
   }
 
