@@ -2,6 +2,7 @@
 import storage
 import extra/undo as undoing
 import widgets/toasts
+import ./coaching { splits_only_for_pins }
 import ./comparison { Comparison }
 import ./plan { Plan, Room, carries_pins, changes_only, keeps_pins }
 import ./roster { Opener, Roster }
@@ -72,6 +73,7 @@ pub fn redo() {
 
 pub fn load(roster: Roster) {
   claim before change_to(next) { next.roster == roster and carries_pins(@plan, next) }
+  claim before change_to(next) { next.room.priority != :coaches or splits_only_for_pins(next) }
 
   // Sending the list back as it was shouldn't undo the moves that were made by hand.
   if roster == @plan.roster { return }
@@ -84,6 +86,7 @@ pub fn load(roster: Roster) {
 
 pub fn rematch() {
   claim before change_to(next) { keeps_pins(@plan, next) }
+  claim before change_to(next) { next.room.priority != :coaches or splits_only_for_pins(next) }
 
   matched = search.rematch(@plan)
   moved = @plan.count_moved(matched.platforms())
@@ -99,6 +102,7 @@ pub fn rematch() {
 
 pub fn rematch_in(room: Room) {
   claim before change_to(next) { next.room == room and keeps_pins(@plan, next) }
+  claim before change_to(next) { next.room.priority != :coaches or splits_only_for_pins(next) }
 
   changed = @plan.with_room(room) else {
     toasts.show(

@@ -1,6 +1,7 @@
 // Scores the many arrangements that a search tries, as `score_of` would but much faster.
+import ./coaching { gathered }
 import ./plan { Plan, Priority }
-import ./score { Score }
+import ./score { Score, count_splits }
 import ./timetable { Demand, Platform }
 
 // A group of lifters has a bit set for each of them.
@@ -20,6 +21,7 @@ pub type Judge {
   snatch: Demand,
   jerk: Demand,
   teams: List<List<Int>>,
+  splits_for_pins: Int,
   priority: Priority,
   verdicts: Map<Int, Verdict> = Map(),
   // How many warm-ups have been fitted so far, which is where a search's time goes.
@@ -32,6 +34,7 @@ pub fn Judge.new(plan: Plan) -> Judge {
     snatch: Demand(plan, :snatch),
     jerk: Demand(plan, :jerk),
     teams: plan.roster.teams().map(team => team.members),
+    splits_for_pins: count_splits(gathered(plan)),
     priority: plan.room.priority,
   }
 }
@@ -46,7 +49,8 @@ pub fn Judge.score(edit self, groups: [Int]) -> Score {
     crowding += verdict.crowding
   }
 
-  Score(worst, coaches - @teams.size, squares, crowding, @priority)
+  splits = coaches - @teams.size
+  Score(worst, splits, splits > @splits_for_pins, squares, crowding, @priority)
 }
 
 fn Judge.work_out(edit self, group: Int) -> Verdict {

@@ -83,15 +83,20 @@ pub fn Roster.set_openers(edit self, lifter: Int, snatch: Opener, jerk: Opener) 
   @lifters[lifter].jerk = jerk
 }
 
+// Lifters are in one team if their coaches' names differ only in capitals.
+pub fn Lifter.team(self) -> Text? {
+  if @coach.is_empty() { return none }
+  unicode.name_key(@coach)
+}
+
 pub data Team { coach: Text, members: List<Int> }
 
-// Groups the lifters by coach, however the coach's name was capitalized.
 pub fn Roster.teams(self) -> List<Team> {
   var teams = Map<Text, Team>()
   for index, lifter in @lifters {
-    if lifter.coach.is_empty() { continue }
+    team = lifter.team() else continue
     first = Team { coach: lifter.coach, members: [] }
-    teams.get_or_insert(unicode.name_key(lifter.coach), first).members.push(index)
+    teams.get_or_insert(team, first).members.push(index)
   }
 
   teams.values()

@@ -1,10 +1,13 @@
 // Which of two ways to share the room is better.
+import ./coaching { gathered, splits_only_for_pins }
 import ./plan { Plan, Priority }
 import ./roster { Team }
 import ./timetable { Timetable }
 
 // Lower is better, and an earlier field counts before a later one.
 pub data Score {
+  // Coaches come first, and yet one is split further than the pins require.
+  fails_coaches: Bool,
   // The worst-off lifter's loss, plus the price of the splits.
   hardship: Int,
   // Each platform that a coach has to cover beyond their first.
@@ -20,19 +23,39 @@ pub Score is Ordered
 pub fn Score.new(
   worst: Int,
   splits: Int,
+  has_needless_split: Bool,
   squares: Int,
   crowding: Int,
   priority: Priority,
 ) -> Score {
-  Score { hardship: worst + splits * priority.seconds, splits, squares, crowding }
+  Score {
+    fails_coaches: priority == :coaches and has_needless_split,
+    hardship: worst + splits * priority.seconds,
+    splits,
+    squares,
+    crowding,
+  }
 }
 
 pub fn score_of(plan: Plan) -> Score {
+  claim result.fails_coaches == (plan.room.priority == :coaches and not splits_only_for_pins(plan))
+
   times = Timetable(plan)
   seconds = List.filled_by(plan.size(), lifter => times.loss(lifter).seconds())
-  splits = plan.roster.teams().sum(team => platforms_of(team, plan).size - 1)
+  has_needless_split = gathered(plan) != plan
   crowding = times.platforms.sum(platform => Int(platform.members.size).pow(2))
-  Score(seconds.max() else 0, splits, seconds.sum(it => it * it), crowding, plan.room.priority)
+  Score(
+    seconds.max() else 0,
+    count_splits(plan),
+    has_needless_split,
+    seconds.sum(it => it * it),
+    crowding,
+    plan.room.priority,
+  )
+}
+
+pub fn count_splits(plan: Plan) -> Int {
+  plan.roster.teams().sum(team => platforms_of(team, plan).size - 1)
 }
 
 pub fn platforms_of(team: Team, plan: Plan) -> List<Int> {

@@ -1,6 +1,7 @@
 // Shares out the platforms. The search improves an arrangement until no move or swap helps, shakes
 // it up and improves it again. Its seed is fixed, so the same plan always gets the same answer.
 import random
+import ./coaching { gathered, splits_only_for_pins }
 import ./judge { Judge, bit, groups_of }
 import ./plan { Plan, keeps_pins }
 import ./score { Score, score_of }
@@ -12,12 +13,15 @@ const lifters_shaken = 4
 // A large session stops here, so that the page doesn't freeze.
 const max_effort = 40_000
 
-// The search only proposes. The pins are kept here, and so is a plan that the search can't beat.
+// The search only proposes. The pins and the promise to coaches are kept here, and so is a plan
+// that the search can't beat.
 pub fn rematch(plan: Plan) -> Plan {
   claim keeps_pins(plan, result) and result.room == plan.room
   claim result == plan or score_of(result) < score_of(plan)
+  claim if plan.room.priority == :coaches { splits_only_for_pins(result) }
 
-  proposed = plan.with_platforms(renumbered(propose(plan), plan))
+  found = plan.with_platforms(renumbered(propose(plan), plan))
+  proposed = if plan.room.priority == :coaches { gathered(found) } else { found }
   if score_of(proposed) < score_of(plan) { proposed } else { plan }
 }
 

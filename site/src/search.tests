@@ -1,4 +1,4 @@
-import ./helpers { five_lifters, plan_of, random_plan }
+import ./helpers { five_lifters, plan_of, random_plan, roster_of }
 import ./plan { Priority, Room }
 import ./sample
 
@@ -29,6 +29,41 @@ test "the quick score is the real one" (seed: u16) {
   given = random_plan(seed, 7, 3, :balanced).with_platforms(platforms)
   var judge = Judge(given)
   expect judge.score(groups_of(platforms, 3)) == score_of(given)
+}
+
+// Anyone may be anywhere, and about a third are pinned there.
+fn scattered(seed: Int, priority: Priority) -> Plan {
+  var generator = random.new(seed)
+  var given =
+    random_plan(seed, 7, 3, priority).with_platforms(List.filled_by(7, _ => generator.below(3)))
+  for lifter in 0..7 {
+    if generator.below(3) == 0 { given.toggle_pin(lifter) }
+  }
+
+  given
+}
+
+test "the quick score is the real one with pins too" (seed: u16, priority: Priority) {
+  given = scattered(seed, priority)
+  var judge = Judge(given)
+  for tried in [given, gathered(given)] {
+    expect judge.score(groups_of(tried.platforms(), 3)) == score_of(tried)
+  }
+}
+
+// Gathering pays no heed to losses, so it shouldn't be what finds the plan.
+test "with coaches first, the search leaves nobody to be gathered" (seed: u16) {
+  given = scattered(seed, :coaches)
+  proposed = given.with_platforms(renumbered(propose(given), given))
+  expect gathered(proposed) == proposed
+}
+
+test "a score is the worst loss, plus the price of each split" {
+  (priority, hardship) =
+    each((Priority.lifters, 118), (Priority.balanced, 148), (Priority.coaches, 86_518))
+  given = Plan(roster_of(five_lifters), Room { platforms: 2, priority })
+  score = score_of(given.with_platforms([1, 0, 1, 0, 1]))
+  expect (score.hardship, score.splits, score.crowding) == (hardship, 1, 2 * 2 + 3 * 3)
 }
 
 test "in a small session it finds the best arrangement that there is" {
