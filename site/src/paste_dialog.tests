@@ -30,6 +30,23 @@ test "a list with a mistake can't be used, and canceling changes nothing" {
   expect tab.screen() == before
 }
 
+test "a spreadsheet's unclear heading is pointed out, and can be put right" {
+  tab = open_tab("/")
+  text = """
+    Last Name, First Name, Coach phone, Coach, Snatch, C&J PB, Snatch opener, C&J opener
+    Chen, Ruby, 555-0100, Kim, 80, 105, 70, 90
+    Chen, Amy, 555-0101, Lee, 85, 110, 74, 100
+    """
+  tab.click("Paste your lifters")
+  tab.type(css("textarea"), text)
+  expect tab.has_text(css("#reading"), "“Snatch” and “Snatch opener” could each be")
+  expect tab.is_disabled("Share out the platforms")
+  tab.type(css("textarea"), text.replace("Snatch,", "Other,"))
+  tab.click("Share out the platforms")
+  tab.click("Edit the lifters")
+  expect tab.value(css("textarea")) == "Amy Chen, Lee, 74, 100\nRuby Chen, Kim, 70, 90"
+}
+
 test "the order of the names changes nothing on the page, even where openers tie" {
   set_time_limit(120s)
   lines = List.filled_by(7, i => "Lifter {i}, Coach {i % 3}, {80 + i % 2}, 100")

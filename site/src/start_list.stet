@@ -1,14 +1,12 @@
 // Reads and writes the text that an organizer pastes.
 import csv
 import unicode
+import ./headings { Columns, are_headings, columns_of }
 import ./roster { Half, Lifter, Opener, Roster, heaviest_opener, lightest_opener, max_lifters }
 
 pub type Reading = read(Roster) | refused(problems: List<Text>)
 
 data BadLine { reason: Text }
-
-// Which cell holds what, and how many cells a line may have.
-data Columns { name: Int = 0, coach: Int? = 1, snatch: Int = 2, jerk: Int = 3, count: Int = 4 }
 
 const without_coach = Columns { coach: none, snatch: 1, jerk: 2, count: 3 }
 const as_typed = csv.Leniency { quotes: :allow_bare, trim_around_quotes: true }
@@ -17,23 +15,30 @@ const as_typed = csv.Leniency { quotes: :allow_bare, trim_around_quotes: true }
 // platform.
 pub fn parse(text: Str) -> Reading {
   rows = text.lines().map(line => cells_of(line))
-  headings = rows.filter_map(cells => as_headings(cells))
-  var lifters = List<Lifter>(), problems = List<Text>(), names = Set<Text>()
+  var layouts = List<Columns>(), problems = List<Text>()
   for index, cells in rows {
-    if cells.is_empty() or as_headings(cells) is not none { continue }
-    lifter = as_lifter(cells, headings.first()) catch bad {
+    if not is_heading_row(cells) { continue }
+    layouts.push(columns_of(cells) catch unclear {
+      return :refused(["Line {index + 1}: {unclear.reason}"])
+    })
+  }
+
+  var lifters = List<Lifter>(), names = Set<Text>()
+  for index, cells in rows {
+    if cells.is_empty() or is_heading_row(cells) { continue }
+    lifter = as_lifter(cells, layouts.first()) catch bad {
       problems.push("Line {index + 1}: {bad.reason}")
       continue
     }
 
-    if not names.add(unicode.name_key(lifter.name)) {
+    if not names.add(lifter.identity()) {
       problems.push("Line {index + 1}: {lifter.name} is listed twice.")
     }
 
     lifters.push(lifter)
   }
 
-  if headings.any(it => it != headings[0]) { problems.push("Two rows of headings disagree.") }
+  if layouts.any(it => it != layouts[0]) { problems.push("Two rows of headings disagree.") }
   if not problems.is_empty() { return :refused(problems) }
   roster = Roster.from(lifters)
     else return :refused(["A session has 1 to {max_lifters} lifters, and this has {lifters.size}."])
@@ -70,39 +75,19 @@ fn cells_of(line: Str) -> List<Text> {
   cells
 }
 
-fn as_headings(cells: [Text]) -> Columns? {
-  if cells.any(cell => kilos_in(cell) is not none) { return none }
-  words = cells.map(cell => cell.lower_ascii())
-  Columns {
-    name: try name_column(words),
-    coach: words.find_where(word => word.contains("coach")),
-    snatch: try words.find_where(word => word.contains("snatch")),
-    jerk: try words.find_where(
-      word => word.contains("jerk") or word.contains("c&j") or word == "cj"
-    ),
-    count: cells.size,
-  }
+fn is_heading_row(cells: [Text]) -> Bool {
+  cells.all(cell => kilos_in(cell) is none) and are_headings(cells)
 }
 
-// A spreadsheet may also have a "Club name" or an "Athlete ID", so a plain heading is tried first.
-fn name_column(words: [Text]) -> Int? {
-  words.find_where(
-    word => word is "name" | "lifter" | "athlete" | "lifter name" | "athlete name" | "full name"
-  )
-    else words.find_where(
-      word => not word.contains("coach")
-        and ["name", "lifter", "athlete"].any(it => word.contains(it))
-    )
-}
-
-fn as_lifter(cells: [Text], headings: Columns?) -> Lifter {
+fn as_lifter(cells: [Text], layout: Columns?) -> Lifter {
   has_no_coach = cells.size == 3 and kilos_in(cells[1]) is not none
-  columns = headings else if has_no_coach { without_coach } else { Columns {} }
-  if cells.size > columns.count or cells.size <= max(columns.name, columns.snatch) {
+  columns = layout else if has_no_coach { without_coach } else { Columns {} }
+  if cells.size > columns.count or cells.size <= columns.snatch {
     fail BadLine { reason: "it should have a name, a coach and two openers." }
   }
 
-  name = cells[columns.name]
+  parts = columns.name.map(column => Text(cells.get(column) else ""))
+  name = parts.filter(part => part != "").join(" ")
   if name.is_empty() { fail BadLine { reason: "the lifter has no name." } }
   coach = if columns.coach is some(column) { cells.get(column) else "" } else { "" }
 

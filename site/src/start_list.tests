@@ -23,6 +23,87 @@ test "a line can be typed, or come from a spreadsheet" {
   expect lifters_in(text) == [ana]
 }
 
+// Each column is a heading and its cell.
+fn sheet(columns: [(Str, Str)]) -> Text {
+  columns.map(it => it.0).join("\t") + "\n" + columns.map(it => it.1).join("\t")
+}
+
+test "a heading that only resembles the right one isn't taken for it" {
+  text = each(
+    "Name, Coach, Snatch PB, C&J PB, Snatch opener, C&J opener\nAna, Kim, 75, 95, 70, 90",
+    "Name, Coach phone, Coach, Snatch, C&J\nAna, 555-0100, Kim, 70, 90",
+    "Lifter #, Nickname, Name, Second coach, Coach, Snatch, C&J\n4, Tiny, Ana, Lee, Kim, 70, 90",
+    "Name, Coach, Snatch2, Snatch1, C & J 2nd, C & J 1st\nAna, Kim, 73, 70, 93, 90",
+    "Name, Coach, Snatch goal, Snatch (kg), CJ goal, Opening CJ\nAna, Kim, 80, 70, 99, 90",
+    "Competitor name, Club coach, Planned snatch, Planned jerk\nAna, Kim, 70, 90",
+  )
+  expect lifters_in(text) == [ana]
+}
+
+test "a first and a last name are joined" {
+  halves =
+    each("Last Name, First Name", "Surname, Forename", "family_name, GivenName", "Last, First")
+  text = "{halves}, Snatch, C&J\nChen, Ruby, 70, 90\nChen, Amy, 71, 91\n, Cher, 72, 92"
+  expect lifters_in(text).map(it => it.name) == ["Amy Chen", "Cher", "Ruby Chen"]
+}
+
+test "headings that leave a column open are refused" {
+  (row, rivals) = each(
+    (
+      "Name, Snatch, Snatch opener, CJ",
+      "“Snatch” and “Snatch opener” could each be the snatch opener",
+    ),
+    (
+      "Name, Snatch, CJ goal, CJ entry",
+      "“CJ goal” and “CJ entry” could each be the clean and jerk opener",
+    ),
+    ("Name, Coach, Coach, Snatch, CJ", "“Coach” and “Coach” could each be the coach"),
+    ("Name, Surname, Snatch, CJ", "“Name” and “Surname” could each be the lifter’s name"),
+  )
+  expect parse("{row}\nAna, Kim, 70, 90")
+    == :refused(["Line 1: {rivals}. Rename the ones that aren’t to “Other”."])
+}
+
+test "a column of something else isn't used, even for lack of a better one" {
+  expect parse("Name, Snatch PB, C&J PB\nAna, 75, 95")
+    == :refused(["Line 1: no heading gives the snatch opener."])
+  expect parse("Club name, Snatch, C&J\nNorth, 70, 90")
+    == :refused(["Line 1: no heading gives the lifter’s name."])
+  expect parse("Name, Snatch / C&J\nAna, 160")
+    == :refused(["Line 1: the name, the coach and each opener need columns of their own."])
+  expect lifters_in("Name, Coach e-mail, Snatch, C&J\nAna, kim@club, 70, 90")
+    == [Lifter { ..ana, coach: "" }]
+}
+
+test "neither the order of the columns nor any others among them change what's read" (seed: u32) {
+  others: List<(Str, Str)> = [
+    ("Snatch PB", "75"),
+    ("Best clean and jerk", "95"),
+    ("Snatch 2", "73"),
+    ("C&J 3", "96"),
+    ("Coach phone", "555-0100"),
+    ("Assistant coach", "Lee"),
+    ("Club name", "North"),
+    ("Athlete ID", "12"),
+    ("Category name", "Open"),
+    ("Other", ""),
+  ]
+  var generator = random.new(seed)
+  var columns: List<(Str, Str)> = [("Coach", "Kim"), ("Snatch", "70"), ("C&J opener", "90")]
+  if seed % 2 == 0 {
+    columns.push(("Athlete", "Ana Costa"))
+  } else {
+    columns.extend([("First name", "Ana"), ("Last name", "Costa")])
+  }
+
+  for other in others {
+    if generator.below(2) == 0 { columns.push(other) }
+  }
+
+  generator.shuffle(edit columns)
+  expect lifters_in(sheet(columns)) == [Lifter { ..ana, name: "Ana Costa" }]
+}
+
 test "the coach may be left out" {
   expect lifters_in(each("Ana, 70, 90", "Ana,,70,90")) == [Lifter { ..ana, coach: "" }]
 }

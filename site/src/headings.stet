@@ -1,0 +1,148 @@
+// Works out from a spreadsheet's headings which column holds what. A column's position never
+// settles that, so headings that leave it open are refused.
+import unicode
+import ./wording { listed }
+
+// Which cell holds what, and how many cells a line may have. A name may be in two cells.
+pub data Columns {
+  name: List<Int> = [0],
+  coach: Int? = 1,
+  snatch: Int = 2,
+  jerk: Int = 3,
+  count: Int = 4,
+}
+
+pub data Unclear { reason: Text }
+
+table Field | label: Str {
+  name      | "the lifter’s name"
+  coach     | "the coach"
+  snatch    | "the snatch opener"
+  jerk      | "the clean and jerk opener"
+}
+
+data Heading { column: Int, typed: Text, words: List<Text> }
+
+fn Heading.new(column: Int, typed: Str) -> Heading {
+  spelled = typed.lower_ascii().replace(" & ", "&").replace("c&j", "cj").replace("#", " no ")
+
+  // "FirstName" and "Snatch1" are two words each.
+  spaced = spelled.replace("name", " name").replace("1", " 1")
+  parts =
+    unicode.split_where(spaced, letter => not (unicode.is_letter(letter) or letter.is_digit()))
+  Heading { column, typed, words: parts.filter(part => part != "").map(part => Text(part)) }
+}
+
+fn Heading.mentions(self, field: Field) -> Bool {
+  match field {
+    :name => not @contains("coach")
+      and (["name", "lifter", "athlete"].any(it => @contains(it)) or @words is ["first" | "last"])
+    :coach => @contains("coach")
+    :snatch => @contains("snatch")
+    :jerk => @contains("jerk") or @words.has("cj")
+  }
+}
+
+fn Heading.contains(self, part: Str) -> Bool { @words.any(word => word.contains(part)) }
+
+// A plain word leaves no doubt, and a foreign one shows that the column holds something else.
+type Sense = plain | foreign | unknown
+
+table sense(field: Field, word: Str) -> Sense {
+  :name or :coach  | "name" or "names" or "full"        => :plain
+  :name            | "lifter" or "lifters" or "athlete" or "athletes" => :plain
+  :coach           | "coach" or "coaches"               => :plain
+  :snatch          | "snatch"                           => :plain
+  :jerk            | "clean" or "and" or "jerk" or "cj" => :plain
+  :snatch or :jerk | "opener" or "opening" or "first" or "1st" or "1" => :plain
+  :snatch or :jerk | "openers" or "declared" or "start" or "starting" => :plain
+  :snatch or :jerk | "attempt" or "weight" or "kg"      => :plain
+  :snatch or :jerk | "pb" or "pr" or "best" or "record" or "total" => :foreign
+  :name or :coach  | "phone" or "mobile" or "tel" or "email" or "mail" => :foreign
+  :name or :coach  | "id" or "number" or "no"           => :foreign
+  :name            | "club" or "team"                   => :foreign
+  _                | _                                  => :unknown
+}
+
+fn Heading.could_be(self, field: Field) -> Bool {
+  @mentions(field) and not @words.any(word => sense(field, word) == :foreign)
+}
+
+fn Heading.is_plain(self, field: Field) -> Bool { @words.all(word => sense(field, word) == :plain) }
+
+type NamePart = first | last | whole
+
+fn Heading.name_part(self) -> NamePart {
+  is_first = @words.any(word => word is "first" | "given" | "fore")
+  is_last = @words.any(word => word is "last" | "family" | "sur")
+  if is_first == is_last { :whole } else if is_first { :first } else { :last }
+}
+
+fn headings_in(cells: [Text]) -> List<Heading> {
+  List.filled_by(cells.size, column => Heading(column, cells[column]))
+}
+
+pub fn are_headings(cells: [Text]) -> Bool {
+  row = headings_in(cells)
+  [Field.name, :snatch, :jerk].all(field => row.any(heading => heading.mentions(field)))
+}
+
+pub fn columns_of(cells: [Text]) -> Columns {
+  // No column is read as two things.
+  claim if succeeds {
+    result.snatch != result.jerk
+      and result.coach != result.snatch
+      and result.coach != result.jerk
+      and every column in result.name {
+        column != result.snatch and column != result.jerk and result.coach != column
+      }
+  }
+
+  row = headings_in(cells)
+  coaches = row.filter(it => it.could_be(:coach))
+  name = name_columns(row.filter(it => it.could_be(:name)))
+  coach = if coaches.is_empty() { none } else { some(settle(coaches, :coach)) }
+  snatch = settle(row.filter(it => it.could_be(:snatch)), :snatch)
+  jerk = settle(row.filter(it => it.could_be(:jerk)), :jerk)
+  if snatch == jerk
+      or coach == snatch
+      or coach == jerk
+      or name.any(it => it == snatch or it == jerk or coach == it) {
+    fail Unclear { reason: "the name, the coach and each opener need columns of their own." }
+  }
+
+  Columns { name, coach, snatch, jerk, count: cells.size }
+}
+
+fn name_columns(candidates: [Heading]) -> List<Int> {
+  firsts = candidates.filter(it => it.name_part() == :first)
+  lasts = candidates.filter(it => it.name_part() == :last)
+  if firsts is [first] and lasts is [last] { return [first.column, last.column] }
+
+  // Beside "Surname", "Name" may be the whole name or its other half.
+  if firsts.size + lasts.size > 0 and candidates.size > 1 { fail rivalry(candidates, :name) }
+  [settle(candidates, :name)]
+}
+
+// Takes the only candidate, or else the only plain one.
+fn settle(candidates: [Heading], field: Field) -> Int {
+  claim succeeds == (candidates.size == 1 or candidates.count(it => it.is_plain(field)) == 1)
+  claim if succeeds {
+    any it in candidates {
+      it.column == result and (candidates.size == 1 or it.is_plain(field))
+    }
+  }
+
+  if candidates.is_empty() { fail Unclear { reason: "no heading gives {field.label}." } }
+  if candidates is [only] { return only.column }
+  plain = candidates.filter(it => it.is_plain(field))
+  if plain is [plainest] { return plainest.column }
+  fail rivalry(candidates, field)
+}
+
+fn rivalry(candidates: [Heading], field: Field) -> Unclear {
+  rivals = listed(candidates.map(it => "“{it.typed}”"))
+  Unclear {
+    reason: "{rivals} could each be {field.label}. Rename the ones that aren’t to “Other”.",
+  }
+}
