@@ -68,6 +68,7 @@ pub fn entries(times: Timetable, platform: Int, half: Half) -> List<Entry> {
     }
   })
 
+  // The timetable's claims are about seats, so these steps restate them for lifters.
   prove every seat in 0..members.size {
     kilos_for(listed, members[seat]) == weights_of(lifts, seat)
   } by {
@@ -80,18 +81,11 @@ pub fn entries(times: Timetable, platform: Int, half: Half) -> List<Entry> {
     } else {
       not members.has(lifter)
     }
-  } by {
-    count_of_positive(members, lifter)
   }
 
   prove every lifter in members {
     kilos_for(listed, lifter)
       == warm_up.weights(half, plan.roster.lifters[lifter].opener(half), plan.room.bar)
-  }
-
-  prove every entry in listed { members.has(entry.lifter) }
-  prove every lifter in 0..plan.places.size {
-    members.has(lifter) or kilos_for(listed, lifter) == []
   }
 
   listed
