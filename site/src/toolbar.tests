@@ -29,6 +29,16 @@ test "rematching leaves pinned lifters alone" {
   expect lineup(tab, 1) == ["Ana", "Bea", "Dina"]
 }
 
+test "pins hold when platforms come and go, and a coach's lifters gather around them" {
+  tab = open_five()
+  tab.click("Pin Ana")
+  for label in ["Coaches first", "One platform more", "One platform fewer"] {
+    tab.click(label)
+    expect lineup(tab, 1) == ["Cleo", "Eve"] and lineup(tab, 2) == ["Ana", "Bea", "Dina"]
+    expect tab.attribute("Pin Ana", "aria-pressed") == "true"
+  }
+}
+
 test "a platform can go only if nobody is pinned to it" {
   tab = open_five()
   tab.click("Pin Eve")
