@@ -21,7 +21,21 @@ browser. It's written in Stet, whose pages are experimental. It has only been tr
   change an opener. None of those moves anyone else. *Rematch* shares out everyone who isn't pinned,
   and so does changing the list, the number of platforms or whom to favor.
 - **Compare.** The figures and charts are set against the plan that you last kept. A list with
-  different names starts a new comparison. Undo lasts until a reload, or a change in another tab.
+  different names, even just in their capitals, starts a new comparison. Undo lasts until a reload,
+  or a change in another tab.
+
+### A spreadsheet's headings
+
+The page takes the only heading that mentions the name, the coach, the snatch or the clean and jerk.
+If several do, it takes the only plain one, such as `Coach`, `Snatch (kg)` or `C&J opener`. Otherwise
+it refuses the list and names them, as with `Snatch` beside `Snatch opener`, or `Name` beside
+`Surname`. The order of the columns never decides.
+
+- A heading for a personal best, a record, a total, a phone, an e-mail, an ID or a club's name is
+  never used, even if there's no other.
+- `First Name` and `Last Name` are joined, in that order. A column of middle names is left out.
+- It only knows the English words in site/src/headings.stet. So a lone `Snatch goal` is taken for the
+  opener, and a lone `Last Name` for the whole name.
 
 ## What it assumes
 
@@ -32,9 +46,13 @@ checked against a real meet. Where the brief was silent:
   platform of their own. When two want a bar at once, one lifts early and then waits.
 - Keeping a coach's lifters together **"where possible"** is the organizer's choice. *Balanced*, the
   default, lets the worst loss grow by up to 30 seconds for each platform that a coach is spared.
-  *Lifters first* allows nothing, and *Coaches first* splits a coach only for pins.
+  *Lifters first* allows nothing, and *Coaches first* splits a coach only for pins. These apply
+  when the page matches. A move by hand can split any coach, until the next rematch.
+- Two **names** are the same if they differ only in capitals, or in how an accent was typed. That
+  goes for lifters and for coaches. The Turkish ı and İ aren't paired with I and i.
 - A **pin** holds against rematching, and not against the organizer: if she moves a pinned lifter,
-  the pin goes along. A platform can't be removed while someone is pinned to it.
+  the pin goes along. A platform can't be removed while someone is pinned to it. A pin follows its
+  lifter's name into a new list, and if that name is gone or respelled, the page says so.
 - **Equal openers** are called by name, in character-code order, since there are no lot numbers.
 - The **break** between the halves is ten minutes, or longer if the warm-ups need it.
 
@@ -42,20 +60,37 @@ checked against a real meet. Where the brief was silent:
 
 | Rule | Proved | Only tested |
 |-|-|-|
-| Every lifter has exactly one platform. | A plan gives each lifter one of the room's platforms, and the timetable has them there once and nowhere else. | That the pasted text is read into the right lifters. |
-| One bar never serves two lifts at once. | No two lifts on a platform overlap, within a half or across the break. | That the times of day on the page are those lifts' times. |
-| Rematching leaves pinned lifters alone. | A rematch, or a change of room, moves no pinned lifter and changes no pin. Taking a new list keeps the pins of those who are still on it. | Finding a lifter on the old list by name, and that the buttons use those functions. |
-| The order of the names never affects the result. | The same lifters in any order make the same roster, and the roster is all that the rest of the page is given. | That shuffled lines of text are read as the same lifters. |
+| Every lifter has exactly one platform. | A plan gives each lifter one of the room's platforms, and the timetable has them there once and nowhere else. Nobody is on a roster twice, in any capitals. | That the pasted text is read into the right lifters. |
+| One bar never serves two lifts at once. | No two lifts in a platform's running order overlap, within a half or across the break. There's time to move the plates that are listed. | Counting the plates. That the charts and tables draw that running order. |
+| Rematching leaves pinned lifters alone. | A rematch, or a change of room, moves no pinned lifter and changes no pin. After a new list and its rematch, whoever was pinned and is still listed, in any capitals, is pinned to the same platform. | That the page warns of pinned lifters who are no longer listed. |
+| The order of the names never affects the result. | Any 1 to 40 different lifters make a roster, and the same one in any order. | That shuffled lines of text are read as the same lifters, and give the same page. |
+| Every lifter gets their whole warm-up. | In each half, their platform's running order has every step from their own opener, in order and under their name, and no other platform's has any. Each lift is a full rest before their next, and before their own call. | Estimating the calls, and the exact weight of each step. |
+| A change by hand moves nobody else. | Moving, pinning or swapping lifters, or changing an opener, leaves everyone else's platform, pin and openers as they were. Changing the timing or the bar moves nobody. | That a control passes on the lifter and the values that were chosen. |
+| *Coaches first* splits a coach only for pins. | After any rematch with that choice, a coach who covers several platforms has a lifter pinned to each of them. | The page's count of split coaches, and its sentence about them. |
 
 These are proved too:
 
-- The code that shares a bar gives each lifter all the warm-up lifts that it's handed, in order, with
-  a full rest after each, before their call. It leaves time to move the plates that were counted.
-  Counting plates, estimating calls, and handing it the right warm-ups are only tested.
-- Nobody warms up for the clean and jerk before the estimated end of their last snatch.
-- No warm-up weight is more than the opener, unless the empty bar is.
-- A rematch never returns a plan that scores worse. That holds because it compares the two on every
-  call. The score itself is only tested.
+- Nobody warms up for the clean and jerk before the estimated end of their last snatch, and the break
+  is never shorter than the usual one.
+- A warm-up has seven steps for the snatch and five for the clean and jerk. None is lighter than the
+  one before, or more than the opener, unless the empty bar is.
+- Among the headings that could be one column, only the sole one or the sole plain one is taken.
+  Which headings could be it, which are plain, and joining names are only tested.
+
+These are checked on every call, and the proof is only that the check is made:
+
+- A rematch never returns a plan that scores worse. The score's losses, and the 30 seconds of
+  *Balanced*, are only tested.
+- No column is read as two things.
+
+A saved plan is checked as it's loaded, and gives way to the sample if a lifter is on it twice or has
+no platform.
+
+**Where the proofs stop.** They're about calls that return, so they don't rule out a panic or an
+endless search. They trust Stet's `unicode.name_key` to say when two names are the same. They reach
+the plan that each of `desk`'s changes hands on to be saved, by Stet's experimental model of a page.
+Which of those a control calls, saving, undo, going back to the kept plan and all that's drawn are
+only tested.
 
 **The search isn't proved to find the best plan,** and sometimes misses it. Tests check that it
 matches an exhaustive search on the 14-lifter sample, and on 24 cases with nine lifters. Losses, the
@@ -63,10 +98,10 @@ headline, the charts and the tables are tested by reading them back from the pag
 
 ## The code
 
-It's all in site/src. The rules have no vars or views: `start_list` and `roster` read the lifters,
-`stage`, `warm_up`, `plates`, `sharing`, `loss` and `timetable` forecast a `plan`, and `score`, `judge`
-and `search` improve it. `story`, `comparison`, `running_order`, `axes` and `annotations` work out what
-to show. `desk` has the state, and the views begin at `app`.
+It's all in site/src. The rules have no vars or views: `start_list`, `headings` and `roster` read the
+lifters, `stage`, `warm_up`, `plates`, `sharing`, `loss` and `timetable` forecast a `plan`, and `score`,
+`judge`, `search` and `coaching` improve it. `story`, `comparison`, `running_order`, `axes` and
+`annotations` work out what to show. `desk` has the state, and the views begin at `app`.
 
 It uses Stet's look, icons, dialogs, tabs, toasts, tooltips, shortcuts, sortable board, data table and
 undo. The charts are plain SVG, since there's no part for them. The selects are the browser's own and
