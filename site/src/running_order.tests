@@ -1,6 +1,7 @@
 import ./helpers { roster_of }
 import ./plan { Plan, Room }
 import ./roster { Opener }
+import ./sample
 
 type Entrants = List<(Opener, Opener, u8)> where 1 <= it.size <= 8
 
@@ -28,4 +29,14 @@ test "any session has a running order, which agrees with the calls and the losse
 
     expect times.loss(lifter).waiting == waiting and times.loss(lifter).plates == plates
   }
+}
+
+test "a crowded bar is emptied and loaded again between the halves" {
+  times = Timetable(Plan(sample.roster(), Room { platforms: 1 }))
+  last = entries(times, 0, :snatch).last() else panic("the platform is in use")
+  first = entries(times, 0, :jerk)[0]
+
+  // The lift takes 30 seconds. Then a 25, a 20 and a 1.5 come off each end, and a 15 goes on.
+  expect (last.kilos, first.kilos) == (113, 50)
+  expect first.time - last.time == 30 + 8 * 4
 }
