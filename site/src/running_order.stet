@@ -111,3 +111,13 @@ pub proof fn halves_never_overlap(times: Timetable, platform: Size) {
     every jerk in entries(times, platform, :jerk) { snatch.time + lift_seconds <= jerk.time }
   }
 }
+
+// There's time to empty the bar after the snatch, and then to move the plates that are listed.
+pub proof fn halves_leave_time_to_reload(times: Timetable, platform: Size) {
+  spec bar = times.plan.room.bar
+  claim if entries(times, platform, :snatch).last() is some(last)
+      and entries(times, platform, :jerk).first() is some(first) {
+    first.time - last.time
+      >= lift_seconds + (bar.plates_moved(last.kilos, first.from) + first.plates) * plate_seconds
+  }
+}
