@@ -61,7 +61,7 @@ checked against a real meet. Where the brief was silent:
 | Rule | Proved | Only tested |
 |-|-|-|
 | Every lifter has exactly one platform. | A plan gives each lifter one of the room's platforms, and the timetable has them there once and nowhere else. Nobody is on a roster twice, in any capitals. | That the pasted text is read into the right lifters. |
-| One bar never serves two lifts at once. | No two lifts in a platform's running order overlap, within a half or across the break. There's time to move the plates that are listed. | Counting the plates. That the charts and tables draw that running order. |
+| One bar never serves two lifts at once. | No two lifts in a platform's running order overlap, within a half or across the break. There's time to move the plates that are listed, and to empty the bar between the halves. | Counting the plates. That the charts and tables draw that running order. |
 | Rematching leaves pinned lifters alone. | A rematch, or a change of room, moves no pinned lifter and changes no pin. After a new list and its rematch, whoever was pinned and is still listed, in any capitals, is pinned to the same platform. | That the page warns of pinned lifters who are no longer listed. |
 | The order of the names never affects the result. | Any 1 to 40 different lifters make a roster, and the same one in any order. | That shuffled lines of text are read as the same lifters, and give the same page. |
 | Every lifter gets their whole warm-up. | In each half, their platform's running order has every step from their own opener, in order and under their name, and no other platform's has any. Each lift is a full rest before their next, and before their own call. | Estimating the calls, and the exact weight of each step. |

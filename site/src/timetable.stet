@@ -4,9 +4,11 @@ import ./loss { Loss, losses }
 import ./plan { Plan }
 import ./plates { Bar }
 import ./roster { Half }
-import ./sharing { Lift, are_rested, leave_time_to_load, never_overlap, share, weights_of }
+import ./sharing {
+  Lift, are_rested, leave_time_to_load, never_overlap, plates_before, share, weights_of,
+}
 import ./stage
-import ./warm_up { WarmUp, lift_seconds, rest_seconds }
+import ./warm_up { WarmUp, lift_seconds, plate_seconds, rest_seconds }
 
 pub const usual_break_seconds = 600
 
@@ -114,6 +116,7 @@ pub type Timetable {
     never_overlap(platform.snatch.lifts) and never_overlap(platform.jerk.lifts)
   }
   claim every platform in @platforms { is_ready(platform, @snatch, @jerk_start) }
+  claim every platform in @platforms { is_reloaded(platform, @snatch.bar, @jerk_start) }
   claim every finish in @snatch.finishes { finish + usual_break_seconds <= @jerk_start }
 
 pub fn Timetable.new(plan: Plan) -> Timetable {
@@ -162,10 +165,24 @@ spec fn is_ready(platform: Platform, snatch: Demand, jerk_start: Int) -> Bool {
   }
 }
 
-fn earliest_jerk_start(platform: Platform, snatch: Demand) -> Int {
-  claim is_ready(platform, snatch, result)
+// The bar is emptied after its last snatch, and then loaded for its first clean and jerk.
+spec fn is_reloaded(platform: Platform, bar: Bar, jerk_start: Int) -> Bool {
+  last = platform.snatch.lifts.last() else return true
+  first = platform.jerk.lifts.first() else return true
+  plates = bar.plates_moved(last.kilos, bar.kilos) + bar.plates_moved(bar.kilos, first.kilos)
+  jerk_start + first.start >= last.start + lift_seconds + plates * plate_seconds
+}
 
-  bar_free = platform.snatch.lifts.map(lift => lift.start + lift_seconds).max() else 0
+fn Platform.plates_between_halves(self, bar: Bar) -> Int {
+  last = @snatch.lifts.last() else return 0
+  bar.plates_moved(last.kilos, bar.kilos) + plates_before(@jerk.lifts, 0, bar)
+}
+
+fn earliest_jerk_start(platform: Platform, snatch: Demand) -> Int {
+  claim is_ready(platform, snatch, result) and is_reloaded(platform, snatch.bar, result)
+
+  snatches_done = platform.snatch.lifts.map(lift => lift.start + lift_seconds).max() else 0
+  bar_free = snatches_done + platform.plates_between_halves(snatch.bar) * plate_seconds
   starts = platform.jerk.lifts.map(
     lift => max(bar_free, snatch.finishes[platform.members[lift.seat]]) - lift.start
   )
