@@ -75,6 +75,25 @@ test "a column of something else isn't used, even for lack of a better one" {
     == [Lifter { ..ana, coach: "" }]
 }
 
+test "a lone heading that may mean something else is refused" {
+  (row, doubtful) = each(
+    ("Name, Snatch goal, C&J", "Snatch goal"),
+    ("Name, Snatch P.B., C&J", "Snatch P.B."),
+    ("Name, Snatch, C&J (lb)", "C&J (lb)"),
+    ("AthleteID, Snatch, C&J", "AthleteID"),
+    ("Name, Snatch, C&J, Coach telephone", "Coach telephone"),
+    ("Name, Snatch, C&J, Coach’s club", "Coach’s club"),
+    ("Name, Snatch, C&J, Self-coached?", "Self-coached?"),
+  )
+  expect parse("{row}\nAna, 70, 90") is :refused([problem])
+    and problem.starts_with("Line 1: “{doubtful}” may not be ")
+}
+
+test "someone else's first and last names aren't taken for the lifter's" {
+  text = "Athlete, Parent first name, Parent last name, Snatch, C&J\nAna Costa, Rui, Costa, 70, 90"
+  expect parse(text) is :refused(_)
+}
+
 test "neither the order of the columns nor any others among them change what's read" (seed: u32) {
   others: List<(Str, Str)> = [
     ("Snatch PB", "75"),
