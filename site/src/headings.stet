@@ -45,8 +45,9 @@ fn Heading.mentions(self, field: Field) -> Bool {
 
 fn Heading.contains(self, part: Str) -> Bool { @words.any(word => word.contains(part)) }
 
-// A plain word leaves no doubt, and a foreign one shows that the column holds something else.
-type Sense = plain | foreign | unknown
+// A plain word leaves no doubt, a likely one will do if there's no plain heading, and a foreign one
+// shows that the column holds something else.
+type Sense = plain | likely | foreign | unknown
 
 table sense(field: Field, word: Str) -> Sense {
   :name or :coach  | "name" or "names" or "full"        => :plain
@@ -57,6 +58,13 @@ table sense(field: Field, word: Str) -> Sense {
   :snatch or :jerk | "opener" or "opening" or "first" or "1st" or "1" => :plain
   :snatch or :jerk | "openers" or "declared" or "start" or "starting" => :plain
   :snatch or :jerk | "attempt" or "weight" or "kg"      => :plain
+  :snatch or :jerk | "planned" or "declaration" or "lift" => :likely
+  :snatch or :jerk | "in" or "kgs" or "kilos"           => :likely
+  :name or :coach  | "first" or "given" or "fore"       => :likely
+  :name or :coach  | "last" or "family" or "sur"        => :likely
+  :name or :coach  | "s" or "of" or "the" or "and"      => :likely
+  :name            | "competitor" or "participant" or "entrant" => :likely
+  :coach           | "head" or "personal"               => :likely
   :snatch or :jerk | "pb" or "pr" or "best" or "record" or "total" => :foreign
   :name or :coach  | "phone" or "mobile" or "tel" or "email" or "mail" => :foreign
   :name or :coach  | "id" or "number" or "no"           => :foreign
@@ -69,6 +77,12 @@ fn Heading.could_be(self, field: Field) -> Bool {
 }
 
 fn Heading.is_plain(self, field: Field) -> Bool { @words.all(word => sense(field, word) == :plain) }
+
+fn Heading.is_understood(self, field: Field) -> Bool {
+  // The order matters here, since a coach's club isn't a coach.
+  if field == :coach and @words is ["club" | "team", "coach"] { return true }
+  @words.all(word => sense(field, word) is :plain | :likely)
+}
 
 type NamePart = first | last | whole
 
@@ -87,7 +101,21 @@ pub fn are_headings(cells: [Text]) -> Bool {
   [Field.name, :snatch, :jerk].all(field => row.any(heading => heading.mentions(field)))
 }
 
+spec fn is_headed(cells: [Text], column: Int, field: Field) -> Bool {
+  any it in headings_in(cells) {
+    it.column == column and it.mentions(field) and it.is_understood(field)
+  }
+}
+
 pub fn columns_of(cells: [Text]) -> Columns {
+  // A column is only read as what its heading says, and only if every word there is understood.
+  claim if succeeds {
+    is_headed(cells, result.snatch, :snatch)
+      and is_headed(cells, result.jerk, :jerk)
+      and (if result.coach is some(column) { is_headed(cells, column, :coach) })
+      and every column in result.name { is_headed(cells, column, :name) }
+  }
+
   // No column is read as two things.
   claim if succeeds {
     result.snatch != result.jerk

@@ -94,6 +94,20 @@ test "someone else's first and last names aren't taken for the lifter's" {
   expect parse(text) is :refused(_)
 }
 
+test "no column is read if its heading has a word that the page doesn't know" (seed: u32) {
+  var generator = random.new(seed)
+  var row: List<Text> = ["First name", "Last name", "Coach", "Snatch", "Clean and jerk"]
+  line = "Ana, Costa, Kim, 70, 90"
+  expect parse("{row.join(",")}\n{line}") is :read(_)
+
+  // No English word has "zq" in it.
+  var word = "zq"
+  for _ in 0..generator.below(5) { word.push(u8(generator.between('a', 'z'))) }
+  (column, gap) = (generator.below(row.size), ["", " ", "_"][generator.below(3)])
+  row[column] = if seed % 2 == 0 { "{word}{gap}{row[column]}" } else { "{row[column]}{gap}{word}" }
+  expect parse("{row.join(",")}\n{line}") is :refused(_)
+}
+
 test "neither the order of the columns nor any others among them change what's read" (seed: u32) {
   others: List<(Str, Str)> = [
     ("Snatch PB", "75"),
