@@ -34,8 +34,10 @@ it refuses the list and names them, as with `Snatch` beside `Snatch opener`, or 
 - A heading for a personal best, a record, a total, a phone, an e-mail, an ID or a club's name is
   never used, even if there's no other.
 - `First Name` and `Last Name` are joined, in that order. A column of middle names is left out.
-- It only knows the English words in site/src/headings.stet. So a lone `Snatch goal` is taken for the
-  opener, and a lone `Last Name` for the whole name.
+- It only knows the English words in site/src/headings.stet, and won't use a heading that has any
+  other. So it asks for a lone `Snatch goal` or `Snatch (lb)` to be renamed.
+- A lone `Last Name` is taken for the whole name. A column that doesn't mention one of the four, such
+  as `Trainer`, is left out.
 
 ## What it assumes
 
@@ -81,7 +83,8 @@ These are checked on every call, and the proof is only that the check is made:
 
 - A rematch never returns a plan that scores worse. The score's losses, and the 30 seconds of
   *Balanced*, are only tested.
-- No column is read as two things.
+- No column is read as two things, or used if its heading has a word that the page doesn't know for
+  it. The lists of words are only tested.
 
 A saved plan is checked as it's loaded, and gives way to the sample if a lifter is on it twice or has
 no platform.

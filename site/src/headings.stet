@@ -14,11 +14,11 @@ pub data Columns {
 
 pub data Unclear { reason: Text }
 
-table Field | label: Str {
-  name      | "the lifter’s name"
-  coach     | "the coach"
-  snatch    | "the snatch opener"
-  jerk      | "the clean and jerk opener"
+table Field | heading: Str | label: Str {
+  name      | "Name" | "the lifter’s name"
+  coach     | "Coach" | "the coach"
+  snatch    | "Snatch" | "the snatch opener"
+  jerk      | "C&J" | "the clean and jerk opener"
 }
 
 data Heading { column: Int, typed: Text, words: List<Text> }
@@ -139,7 +139,20 @@ pub fn columns_of(cells: [Text]) -> Columns {
     fail Unclear { reason: "the name, the coach and each opener need columns of their own." }
   }
 
+  for column in name { check_understood(row[column], :name) }
+  if coach is some(column) { check_understood(row[column], :coach) }
+  check_understood(row[snatch], :snatch)
+  check_understood(row[jerk], :jerk)
   Columns { name, coach, snatch, jerk, count: cells.size }
+}
+
+// Having no rival isn't enough, since the sheet may not have the right column at all.
+fn check_understood(heading: Heading, field: Field) {
+  if heading.mentions(field) and heading.is_understood(field) { return }
+  fail Unclear {
+    reason: "“{heading.typed}” may not be {field.label}. "
+      + "Rename it to “{field.heading}” if it is, or else to “Other”.",
+  }
 }
 
 fn name_columns(candidates: [Heading]) -> List<Int> {

@@ -89,6 +89,15 @@ test "a lone heading that may mean something else is refused" {
     and problem.starts_with("Line 1: “{doubtful}” may not be ")
 }
 
+test "a lone heading needn't be plain, if it's understood" {
+  row = each(
+    "Athlete’s name, Name of coach, Snatch in kgs, C&J declaration",
+    "Surname, Head coach, First snatch lift, Jerk (kilos)",
+    "First and last name, Team coach, Snatch, CJ",
+  )
+  expect lifters_in("{row}\nAna, Kim, 70, 90") == [ana]
+}
+
 test "someone else's first and last names aren't taken for the lifter's" {
   text = "Athlete, Parent first name, Parent last name, Snatch, C&J\nAna Costa, Rui, Costa, 70, 90"
   expect parse(text) is :refused(_)
