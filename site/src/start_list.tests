@@ -146,6 +146,12 @@ test "neither the order of the columns nor any others among them change what's r
   expect lifters_in(sheet(columns)) == [Lifter { ..ana, name: "Ana Costa" }]
 }
 
+test "a line typed below a spreadsheet is refused if it could be read two ways" {
+  expect parse("Lot\tName\tSnatch\tC&J\n4\tAna\t70\t90\nBea, Kim, 74, 100") == :refused([
+    "Line 3: it may not follow the headings. Leave it out, and add it later with “Edit the lifters”.",
+  ])
+}
+
 test "the coach may be left out" {
   expect lifters_in(each("Ana, 70, 90", "Ana,,70,90")) == [Lifter { ..ana, coach: "" }]
 }
