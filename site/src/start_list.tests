@@ -152,6 +152,34 @@ test "a line typed below a spreadsheet is refused if it could be read two ways" 
   ])
 }
 
+test "whatever the spreadsheet's columns, a typed line is read as it's meant or refused" (
+  seed: u32,
+) {
+  var generator = random.new(seed)
+  others: List<(Str, Str)> = [
+    ("Coach", "Kim"), ("Lot", "4"), ("Bodyweight", "63"), ("Club", "North"),
+  ]
+  var columns: List<(Str, Str)> = [("Name", "Ana"), ("Snatch", "70"), ("C&J", "90")]
+  columns.extend(generator.sample(others, seed % 3))
+  generator.shuffle(edit columns)
+  pasted = sheet(columns).replace("\t", if seed % 2 == 0 { "\t" } else { ";" })
+  for (line, coach) in [("Bea, Lee, 74, 100", "Lee"), ("Bea, 74, 100", "")] {
+    if parse("{pasted}\n{line}") is :read(roster) {
+      expect roster.lifters.has(Lifter { name: "Bea", coach, snatch: 74, jerk: 100 })
+    }
+  }
+}
+
+test "typed and pasted lines can be mixed, where there's one way to read them" {
+  text = each(
+    "Name\tCoach\tSnatch\tC&J\tClub\nAna, Kim, 70, 90",
+    "Lot\tName\tCoach\tC&J\tSnatch\n4, Ana, Kim, 90, 70",
+    "Coach, Name, C&J, Snatch\nKim\tAna\t90\t70",
+    "Coach, Name, C&J, Snatch\nKim, Ana, 90, 70",
+  )
+  expect lifters_in(text) == [ana]
+}
+
 test "the coach may be left out" {
   expect lifters_in(each("Ana, 70, 90", "Ana,,70,90")) == [Lifter { ..ana, coach: "" }]
 }
