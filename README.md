@@ -38,6 +38,8 @@ it refuses the list and names them, as with `Snatch` beside `Snatch opener`, or 
   other. So it asks for a lone `Snatch goal` or `Snatch (lb)` to be renamed.
 - A lone `Last Name` is taken for the whole name. A column that doesn't mention one of the four, such
   as `Trainer`, is left out.
+- A line that's typed with commas, among a sheet's rows that have tabs or semicolons, is refused if
+  it would be a different lifter without the headings. Under headings with commas, it follows them.
 
 ## What it assumes
 

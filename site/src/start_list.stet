@@ -14,10 +14,12 @@ const as_typed = csv.Leniency { quotes: :allow_bare, trim_around_quotes: true }
 // One bad line refuses the whole list, since a lifter who was quietly dropped would have no
 // platform.
 pub fn parse(text: Str) -> Reading {
-  rows = text.lines().map(line => cells_of(line))
-  var layouts = List<Columns>(), problems = List<Text>()
+  lines = text.lines()
+  rows = lines.map(line => cells_of(line))
+  var layouts = List<Columns>(), problems = List<Text>(), headings_use_commas = false
   for index, cells in rows {
     if not is_heading_row(cells) { continue }
+    if separator_of(lines[index]) == ',' { headings_use_commas = true }
     layouts.push(columns_of(cells) catch unclear {
       return :refused(["Line {index + 1}: {unclear.reason}"])
     })
@@ -28,6 +30,16 @@ pub fn parse(text: Str) -> Reading {
     if cells.is_empty() or is_heading_row(cells) { continue }
     lifter = as_lifter(cells, layouts.first()) catch bad {
       problems.push("Line {index + 1}: {bad.reason}")
+      continue
+    }
+
+    // A line that's typed below a spreadsheet's may follow its columns, or the dialog's example.
+    is_typed = separator_of(lines[index]) == ',' and not headings_use_commas
+    if is_typed and differs_without_headings(cells, lifter) {
+      problems.push(
+        "Line {index + 1}: it may not follow the headings. "
+          + "Leave it out, and add it later with “Edit the lifters”."
+      )
       continue
     }
 
@@ -99,6 +111,11 @@ fn as_lifter(cells: [Text], layout: Columns?) -> Lifter {
     snatch: as_opener(cells[columns.snatch], name, :snatch),
     jerk: as_opener(cells.get(columns.jerk) else "", name, :jerk),
   }
+}
+
+fn differs_without_headings(cells: [Text], lifter: Lifter) -> Bool {
+  other = as_lifter(cells, none) catch _ { return false }
+  other != lifter
 }
 
 fn as_opener(cell: Str, name: Str, half: Half) -> Opener {
