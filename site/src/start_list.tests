@@ -184,6 +184,13 @@ test "the coach may be left out" {
   expect lifters_in(each("Ana, 70, 90", "Ana,,70,90")) == [Lifter { ..ana, coach: "" }]
 }
 
+test "a stray space doesn't make a second lifter, or a second coach" {
+  expect parse("Ana Costa, 70, 90\nAna  Costa, 70, 90")
+    == :refused(["Line 2: Ana Costa is listed twice."])
+  expect parse("Ana, Kim Park, 70, 90\nBea, Kim\u{a0}Park, 74, 100") is :read(roster)
+    and roster.teams().size == 1
+}
+
 test "every bad line is reported" {
   text = "Ana, Kim, 70, 90\n\nBo, Kim, 70\n, Kim, 70, 90\nCy, Kim, 700, 90\nANA, Kim, 71, 91\nDi"
   expect parse(text) == :refused([
