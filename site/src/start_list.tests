@@ -191,6 +191,23 @@ test "a stray space doesn't make a second lifter, or a second coach" {
     and roster.teams().size == 1
 }
 
+test "what can't be seen on the page doesn't change what's read" (seed: u32) {
+  var generator = random.new(seed), text = ""
+  spaces = [" ", "  ", "\u{a0}", "\u{202f}", "\u{3000}", " \u{200b} "]
+  unseen = ["\u{ad}", "\u{200b}", "\u{200e}", "\u{202c}", "\u{2060}", "\u{feff}"]
+  for letter in "Full name, Coach, Snatch opener, C & J\n{sample.text}".chars {
+    if letter == ' ' { text.add(spaces[generator.below(6)]) } else { text.push_char(letter) }
+    if generator.below(40) == 0 { text.add(unseen[generator.below(6)]) }
+  }
+
+  expect parse(text) == :read(sample.roster())
+}
+
+test "a mark that changes how a name's letters look is kept" {
+  name = each("علی\u{200c}رضا", "葛\u{e0100}西")
+  expect lifters_in("{name}, 70, 90")[0].name == name
+}
+
 test "every bad line is reported" {
   text = "Ana, Kim, 70, 90\n\nBo, Kim, 70\n, Kim, 70, 90\nCy, Kim, 700, 90\nANA, Kim, 71, 91\nDi"
   expect parse(text) == :refused([
