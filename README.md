@@ -53,7 +53,9 @@ checked against a real meet. Where the brief was silent:
   *Lifters first* allows nothing, and *Coaches first* splits a coach only for pins. These apply
   when the page matches. A move by hand can split any coach, until the next rematch.
 - Two **names** are the same if they differ only in capitals, or in how an accent was typed. That
-  goes for lifters and for coaches. The Turkish ı and İ aren't paired with I and i.
+  goes for lifters and for coaches. Odd spaces and invisible formatting marks are tidied as a list is
+  read. The Turkish ı and İ aren't paired with I and i, nor ’ with '. A coach given as `-` or `n/a`
+  is a coach like any other.
 - A **pin** holds against rematching, and not against the organizer: if she moves a pinned lifter,
   the pin goes along. A platform can't be removed while someone is pinned to it. A pin follows its
   lifter's name into a new list, and if that name is gone or respelled, the page says so.

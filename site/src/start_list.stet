@@ -82,9 +82,19 @@ fn cells_of(line: Str) -> List<Text> {
   separator = separator_of(line)
   repaired = csv.repair(line, separator, leniency: as_typed)
   rows = csv.rows(repaired, separator) catch _ { return [line] }
-  var cells = rows.flat_map(row => row.map(cell => Text(unicode.trim(cell))))
+  var cells = rows.flat_map(row => row.map(cell => as_seen(cell)))
   while cells.last() == "" { _ = cells.pop() }
   cells
+}
+
+// Names that look alike on the page have to be alike, so this drops invisible marks and evens out
+// the spaces. The two joiners stay, since they change the shapes of some scripts' letters.
+fn as_seen(cell: Str) -> Text {
+  parts = unicode.split_where(
+    cell,
+    letter => unicode.category(letter) == :format and letter is not '\u{200c}' | '\u{200d}',
+  )
+  unicode.words(parts.join("")).join(" ")
 }
 
 fn is_heading_row(cells: [Text]) -> Bool {
