@@ -30,6 +30,16 @@ test "a list with a mistake can't be used, and canceling changes nothing" {
   expect tab.screen() == before
 }
 
+test "Escape doesn't throw away a list that's being typed" {
+  tab = open_tab("/")
+  tab.click("Paste your lifters")
+  tab.type(css("textarea"), five_lifters)
+  tab.press("escape")
+  expect tab.count(css("dialog")) == 0
+  tab.click("Paste your lifters")
+  expect tab.value(css("textarea")) == five_lifters
+}
+
 test "a spreadsheet's unclear heading is pointed out, and can be put right" {
   tab = open_tab("/")
   text = """
