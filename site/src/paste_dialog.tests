@@ -40,6 +40,29 @@ test "Escape doesn't throw away a list that's being typed" {
   expect tab.value(css("textarea")) == five_lifters
 }
 
+type Interruption = escape | reload | other_tab
+
+test "a typed list lasts through anything, until it's canceled or shared out" {
+  set_time_limit(5m)
+  (tab, typed) = (open_five(), "Zoe,50,60")
+  tab.click("Edit the lifters")
+  tab.type(css("textarea"), typed)
+  match each(Interruption.all) {
+    :escape => tab.press("escape")
+    :reload => tab.reload()
+    :other_tab => open_tab("/").click("Pin Ana")
+  }
+
+  if tab.count(css("dialog")) == 0 { tab.click("Edit the lifters") }
+  expect tab.value(css("textarea")) == typed
+
+  (button, left) = each(("Cancel", five_lifters), ("Share out the platforms", "Zoe, , 50, 60"))
+  tab.click(button)
+  tab.reload()
+  tab.click("Edit the lifters")
+  expect tab.value(css("textarea")) == left
+}
+
 test "a spreadsheet's unclear heading is pointed out, and can be put right" {
   tab = open_tab("/")
   text = """
