@@ -15,6 +15,7 @@ browser. It's written in Stet, whose pages are experimental. It has only been tr
 - **Paste your lifters,** one to a line: `Ana Costa, Kim Park, 70, 90`. The coach may be left out.
   Rows from a spreadsheet work too, with its headings if it has other columns. The page takes up to
   40 lifters and 10 platforms, and openers of 15 to 300 kg. One bad line refuses the whole list.
+  What you've typed lasts until you share it out, press *Cancel* or close the tab.
 - **Read** who has it hardest and why, and each platform's bar through both halves.
   *Running order* has a sheet for each platform, to print.
 - **Change it.** Drag a lifter, swap two (each choice shows its effect first), or click a name to

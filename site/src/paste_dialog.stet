@@ -1,20 +1,35 @@
+import json { Json }
+import storage
 import widgets/dialog
 import ./desk
 import ./start_list
 
 const problems_shown = 5
 
+// What has been typed, and the session's list when the typing began.
+data Draft { text: Text, original: Text }
+Draft is Json
+
+// Each tab has its own, which lasts through Escape and a reload.
+live saved_draft = storage.slot<Draft?>("start-list-draft", none, area: :session)
+
 pub view PasteDialog(on.close) {
-  var text = if desk.is_sample { "" } else { start_list.write(desk.plan.roster) }
-  live reading = start_list.parse(@text)
+  live current = if desk.is_sample { "" } else { start_list.write(desk.plan.roster) }
+  live draft = @saved_draft.value else Draft { text: @current, original: @current }
+  live reading = start_list.parse(@draft.text)
 
   fn submit() {
     :read(roster) = @reading else return
     desk.load(roster)
+    finish()
+  }
+
+  fn finish() {
+    @saved_draft.set(none)
     on.close()
   }
 
-  // A stray click outside this kind of dialog doesn't close it and lose the list.
+  // A stray click outside this kind of dialog doesn't close it.
   <dialog.AlertDialog aria-label="The session’s lifters" class="wide-dialog" on.close={on.close()}>
     <form on.submit={submit()}>
       <h2>"Who’s lifting?"</h2>
@@ -25,7 +40,8 @@ pub view PasteDialog(on.close) {
           autofocus
           spellcheck="false"
           placeholder="Ana Costa, Kim Park, 70, 90\nBea Novak, Kim Park, 74, 100"
-          value={edit @text}
+          value={@draft.text}
+          on.input={@saved_draft.set(Draft { ..@draft, text: value })}
         ></textarea>
         <small>
           "Give each lifter a line, in any order: name, coach, snatch opener, clean and jerk opener. "
@@ -33,10 +49,15 @@ pub view PasteDialog(on.close) {
         </small>
       </label>
       <div role="status" id="reading">
-        if not @text.is_blank() { <Verdict reading={@reading}/> }
+        if @draft.original != @current {
+          <p class="danger">
+            "The lifters have changed since you began this list. Sharing it out will undo that."
+          </p>
+        }
+        if not @draft.text.is_blank() { <Verdict reading={@reading}/> }
       </div>
       <footer>
-        <button type="button" on.click={on.close()}>"Cancel"</button>
+        <button type="button" on.click={finish()}>"Cancel"</button>
         <button class="primary" disabled={@reading is :refused(_)}>
           "Share out the platforms"
         </button>

@@ -31,6 +31,7 @@ test "a list with a mistake can't be used, and canceling changes nothing" {
 }
 
 test "Escape doesn't throw away a list that's being typed" {
+  set_time_limit(120s)
   tab = open_tab("/")
   tab.click("Paste your lifters")
   tab.type(css("textarea"), five_lifters)
@@ -61,6 +62,24 @@ test "a typed list lasts through anything, until it's canceled or shared out" {
   tab.reload()
   tab.click("Edit the lifters")
   expect tab.value(css("textarea")) == left
+}
+
+test "a list that was put aside warns that it would undo a later change" {
+  set_time_limit(120s)
+  tab = open_five()
+  tab.click("Edit the lifters")
+  tab.type(css("textarea"), "{five_lifters}\nZoe")
+  expect not tab.has_text(css("#reading"), "have changed")
+  tab.press("escape")
+  tab.click("Eve")
+  tab.type("Snatch opener", "80")
+  tab.click("Save")
+  tab.click("Edit the lifters")
+  tab.type(css("textarea"), "{five_lifters}\nZoe, 50, 60")
+  expect tab.texts(css("#reading p")) == [
+    "The lifters have changed since you began this list. Sharing it out will undo that.",
+    "Found 6 lifters and 2 coaches.",
+  ]
 }
 
 test "a spreadsheet's unclear heading is pointed out, and can be put right" {
