@@ -1,4 +1,4 @@
-import test_tabs { css }
+import test_tabs { css, open_tab }
 import ./helpers { open_five }
 
 with test_tabs
@@ -24,4 +24,18 @@ test "putting the session off changes no comparison" {
   tab.click("Save")
   expect tab.has_text(css("#timing"), "starts at 14:00, and the clean and jerk at about 14:31")
   expect tab.count(css(".chart .kept, .better, .worse")) == 0
+}
+
+test "a new pace doesn't put back a start that another tab has changed" {
+  set_time_limit(120s)
+  tab = open_five()
+  other = open_tab("/")
+  tab.click("Timing and bar")
+  other.click("Timing and bar")
+  other.type("First snatch is called at", "14:00")
+  other.click("Save")
+  tab.type("Seconds for each attempt (30 to 180)", "90")
+  tab.click("Save")
+  expect tab.has_text(css("#timing"), "starts at 14:00")
+  expect tab.has_text(css(".method"), "at 90 seconds an attempt")
 }
