@@ -21,6 +21,25 @@ test "the page fits a phone, even with a very long name" {
   expect not tab.overflows_horizontally(css("html"))
 }
 
+test "no form that was left open undoes another tab's work" {
+  set_time_limit(5m)
+  tab = open_five()
+  other = open_tab("/")
+  tab.click(each("Edit the lifters", "Eve", "Timing and bar"))
+  other.click("Eve")
+  other.type("Snatch opener", "80")
+  other.type(css("dialog select"), "Platform 1")
+  other.click("Save")
+  other.click("Timing and bar")
+  other.type("First snatch is called at", "14:00")
+  other.type("Seconds for each attempt (30 to 180)", "90")
+  other.type(css("dialog select"), "15 kg (women’s)")
+  other.click("Save")
+  theirs = other.stored(:local, "warm-up-room")
+  if tab.count(css("dialog")) > 0 { tab.click(css("dialog .primary")) }
+  expect other.stored(:local, "warm-up-room") == theirs
+}
+
 test "whatever is clicked or typed, every lifter is on exactly one platform" {
   set_time_limit(5m)
   tab = open_five()
