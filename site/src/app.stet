@@ -99,6 +99,10 @@ view Masthead() {
       </button>
     </div>
   </header>
-  if @is_timing { <TimingDialog on.close={@is_timing = false}/> }
+
+  // The key starts the form over if another tab changes the room.
+  if @is_timing {
+    <TimingDialog key={desk.plan.room} on.close={@is_timing = false}/>
+  }
   if @is_pasting { <PasteDialog on.close={@is_pasting = false}/> }
 }
