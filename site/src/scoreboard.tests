@@ -32,3 +32,13 @@ test "a list with new openers is compared, and one with other lifters starts afr
   paste_list(tab, "Zoe, 50, 60")
   expect figures(tab) == ["0s", "0s", "0", "0"] and not tab.is_visible("Keep this plan")
 }
+
+test "a name in other capitals doesn't lose the kept plan" {
+  set_time_limit(120s)
+  tab = open_five()
+  paste_list(tab, five_lifters.replace("Ana", "ana").replace("95, 120", "80, 120"))
+  expect tab.is_visible("Back to the kept plan")
+  tab.click("Back to the kept plan")
+  expect figures(tab) == ["1m 58s", "2m 56s", "32", "1"]
+  expect lineup(tab, 1) == ["Bea", "Dina"] and lineup(tab, 2) == ["ana", "Cleo", "Eve"]
+}
