@@ -15,10 +15,10 @@ pub data Columns {
 pub data Unclear { reason: Text }
 
 table Field | heading: Str | label: Str {
-  name      | "Name" | "the lifter’s name"
-  coach     | "Coach" | "the coach"
-  snatch    | "Snatch" | "the snatch opener"
-  jerk      | "C&J" | "the clean and jerk opener"
+  name      | "Name"       | "the lifter’s name"
+  coach     | "Coach"      | "the coach"
+  snatch    | "Snatch"     | "the snatch opener"
+  jerk      | "C&J"        | "the clean and jerk opener"
 }
 
 data Heading { column: Int, typed: Text, words: List<Text> }
@@ -50,26 +50,26 @@ fn Heading.contains(self, part: Str) -> Bool { @words.any(word => word.contains(
 type Sense = plain | likely | foreign | unknown
 
 table sense(field: Field, word: Str) -> Sense {
-  :name or :coach  | "name" or "names" or "full"        => :plain
+  :name or :coach  | "name" or "names" or "full"          => :plain
   :name            | "lifter" or "lifters" or "athlete" or "athletes" => :plain
-  :coach           | "coach" or "coaches"               => :plain
-  :snatch          | "snatch"                           => :plain
-  :jerk            | "clean" or "and" or "jerk" or "cj" => :plain
+  :coach           | "coach" or "coaches"                 => :plain
+  :snatch          | "snatch"                             => :plain
+  :jerk            | "clean" or "and" or "jerk" or "cj"   => :plain
   :snatch or :jerk | "opener" or "opening" or "first" or "1st" or "1" => :plain
   :snatch or :jerk | "openers" or "declared" or "start" or "starting" => :plain
-  :snatch or :jerk | "attempt" or "weight" or "kg"      => :plain
+  :snatch or :jerk | "attempt" or "weight" or "kg"        => :plain
   :snatch or :jerk | "planned" or "declaration" or "lift" => :likely
-  :snatch or :jerk | "in" or "kgs" or "kilos"           => :likely
-  :name or :coach  | "first" or "given" or "fore"       => :likely
-  :name or :coach  | "last" or "family" or "sur"        => :likely
-  :name or :coach  | "s" or "of" or "the" or "and"      => :likely
+  :snatch or :jerk | "in" or "kgs" or "kilos"             => :likely
+  :name or :coach  | "first" or "given" or "fore"         => :likely
+  :name or :coach  | "last" or "family" or "sur"          => :likely
+  :name or :coach  | "s" or "of" or "the" or "and"        => :likely
   :name            | "competitor" or "participant" or "entrant" => :likely
-  :coach           | "head" or "personal"               => :likely
+  :coach           | "head" or "personal"                 => :likely
   :snatch or :jerk | "pb" or "pr" or "best" or "record" or "total" => :foreign
   :name or :coach  | "phone" or "mobile" or "tel" or "email" or "mail" => :foreign
-  :name or :coach  | "id" or "number" or "no"           => :foreign
-  :name            | "club" or "team"                   => :foreign
-  _                | _                                  => :unknown
+  :name or :coach  | "id" or "number" or "no"             => :foreign
+  :name            | "club" or "team"                     => :foreign
+  _                | _                                    => :unknown
 }
 
 fn Heading.could_be(self, field: Field) -> Bool {
