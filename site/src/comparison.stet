@@ -1,6 +1,7 @@
 // The plan that's being tried, and the one that it's measured against.
 import json { Json }
 import ./plan { Plan, Room }
+import ./roster { Lifter, are_same_person, have_same_people }
 import ./score { platforms_of }
 import ./timetable { Timetable }
 import ./wording { duration }
@@ -14,6 +15,19 @@ pub Comparison is Json
 // A plan for other lifters is nothing to measure against, so then the new plan is the kept one.
 pub fn Comparison.new(plan: Plan, kept: Plan) -> Comparison {
   claim result.plan == plan
+
+  // While the lifters are the same, only the spelling of their names can change in the kept plan.
+  claim if have_same_people(kept.roster, plan.roster) {
+    result.kept.room == kept.room and every now in 0..plan.places.size {
+      every was in 0..kept.places.size {
+        if are_same_person(kept.roster.lifters[was], plan.roster.lifters[now]) {
+          result.kept.places[now] == kept.places[was]
+            and result.kept.roster.lifters[now]
+              == Lifter { ..kept.roster.lifters[was], name: plan.roster.lifters[now].name }
+        }
+      }
+    }
+  }
 
   Comparison { plan, kept: if plan.names() == kept.names() { kept } else { plan } }
 }

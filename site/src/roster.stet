@@ -68,6 +68,12 @@ pub fn Roster.from(lifters: [Lifter]) -> Roster? {
   Roster { lifters: sorted }
 }
 
+pub spec fn have_same_people(a: Roster, b: Roster) -> Bool {
+  a.lifters.size == b.lifters.size and every lifter in b.lifters {
+    any other in a.lifters { are_same_person(other, lifter) }
+  }
+}
+
 pub proof fn order_never_matters(pasted: [Lifter], shuffled: [Lifter]) {
   require is_permutation(pasted, shuffled)
   claim Roster.from(pasted) == Roster.from(shuffled)
