@@ -21,9 +21,9 @@ browser. It's written in Stet, whose pages are experimental. It has only been tr
 - **Change it.** Drag a lifter, swap two (each choice shows its effect first), or click a name to
   change an opener. None of those moves anyone else. *Rematch* shares out everyone who isn't pinned,
   and so does changing the list, the number of platforms or whom to favor.
-- **Compare.** The figures and charts are set against the plan that you last kept. A list with
-  different names, even just in their capitals, starts a new comparison. Undo lasts until a reload,
-  or a change in another tab.
+- **Compare.** The figures and charts are set against the plan that you last kept. A list that adds,
+  drops or renames a lifter starts a new comparison. Undo lasts until a reload, or a change in another
+  tab.
 
 ### A spreadsheet's headings
 
@@ -81,6 +81,8 @@ These are proved too:
   is never shorter than the usual one.
 - A warm-up has seven steps for the snatch and five for the clean and jerk. None is lighter than the
   one before, or more than the opener, unless the empty bar is.
+- While the lifters are the same, in any capitals, a new comparison has the kept plan's platforms,
+  pins, openers and room.
 - Among the headings that could be one column, only the sole one or the sole plain one is taken.
   Which headings could be it, which are plain, and joining names are only tested.
 

@@ -29,7 +29,8 @@ pub fn Comparison.new(plan: Plan, kept: Plan) -> Comparison {
     }
   }
 
-  Comparison { plan, kept: if plan.names() == kept.names() { kept } else { plan } }
+  respelled = kept.roster.respelled_as(plan.roster) else return Comparison { plan, kept: plan }
+  Comparison { plan, kept: kept.with_roster(respelled) }
 }
 
 // If the session is put off, the kept plan goes with it, so that their charts still line up.

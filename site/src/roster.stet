@@ -74,6 +74,21 @@ pub spec fn have_same_people(a: Roster, b: Roster) -> Bool {
   }
 }
 
+// These lifters, with their names as `other` has them. Returns none if that has other people.
+pub fn Roster.respelled_as(self, other: Roster) -> Roster? {
+  claim (result is not none) == have_same_people(self, other)
+
+  identities = @lifters.map(lifter => lifter.identity())
+  if @lifters.size != other.lifters.size { return none }
+  if not other.lifters.all(lifter => identities.has(lifter.identity())) { return none }
+  lifters = other.lifters.map(lifter => {
+    was = identities.find(lifter.identity()) else panic("everyone is on both rosters")
+    Lifter { ..@lifters[was], name: lifter.name }
+  })
+
+  Roster { lifters }
+}
+
 pub proof fn order_never_matters(pasted: [Lifter], shuffled: [Lifter]) {
   require is_permutation(pasted, shuffled)
   claim Roster.from(pasted) == Roster.from(shuffled)
