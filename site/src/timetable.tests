@@ -27,3 +27,9 @@ test "a full session has the usual break" {
     Plan(sample.roster(), Room { platforms: 7 }).with_platforms(List.filled_by(14, i => Int(i) % 7))
   expect Timetable(spread).break_seconds() == 600
 }
+
+test "a lifter's place in the alphabet doesn't decide who waits" {
+  as_ana = Timetable(plan_of("Ana,70,90\nCleo,78,95\nBea,74,100", 1))
+  as_zoe = Timetable(plan_of("Zoe,70,90\nCleo,78,95\nBea,74,100", 1))
+  expect as_zoe.loss(2) == as_ana.loss(0)
+}
