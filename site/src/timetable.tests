@@ -1,4 +1,5 @@
-import ./helpers { plan_of }
+import random
+import ./helpers { plan_of, roster_of }
 import ./sample
 import ./plan { Room }
 
@@ -32,4 +33,22 @@ test "a lifter's place in the alphabet doesn't decide who waits" {
   as_ana = Timetable(plan_of("Ana,70,90\nCleo,78,95\nBea,74,100", 1))
   as_zoe = Timetable(plan_of("Zoe,70,90\nCleo,78,95\nBea,74,100", 1))
   expect as_zoe.loss(2) == as_ana.loss(0)
+}
+
+// Equal openers are called by name, so these are all different.
+test "openers and platforms settle every loss, whoever has which name" (seed: u32, room: Room) {
+  var generator = random.new(seed)
+  snatches = generator.sample(List.filled_by(30, i => 70 + Int(i)), 6)
+  jerks = generator.sample(List.filled_by(30, i => 100 + Int(i)), 6)
+  platforms = List.filled_by(6, _ => generator.below(min(room.platforms, 2)))
+  var entrants = List.filled_by(6, i => Int(i)), outcomes = List<List<Loss>>()
+  for _ in 0..2 {
+    generator.shuffle(edit entrants)
+    lines = List.filled_by(6, i => "Lifter {i}, {snatches[entrants[i]]}, {jerks[entrants[i]]}")
+    named = Plan(roster_of(lines.join("\n")), room)
+    times = Timetable(named.with_platforms(entrants.map(it => platforms[it])))
+    outcomes.push(times.ranking().sorted_by(it => entrants[it]).map(it => times.loss(it)))
+  }
+
+  expect outcomes[0] == outcomes[1]
 }
