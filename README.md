@@ -48,7 +48,8 @@ The foot of the page gives the timings and the warm-up steps. They're estimates,
 checked against a real meet. Where the brief was silent:
 
 - A lifter's **loss** is their waiting, plus the time to move the plates that they wouldn't move on a
-  platform of their own. When two want a bar at once, one lifts early and then waits.
+  platform of their own. When two want a bar at once, one lifts early and then waits. In a tie,
+  that's the one who is called later.
 - Keeping a coach's lifters together **"where possible"** is the organizer's choice. *Balanced*, the
   default, lets the worst loss grow by up to 30 seconds for each platform that a coach is spared.
   *Lifters first* allows nothing, and *Coaches first* splits a coach only for pins. These apply

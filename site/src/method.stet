@@ -27,6 +27,7 @@ pub view Method() {
     <p>
       <strong>"The loss. "</strong>
       "When two lifters want the bar at once, one goes early and then stands around getting cold. "
+      "In a tie, that’s the one who is called later. "
       "A lifter’s loss is that waiting, plus the time spent moving more plates than they would on "
       "a platform of their own. Every bar starts each half empty."
     </p>

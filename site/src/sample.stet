@@ -22,7 +22,7 @@ pub const text = """
 
 // This is what the search finds, written out so that the page opens at once.
 pub fn plan() -> Plan {
-  Plan(roster(), Room {}).with_platforms([2, 0, 3, 1, 3, 0, 1, 0, 3, 0, 2, 1, 3, 1])
+  Plan(roster(), Room {}).with_platforms([1, 0, 3, 2, 3, 0, 2, 0, 3, 0, 1, 2, 3, 2])
 }
 
 pub fn roster() -> Roster {

@@ -100,14 +100,15 @@ fn Search.descend(edit self) {
   loop {
     before = @score
 
-    // A team that's split down the middle gains nothing from moving one lifter at a time.
-    for team in free_teams {
-      for platform in 0..@groups.size { @try_move(team, platform) }
-    }
-
     for index, lifter in free {
       for platform in 0..@groups.size { @try_move([lifter], platform) }
       for other in free[..index] { @try_swap(lifter, other) }
+    }
+
+    // A team that's split down the middle gains nothing from moving one lifter at a time. This
+    // comes last, or it would gather up each shaken arrangement before that had been explored.
+    for team in free_teams {
+      for platform in 0..@groups.size { @try_move(team, platform) }
     }
 
     if @score == before { return }

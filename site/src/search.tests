@@ -112,5 +112,5 @@ test "strangers don't share while a platform stands empty, even if it costs them
 test "a rematch doesn't move a whole group just to change its platform's number" {
   (a, b) = each((0, 1), (1, 0))
   given = plan_of(five_lifters, 2).with_platforms([a, b, a, b, b])
-  expect rematch(given).platforms() == [a, b, a, b, a]
+  expect rematch(given).platforms() == [a, b, b, a, b]
 }

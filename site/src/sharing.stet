@@ -64,7 +64,7 @@ pub fn share(warm_ups: [WarmUp], bar: Bar) -> List<Lift> {
       weights_of(lifts, i) == warm_ups[i].weights[pending[i].count..]
     }
 
-    seat = latest_pending(pending) else return lifts
+    seat = latest_pending(pending, warm_ups) else return lifts
     (step, deadline) = (pending[seat].count - 1, pending[seat].deadline)
     kilos = warm_ups[seat].weights[step]
     var start = deadline
@@ -78,7 +78,8 @@ pub fn share(warm_ups: [WarmUp], bar: Bar) -> List<Lift> {
   }
 }
 
-fn latest_pending(pending: [Pending]) -> Int? {
+// Of two who want the bar at the same moment, the one who is called sooner gets it.
+fn latest_pending(pending: [Pending], warm_ups: [WarmUp]) -> Int? {
   claim if result is some(seat) { 0 <= seat < pending.size and pending[seat].count > 0 }
   claim if result is none {
     every it in pending { it.count <= 0 }
@@ -87,7 +88,12 @@ fn latest_pending(pending: [Pending]) -> Int? {
   var latest: Int? = none
   for seat, it in pending {
     if it.count <= 0 { continue }
-    if latest is some(other) and pending[other].deadline >= it.deadline { continue }
+    if latest is some(other) {
+      if pending[other].deadline > it.deadline { continue }
+      is_tie = pending[other].deadline == it.deadline
+      if is_tie and warm_ups[other].call <= warm_ups[seat].call { continue }
+    }
+
     latest = seat
   }
 

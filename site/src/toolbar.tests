@@ -22,10 +22,10 @@ test "rematching leaves pinned lifters alone" {
   tab.click("Coaches first")
   tab.click("Rematch")
   expect tab.is_visible("The search found nothing fairer, so nobody moved.")
-  expect lineup(tab, 1) == ["Bea", "Dina"]
+  expect lineup(tab, 1) == ["Bea", "Cleo", "Eve"]
   tab.click("Pin Ana")
   tab.click("Rematch")
-  expect tab.is_visible("Rematching moved 1 lifter.")
+  expect tab.is_visible("Rematching moved 4 lifters.")
   expect lineup(tab, 1) == ["Ana", "Bea", "Dina"]
 }
 
@@ -47,10 +47,10 @@ test "a platform can go only if nobody is pinned to it" {
   tab.click("Pin Eve")
   tab.click("One platform fewer")
   expect lineup(tab, 1) == ["Ana", "Bea", "Cleo", "Dina", "Eve"]
-  expect tab.texts(css(".ranking .hardest .amount")) == ["7m 50s"]
+  expect tab.texts(css(".ranking .hardest .amount")) == ["7m 26s"]
   expect tab.is_disabled("One platform fewer")
   tab.click("One platform more")
-  expect tab.texts(css(".ranking .hardest .amount")) == ["1m 58s"]
+  expect tab.texts(css(".ranking .hardest .amount")) == ["1m 40s"]
 }
 
 test "two tabs share one plan, and neither can undo the other's work" {
