@@ -34,6 +34,15 @@ test "a lifter can be moved from their dialog" {
   expect lineup(tab, 1) == ["Bea", "Dina", "Eve"]
 }
 
+test "the focus goes back to the lifter, on whichever platform they're saved" {
+  set_time_limit(120s)
+  tab = open_five()
+  tab.press_in("Eve", "enter")
+  tab.type(css("dialog select"), each("Platform 2", "Platform 1"))
+  tab.press_in("Save", "enter")
+  expect tab.is_focused("Eve")
+}
+
 test "a pinned lifter's dialog changes only them, though a rematch would move others" {
   tab = open_five()
   tab.click("Pin Eve")
