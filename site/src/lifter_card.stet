@@ -12,6 +12,7 @@ pub view LifterCard(lifter: Int, ...div) {
 
   <div class="lifter ink-{lane % 6}" class.hardest={desk.hardest_hit.has(lifter)} ...>
     <button
+      id="name-{lifter}"
       class="plain name"
       on.click={if swapped is none { desk.open_lifter(lifter) } else { pick_for_swap(lifter) }}
     >

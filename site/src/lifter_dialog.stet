@@ -24,6 +24,9 @@ pub view LifterDialog(lifter: Int) {
   fn save() {
     desk.revise(lifter, @snatch else return, @jerk else return, @platform)
     desk.close_lifter()
+
+    // The card that opened this dialog may have left its platform.
+    Window.focus("name-{lifter}")
   }
 
   <dialog.Dialog aria-label={@who.name} class="wide-dialog" on.close={desk.close_lifter()}>
