@@ -242,3 +242,13 @@ test "what's written reads back" {
 }
 
 test "no text makes it panic" (text: Text) { _ = parse(text) }
+
+test "whatever name and coach are read, they're written so that they read back" (
+  name: Text,
+  coach: Text,
+) {
+  separator = each(",", ";", "\t")
+  if parse([name, coach, "70", "90"].join(separator)) is :read(roster) {
+    expect parse(write(roster)) == :read(roster)
+  }
+}
