@@ -82,8 +82,8 @@ These are proved too:
   is never shorter than the usual one.
 - A warm-up has seven steps for the snatch and five for the clean and jerk. None is lighter than the
   one before, or more than the opener, unless the empty bar is.
-- While the lifters are the same, in any capitals, a new comparison has the kept plan's platforms,
-  pins, openers and room.
+- When a plan is set against a kept one for the same lifters, in any capitals, the kept one's
+  platforms, pins, coaches, openers and room stay as they were.
 - Among the headings that could be one column, only the sole one or the sole plain one is taken.
   Which headings could be it, which are plain, and joining names are only tested.
 
@@ -98,10 +98,12 @@ A saved plan is checked as it's loaded, and gives way to the sample if a lifter 
 no platform.
 
 **Where the proofs stop.** They're about calls that return, so they don't rule out a panic or an
-endless search. They trust Stet's `unicode.name_key` to say when two names are the same. They reach
+endless search. They trust Stet's `unicode.name_key` to say when two names are the same, and they
+take from the code how long a lift and a rest last, and which opener goes with which half. They reach
 the plan that each of `desk`'s changes hands on to be saved, by Stet's experimental model of a page.
-Which of those a control calls, saving, undo, going back to the kept plan and all that's drawn are
-only tested.
+That it hands one on at all, which of those a control calls, saving, undo, going back to the kept
+plan and all that's drawn are only tested. So is tidying names, and that a name affects no loss
+unless openers are equal.
 
 **The search isn't proved to find the best plan,** and sometimes misses it. Tests check that it
 matches an exhaustive search on the 14-lifter sample, and on 24 cases with nine lifters. Losses, the
