@@ -1,4 +1,4 @@
-import test_tabs { BrowserTab, css, open_tab }
+import test_tabs { BrowserTab, css, open_blank_tab, open_tab }
 import ./helpers { five_lifters, lineup, open_five, paste_list }
 
 with test_tabs
@@ -162,4 +162,43 @@ test "the page says whose pins a new list has lost, and undo brings them back" {
   expect pinned_on(tab, 1) == [] and pinned_on(tab, 2) == ["Cleo"]
   tab.click("Undo")
   expect pinned_on(tab, 2) == ["Ana", "Cleo", "Eve"]
+}
+
+test "lifters whose coach is a dash or a word for nobody are strangers" {
+  set_time_limit(120s)
+  (tab, blank) = (open_tab("/"), open_tab("/", browser: "another"))
+  coaches = each(["-", "-", "-", "-"], ["-", "—", "N/A", "tbc"])
+  names = ["Ana", "Bea", "Cleo", "Dina"]
+  tab.click("Paste your lifters")
+  tab.type(css("textarea"), List.filled_by(4, i => "{names[i]}, {coaches[i]}, 70, 90").join("\n"))
+  found = tab.texts(css("#reading p"))
+  tab.click("Share out the platforms")
+  tab.click("Coaches first")
+  expect [1, 2, 3, 4].map(platform => lineup(tab, platform).size) == [1, 1, 1, 1]
+  expect found == ["Found 4 lifters and 0 coaches."]
+
+  paste_list(blank, names.map(name => "{name}, , 70, 90").join("\n"))
+  blank.click("Coaches first")
+  expect tab.screen() == blank.screen()
+}
+
+test "a plan that was saved with such coaches opens without them, and nobody moves" {
+  set_time_limit(120s)
+  plan = `{"roster":{"lifters":[{"name":"Ana","coach":"-","snatch":70,"jerk":90},`
+    + `{"name":"Bea","coach":"TBC","snatch":74,"jerk":100},`
+    + `{"name":"Cleo","coach":"Na","snatch":78,"jerk":95}]},`
+    + `"room":{"platforms":4,"priority":"coaches","bar":"men","pace":60,"first_call":"10:00:00"},`
+    + `"places":[{"platform":2,"is_pinned":true},{"platform":2,"is_pinned":false},`
+    + `{"platform":2,"is_pinned":false}]}`
+  tab = open_blank_tab()
+  tab.store(:local, "warm-up-room", `{"plan":` + plan + `,"kept":` + plan + `}`)
+  tab.visit("/")
+  expect tab.texts(css("#platform-3 .lifter small"))
+    == ["70 / 90 kg", "74 / 100 kg", "78 / 95 kg · Na"]
+  expect pinned_on(tab, 3) == ["Ana"]
+
+  // Sending the list back as it is changes nothing.
+  tab.click("Edit the lifters")
+  tab.click("Share out the platforms")
+  expect lineup(tab, 3) == ["Ana", "Bea", "Cleo"] and tab.is_disabled("Undo")
 }
