@@ -184,6 +184,33 @@ test "the coach may be left out" {
   expect lifters_in(each("Ana, 70, 90", "Ana,,70,90")) == [Lifter { ..ana, coach: "" }]
 }
 
+test "a coach's cell is a name unless it has no letter or digit, or is a word for nobody" (
+  seed: u32,
+) {
+  var generator = random.new(seed), marks = ""
+  for _ in 0..=generator.below(3) {
+    marks.add(["-", "–", "—", "?", ".", "/", "_", "…", "×", "’", "🤷", "( )"][generator.below(12)])
+  }
+
+  nobody: List<Text> = [marks, "n/a", "none", "no coach", "unattached", "tba", "tbc", "tbd"]
+  for word in nobody {
+    var cell = ""
+    for letter in word.chars {
+      cell.push_char(if generator.below(2) == 0 { unicode.upper_char(letter) } else { letter })
+    }
+
+    expect lifters_in("Ana, {cell}, 70, 90") == [Lifter { ..ana, coach: "" }]
+
+    more = ["a", "É", "李", "Ж", "#2", "#٢"][generator.below(6)]
+    for coach in ["{cell}{more}", "{more} {cell}"] {
+      expect lifters_in("Ana, {coach}, 70, 90") == [Lifter { ..ana, coach }]
+    }
+  }
+}
+
+expect lifters_in("Eve, Na, 70, 90")[0].coach == "Na"
+expect lifters_in("Coach\tName\tSnatch\tC&J\n No\u{a0} coach\tAna\t70\t90")[0].coach == ""
+
 test "a stray space doesn't make a second lifter, or a second coach" {
   expect parse("Ana Costa, 70, 90\nAna  Costa, 70, 90")
     == :refused(["Line 2: Ana Costa is listed twice."])
