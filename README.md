@@ -56,8 +56,10 @@ checked against a real meet. Where the brief was silent:
   when the page matches. A move by hand can split any coach, until the next rematch.
 - Two **names** are the same if they differ only in capitals, or in how an accent was typed. That
   goes for lifters and for coaches. Odd spaces and invisible formatting marks are tidied as a list is
-  read. The Turkish ı and İ aren't paired with I and i, nor ’ with '. A coach given as `-` or `n/a`
-  is a coach like any other.
+  read. The Turkish ı and İ aren't paired with I and i, nor ’ with '.
+- A cell means **no coach** if it has no letter or digit, or if all of it is `n/a`, `none`, `no coach`,
+  `unattached`, `tba`, `tbc` or `tbd`, in any capitals. Anything else is a name, including `Na`, though
+  a bare number is refused. A plan that was saved with such a coach opens without them, and nobody moves.
 - A **pin** holds against rematching, and not against the organizer: if she moves a pinned lifter,
   the pin goes along. A platform can't be removed while someone is pinned to it. A pin follows its
   lifter's name into a new list, and if that name is gone or respelled, the page says so.

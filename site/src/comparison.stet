@@ -33,6 +33,14 @@ pub fn Comparison.new(plan: Plan, kept: Plan) -> Comparison {
   Comparison { plan, kept: kept.with_roster(respelled) }
 }
 
+// A plan that an earlier version of the page saved may have a coach such as "-".
+pub fn Comparison.with_real_coaches(self) -> Comparison {
+  claim result.plan.names() == @plan.names()
+  claim result.plan.places == @plan.places and result.kept.places == @kept.places
+
+  Comparison { plan: @plan.with_real_coaches(), kept: @kept.with_real_coaches() }
+}
+
 // If the session is put off, the kept plan goes with it, so that their charts still line up.
 pub fn Comparison.kept_times(self) -> Timetable {
   room = Room { ..@kept.room, first_call: @plan.room.first_call }

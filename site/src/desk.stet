@@ -17,6 +17,8 @@ live saved = storage.slot(
   on.outside_change: follow_other_tab(),
 )
 
+live compared = @saved.value.with_real_coaches()
+
 var history = undoing.History<Comparison>.new(max_steps: 200)
 
 // The first lifter of a swap that's under way. Any change to the plan calls the swap off.
@@ -25,10 +27,10 @@ pub var swapping: Int? = none
 // The lifter whose dialog is open.
 pub var opened: Int? = none
 
-pub live plan = @saved.value.plan
+pub live plan = @compared.plan
 pub live times = Timetable(@plan)
-pub live kept_times = @saved.value.kept_times()
-pub live is_changed = @plan != @saved.value.kept
+pub live kept_times = @compared.kept_times()
+pub live is_changed = @plan != @compared.kept
 pub live hardest_hit = @times.hardest_hit()
 pub live is_sample = @plan.roster == sample.roster()
 pub live can_undo = @history.can_undo()
@@ -36,18 +38,18 @@ pub live can_redo = @history.can_redo()
 
 // Every change goes through here, as one step that can be undone.
 fn step_to(next: Comparison) {
-  if next == @saved.value { return }
-  @history.record(@saved.value)
+  if next == @compared { return }
+  @history.record(@compared)
   show(next)
 }
 
 // This is private, so a view can only change the plan by one of the functions below, whose claims
 // say what they may save.
-fn change_to(next: Plan) { step_to(Comparison(next, @saved.value.kept)) }
+fn change_to(next: Plan) { step_to(Comparison(next, @compared.kept)) }
 
 pub fn keep() { step_to(Comparison(@plan, @plan)) }
 
-pub fn go_back() { change_to(@saved.value.kept) }
+pub fn go_back() { change_to(@compared.kept) }
 
 fn show(next: Comparison) {
   cancel_swap()
@@ -62,12 +64,12 @@ fn follow_other_tab() {
 }
 
 pub fn undo() {
-  var state = copy @saved.value
+  var state = copy @compared
   if @history.undo(edit state) { show(state) }
 }
 
 pub fn redo() {
-  var state = copy @saved.value
+  var state = copy @compared
   if @history.redo(edit state) { show(state) }
 }
 

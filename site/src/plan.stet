@@ -207,6 +207,8 @@ pub fn Plan.with_roster(self, roster: Roster) -> Plan {
   Plan { roster, room: @room, places }
 }
 
+pub fn Plan.with_real_coaches(self) -> Plan { Plan { ..self, roster: @roster.with_real_coaches() } }
+
 // The pinned lifters whom a new list leaves out, or spells so differently that they're lost.
 pub fn Plan.pins_lost_to(self, roster: Roster) -> List<Int> {
   claim every was in 0..@places.size {

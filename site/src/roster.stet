@@ -104,6 +104,18 @@ pub fn Roster.set_openers(edit self, lifter: Int, snatch: Opener, jerk: Opener) 
   @lifters[lifter].jerk = jerk
 }
 
+const words_for_nobody: List<Text> = ["n/a", "none", "no coach", "unattached", "tba", "tbc", "tbd"]
+
+// The coach whom a cell names, which is empty if it names nobody.
+pub fn coach_in(cell: Str) -> Text {
+  if not cell.chars.any(it => unicode.is_letter(it) or unicode.is_digit(it)) { return "" }
+  if words_for_nobody.has(unicode.name_key(cell)) { "" } else { cell }
+}
+
+pub fn Roster.with_real_coaches(self) -> Roster {
+  Roster { lifters: @lifters.map(lifter => Lifter { ..lifter, coach: coach_in(lifter.coach) }) }
+}
+
 // Lifters are in one team if their coaches' names differ only in capitals.
 pub fn Lifter.team(self) -> Text? {
   if @coach.is_empty() { return none }

@@ -2,7 +2,9 @@
 import csv
 import unicode
 import ./headings { Columns, are_headings, columns_of }
-import ./roster { Half, Lifter, Opener, Roster, heaviest_opener, lightest_opener, max_lifters }
+import ./roster {
+  Half, Lifter, Opener, Roster, coach_in, heaviest_opener, lightest_opener, max_lifters,
+}
 
 pub type Reading = read(Roster) | refused(problems: List<Text>)
 
@@ -111,7 +113,7 @@ fn as_lifter(cells: [Text], layout: Columns?) -> Lifter {
   parts = columns.name.map(column => Text(cells.get(column) else ""))
   name = parts.filter(part => part != "").join(" ")
   if name.is_empty() { fail BadLine { reason: "the lifter has no name." } }
-  coach = if columns.coach is some(column) { cells.get(column) else "" } else { "" }
+  coach = if columns.coach is some(column) { coach_in(cells.get(column) else "") } else { "" }
 
   // In "Ana, 70, 90, 160", the total would otherwise be taken for an opener.
   if kilos_in(coach) is not none { fail BadLine { reason: "{name}’s coach is a number." } }
