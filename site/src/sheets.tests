@@ -1,5 +1,5 @@
-import test_tabs { css }
-import ./helpers { open_five }
+import test_tabs { css, open_tab }
+import ./helpers { open_five, paste_list }
 
 with test_tabs
 
@@ -22,4 +22,16 @@ test "a platform's running order has every lift, in order of time" {
     == ["Calls: Ana at 10:31, Cleo at 10:34 and Eve at 10:45."]
   tab.click("One platform fewer")
   expect tab.count(css("#sheet-1 .snatch tbody tr")) == 5 * 7
+}
+
+test "a lifter rests between her last snatch and her first clean and jerk warm-up" {
+  tab = open_tab("/")
+  paste_list(tab, "Ana, Kim, 70, 90")
+  tab.click("Running order")
+
+  // Her last snatch ends at 10:05.
+  expect tab.texts(css(".running-order .jerk td")).chunks(5).map(row => row[0])
+    == ["10:08:00", "10:11:00", "10:14:00", "10:17:00", "10:20:00"]
+  expect tab.texts(css(".running-order .jerk > p")) == ["Calls: Ana at 10:23."]
+  expect tab.has_text(css("#timing"), "at about 10:23. The break has to stretch to 18 min")
 }
