@@ -121,3 +121,11 @@ pub proof fn halves_leave_time_to_reload(times: Timetable, platform: Size) {
       >= lift_seconds + (bar.plates_moved(last.kilos, first.from) + first.plates) * plate_seconds
   }
 }
+
+// By the times that are shown, nobody warms up for the clean and jerk within three minutes of the
+// end of their last snatch.
+pub proof fn everyone_rests_after_the_snatch(times: Timetable, platform: Size) {
+  claim every entry in entries(times, platform, :jerk) {
+    entry.time - times.clock(:snatch, 0) >= times.snatch.finishes[entry.lifter] + 3 * 60
+  }
+}

@@ -154,11 +154,11 @@ fn members_of(plan: Plan, platform: Int) -> List<Int> {
   members
 }
 
-// No warm-up for the clean and jerk begins until both its bar and its lifter are done with the
-// snatch.
+// No warm-up for the clean and jerk begins until its bar is done with the snatch, and its lifter
+// has had a full rest since their last one on the stage.
 spec fn is_ready(platform: Platform, snatch: Demand, jerk_start: Int) -> Bool {
   every lift in platform.jerk.lifts {
-    jerk_start + lift.start >= snatch.finishes[platform.members[lift.seat]]
+    jerk_start + lift.start >= snatch.finishes[platform.members[lift.seat]] + rest_seconds
       and every earlier in platform.snatch.lifts {
         jerk_start + lift.start >= earlier.start + lift_seconds
       }
