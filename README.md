@@ -64,7 +64,8 @@ checked against a real meet. Where the brief was silent:
   the pin goes along. A platform can't be removed while someone is pinned to it. A pin follows its
   lifter's name into a new list, and if that name is gone or respelled, the page says so.
 - **Equal openers** are called by name, in character-code order, since there are no lot numbers.
-- The **break** between the halves is ten minutes, or longer if the warm-ups need it.
+- The **break** between the halves is ten minutes, or as much longer as the warm-ups need. Each lifter
+  has three minutes between the estimated end of their last snatch and their next warm-up.
 
 ## The rules, and how they're kept
 
@@ -80,8 +81,9 @@ checked against a real meet. Where the brief was silent:
 
 These are proved too:
 
-- Nobody warms up for the clean and jerk before the estimated end of their last snatch, and the break
-  is never shorter than the usual one.
+- Nobody warms up for the clean and jerk until three minutes after the estimated end of their last
+  snatch, and the break is never shorter than the usual one. That it stretches no further than is
+  needed is only tested.
 - A warm-up has seven steps for the snatch and five for the clean and jerk. None is lighter than the
   one before, or more than the opener, unless the empty bar is.
 - When a plan is set against a kept one for the same lifters, in any capitals, the kept one's

@@ -22,7 +22,9 @@ pub view Method() {
       "A lifter takes {steps(:snatch)}% of their snatch opener, and {steps(:jerk)}% of their clean "
       "and jerk, with the lighter lifts rounded to 5 kg. They want a lift every "
       "{warm_up.rest_seconds / 60} minutes, counted back from their call. A lift takes "
-      "{warm_up.lift_seconds} seconds, and each plate on or off takes {warm_up.plate_seconds}."
+      "{warm_up.lift_seconds} seconds, and each plate on or off takes {warm_up.plate_seconds}. "
+      "After their last snatch, a lifter has at least {warm_up.rest_seconds / 60} minutes before "
+      "warming up again."
     </p>
     <p>
       <strong>"The loss. "</strong>

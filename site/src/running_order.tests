@@ -31,6 +31,27 @@ test "any session has a running order, which agrees with the calls and the losse
   }
 }
 
+test "a break only stretches as far as a lifter's rest or a bar's reloading needs" (
+  entrants: Entrants,
+  room: Room,
+) {
+  lines = List.filled_by(entrants.size, i => "Lifter {i}, {entrants[i].0}, {entrants[i].1}")
+  platforms = entrants.map(it => Int(it.2) % room.platforms)
+  times = Timetable(Plan(roster_of(lines.join("\n")), room).with_platforms(platforms))
+  var to_spare = times.break_seconds() - 600
+  for lifter, platform in platforms {
+    (snatches, jerks) = (entries(times, platform, :snatch), entries(times, platform, :jerk))
+    own = jerks.filter(entry => entry.lifter == lifter)
+    rested = times.clock(:snatch, times.snatch.finishes[lifter]) + 180
+    last = snatches[snatches.size - 1]
+    plates = room.bar.plates_moved(last.kilos, room.bar.kilos) + jerks[0].plates
+    to_spare = min(to_spare, own[0].time - rested)
+    to_spare = min(to_spare, jerks[0].time - (last.time + 30 + 4 * plates))
+  }
+
+  expect to_spare == 0
+}
+
 test "a crowded bar is emptied and loaded again between the halves" {
   times = Timetable(Plan(sample.roster(), Room { platforms: 1 }))
   last = entries(times, 0, :snatch).last() else panic("the platform is in use")

@@ -44,5 +44,5 @@ test "the coaches who are split are named" {
 
 test "a longer break is pointed out" {
   expect timing_note(Timetable(plan_of("Al,100,120", 1)))
-    .ends_with("at about 10:20. The break has to stretch to 15 min for everyone to warm up again.")
+    .ends_with("at about 10:23. The break has to stretch to 18 min for everyone to warm up again.")
 }

@@ -184,7 +184,7 @@ fn earliest_jerk_start(platform: Platform, snatch: Demand) -> Int {
   snatches_done = platform.snatch.lifts.map(lift => lift.start + lift_seconds).max() else 0
   bar_free = snatches_done + platform.plates_between_halves(snatch.bar) * plate_seconds
   starts = platform.jerk.lifts.map(
-    lift => max(bar_free, snatch.finishes[platform.members[lift.seat]]) - lift.start
+    lift => max(bar_free, snatch.finishes[platform.members[lift.seat]] + rest_seconds) - lift.start
   )
   starts.max() else 0
 }

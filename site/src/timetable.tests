@@ -19,8 +19,8 @@ test "a light and a heavy lifter who are called together strip each other's bar"
   expect run.losses == [Loss { waiting: 32, plates: 0 }, Loss { waiting: 0, plates: 6 }]
 }
 
-test "the break stretches until the last to snatch can warm up again" {
-  expect Timetable(plan_of("Al,100,120", 1)).break_seconds() == 5 * 180
+test "the break stretches until the last to snatch can rest and warm up again" {
+  expect Timetable(plan_of("Al,100,120", 1)).break_seconds() == 180 + 5 * 180
 }
 
 test "a full session has the usual break" {
