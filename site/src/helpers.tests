@@ -38,9 +38,12 @@ pub const five_lifters = """
 
 // Opens the page with Bea and Dina on platform 1, and Ana, Cleo and Eve on platform 2.
 pub fn open_five() -> BrowserTab {
-  five = plan_of(five_lifters, 2).with_platforms([1, 0, 1, 0, 1])
+  open_plan(plan_of(five_lifters, 2).with_platforms([1, 0, 1, 0, 1]))
+}
+
+pub fn open_plan(saved: Plan) -> BrowserTab {
   tab = open_blank_tab()
-  tab.store(:local, "warm-up-room", json.encode(Comparison(five, five)))
+  tab.store(:local, "warm-up-room", json.encode(Comparison(saved, saved)))
   tab.visit("/")
   tab
 }

@@ -1,5 +1,8 @@
+import random
 import test_tabs { css, open_tab }
-import ./helpers { open_five, paste_list }
+import ./helpers { open_five, open_plan, paste_list, roster_of }
+import ./plan { Plan, Room }
+import ./plates { Bar }
 
 with test_tabs
 
@@ -34,4 +37,37 @@ test "a lifter rests between her last snatch and her first clean and jerk warm-u
     == ["10:08:00", "10:11:00", "10:14:00", "10:17:00", "10:20:00"]
   expect tab.texts(css(".running-order .jerk > p")) == ["Calls: Ana at 10:23."]
   expect tab.has_text(css("#timing"), "at about 10:23. The break has to stretch to 18 min")
+}
+
+test "the page and each sheet warn of just those who'd warm up above an opener" (seed: u16) {
+  set_time_limit(5m)
+  var generator = random.new(seed)
+  names: List<Text> = ["Ana", "Bea", "Cleo"]
+  lines = names.map(name => "{name}, {generator.between(15, 28)}, {generator.between(15, 28)}")
+  room = Room { platforms: 2, bar: if seed % 4 == 3 { Bar.women } else { Bar.men } }
+  drawn = Plan(roster_of(lines.join("\n")), room).with_platforms(names.map(_ => generator.below(2)))
+  tab = open_plan(drawn)
+  tab.click("Running order")
+
+  var everyone = Set<Text>()
+  for sheet in ["#sheet-1", "#sheet-2"] {
+    var overloaded = Set<Text>()
+    for half in Half.all {
+      for row in tab.texts(css("{sheet} .{half.name} td")).chunks(5) {
+        lifter = names.find(row[1]) else panic("it's a name")
+        kilos = row[2].to_int() else panic("it's a weight")
+        if kilos <= drawn.lifter(lifter).opener(half) { continue }
+        _ = overloaded.add(row[1])
+        _ = everyone.add(row[1])
+      }
+    }
+
+    warnings = tab.texts(css("{sheet} .bar-warning"))
+    expect warnings.size == min(overloaded.size, 1)
+    expect names.all(name => warnings.join("").contains(name) == overloaded.has(name))
+  }
+
+  headline = tab.texts(css(".lead .bar-warning"))
+  expect headline.size == min(everyone.size, 1)
+  expect names.all(name => headline.join("").contains(name) == everyone.has(name))
 }
