@@ -64,6 +64,8 @@ checked against a real meet. Where the brief was silent:
   the pin goes along. A platform can't be removed while someone is pinned to it. A pin follows its
   lifter's name into a new list, and if that name is gone or respelled, the page says so.
 - **Equal openers** are called by name, in character-code order, since there are no lot numbers.
+- An opener that's **lighter than the empty bar** isn't refused, since the bar may be chosen later. For
+  as long as there's one, a warning under the headline and on that platform's sheet names the lifter.
 - The **break** between the halves is ten minutes, or as much longer as the warm-ups need. Each lifter
   has three minutes between the estimated end of their last snatch and their next warm-up.
 
@@ -86,6 +88,9 @@ These are proved too:
   needed is only tested.
 - A warm-up has seven steps for the snatch and five for the clean and jerk. None is lighter than the
   one before, or more than the opener, unless the empty bar is.
+- The lifters to warn of are just those with an opener lighter than the empty bar. That includes anyone
+  whom a running order gives more than their opener, and on the 15 kg bar there are none. That the page
+  and the sheets show the warning is only tested.
 - When a plan is set against a kept one for the same lifters, in any capitals, the kept one's
   platforms, pins, coaches, openers and room stay as they were.
 - Among the headings that could be one column, only the sole one or the sole plain one is taken.

@@ -1,4 +1,5 @@
 // The top of the page: the headline, and a chart of what each lifter loses.
+import ./bar_warning { BarWarning }
 import ./desk
 import ./story { Story, coaches_note, timing_note }
 import ./wording { duration }
@@ -14,6 +15,7 @@ pub view Lead() {
         {desk.plan.room.platforms.with_noun("platform", "platforms")}
       </p>
       <h1>{@told.headline}</h1>
+      <BarWarning lifters={desk.plan.under_the_bar()}/>
       <p class="summary">{@told.summary}</p>
       <p class="aside">{coaches_note(desk.plan)}</p>
       <p class="aside" id="timing">{timing_note(desk.times)}</p>

@@ -2,7 +2,7 @@
 import json { Json }
 import time { TimeOfDay }
 import ./plates { Bar }
-import ./roster { Lifter, Opener, Roster, are_same_person }
+import ./roster { Half, Lifter, Opener, Roster, are_same_person }
 import ./stage { Pace }
 
 pub const max_platforms = 10
@@ -58,6 +58,20 @@ pub fn Plan.count_moved(self, platforms: [Int]) -> Int {
   }
 
   count
+}
+
+// The lifters who have an opener that's lighter than the empty bar.
+pub fn Plan.under_the_bar(self) -> List<Int> {
+  claim every lifter in 0..@places.size {
+    result.has(lifter)
+      == any half: Half { @roster.lifters[lifter].opener(half) < @room.bar.kilos }
+  }
+
+  // The page offers the lighter bar as the cure.
+  claim if @room.bar == :women { result.is_empty() }
+
+  everyone = List.filled_by(@size(), lifter => Int(lifter))
+  everyone.filter(lifter => min(@lifter(lifter).snatch, @lifter(lifter).jerk) < @room.bar.kilos)
 }
 
 // The room is as it was, and so are everyone else's platform, pin, name, coach and openers.

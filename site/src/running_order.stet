@@ -129,3 +129,11 @@ pub proof fn everyone_rests_after_the_snatch(times: Timetable, platform: Size) {
     entry.time - times.clock(:snatch, 0) >= times.snatch.finishes[entry.lifter] + 3 * 60
   }
 }
+
+pub proof fn heavy_warm_ups_are_warned_of(times: Timetable, platform: Size, half: Half) {
+  claim every entry in entries(times, platform, half) {
+    if entry.kilos > times.plan.roster.lifters[entry.lifter].opener(half) {
+      times.plan.under_the_bar().has(entry.lifter)
+    }
+  }
+}

@@ -1,4 +1,5 @@
 // A running order for each platform, to print and tape to the wall.
+import ./bar_warning { BarWarning }
 import ./desk
 import ./lift_table { LiftTable }
 import ./roster { Half }
@@ -13,9 +14,11 @@ fn calls(times: Timetable, platform: Int, half: Half) -> Text {
 
 pub view Sheets() {
   for platform in 0..desk.plan.room.platforms {
-    if desk.times.lineup(platform).is_empty() { continue }
+    lineup = desk.times.lineup(platform)
+    if lineup.is_empty() { continue }
     <section class="running-order" id="sheet-{platform + 1}">
       <h2>"Platform {platform + 1}"</h2>
+      <BarWarning lifters={desk.plan.under_the_bar().filter(lifter => lineup.has(lifter))}/>
       <div class="halves">
         for half in Half.all {
           <div class={half.name}>

@@ -1,0 +1,1 @@
+.bar-warning { margin-block: 0 1rem; overflow-wrap: anywhere }
