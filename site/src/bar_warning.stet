@@ -5,6 +5,7 @@ import ./wording { listed }
 // Names the lifters who open under the bar, if there are any.
 pub view BarWarning(lifters: List<Int>) {
   if lifters.is_empty() { return }
+
   names = listed(lifters.map(lifter => desk.plan.lifter(lifter).name))
 
   <p class="alert warning bar-warning" role="status">

@@ -1,5 +1,5 @@
 import test_tabs { BrowserTab, css, open_blank_tab, open_tab }
-import ./helpers { five_lifters, lineup, open_five, paste_list }
+import ./helpers { five_lifters, lineup, open_five, open_plan, paste_list, plan_of }
 
 with test_tabs
 
@@ -152,6 +152,17 @@ test "pins hold through a new list, however the names are capitalized" {
   tab.reload()
   expect tab.count(css(".lifter")) == 6
   expect pinned_on(tab, 1) == [bea] and pinned_on(tab, 2) == [ana]
+}
+
+test "a pin and the kept plan last when a name's apostrophe is retyped" {
+  set_time_limit(120s)
+  text = five_lifters.replace("Ana", "Jo O’Neil")
+  tab = open_plan(plan_of(text, 2).with_platforms([0, 1, 0, 1, 1]))
+  tab.click("Pin Jo O’Neil")
+  paste_list(tab, text.replace("’", "'"))
+  expect pinned_on(tab, 2) == ["Jo O'Neil"] and tab.count(css(".toast")) == 0
+  tab.click("Back to the kept plan")
+  expect lineup(tab, 2) == ["Jo O'Neil", "Cleo", "Eve"] and pinned_on(tab, 2) == []
 }
 
 test "the page says whose pins a new list has lost, and undo brings them back" {

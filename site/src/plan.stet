@@ -63,8 +63,7 @@ pub fn Plan.count_moved(self, platforms: [Int]) -> Int {
 // The lifters who have an opener that's lighter than the empty bar.
 pub fn Plan.under_the_bar(self) -> List<Int> {
   claim every lifter in 0..@places.size {
-    result.has(lifter)
-      == any half: Half { @roster.lifters[lifter].opener(half) < @room.bar.kilos }
+    result.has(lifter) == any half: Half { @roster.lifters[lifter].opener(half) < @room.bar.kilos }
   }
 
   // The page offers the lighter bar as the cure.

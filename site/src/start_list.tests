@@ -218,6 +218,13 @@ test "a stray space doesn't make a second lifter, or a second coach" {
     and roster.teams().size == 1
 }
 
+test "a phone's apostrophe doesn't make a second coach, or a second lifter" {
+  expect parse("Ana, Pat O'Neil, 70, 90\nBea, Pat O’Neil, 74, 100") is :read(roster)
+    and roster.teams().size == 1
+  expect parse("Jo O'Neil, Kim, 70, 90\nJo O’Neil, Kim, 74, 100")
+    == :refused(["Line 2: Jo O’Neil is listed twice."])
+}
+
 test "what can't be seen on the page doesn't change what's read" (seed: u32) {
   var generator = random.new(seed), text = ""
   spaces = [" ", "  ", "\u{a0}", "\u{202f}", "\u{3000}", " \u{200b} "]
