@@ -1,10 +1,9 @@
 // What "Coaches first" promises, whatever the search proposes.
-import unicode
 import ./plan { Place, Plan, keeps_pins }
-import ./roster { Lifter }
+import ./roster { Lifter, are_same_name }
 
 spec fn share_a_coach(a: Lifter, b: Lifter) -> Bool {
-  a.coach != "" and b.coach != "" and unicode.name_key(a.coach) == unicode.name_key(b.coach)
+  a.coach != "" and b.coach != "" and are_same_name(a.coach, b.coach)
 }
 
 // A coach who covers several platforms has a lifter pinned to each of them.

@@ -31,9 +31,11 @@ pub fn Lifter.opener(self, half: Half) -> Opener {
 // A name is the same name in any capitals, both within a list and from one list to the next.
 pub fn Lifter.identity(self) -> Text { unicode.name_key(@name) }
 
-pub spec fn are_same_person(a: Lifter, b: Lifter) -> Bool {
-  unicode.name_key(a.name) == unicode.name_key(b.name)
+pub spec fn are_same_name(a: Str, b: Str) -> Bool {
+  unicode.name_key(a).replace("’", "'") == unicode.name_key(b).replace("’", "'")
 }
+
+pub spec fn are_same_person(a: Lifter, b: Lifter) -> Bool { are_same_name(a.name, b.name) }
 
 fn are_all_different(identities: [Text]) -> Bool {
   claim result == every later in 0..identities.size {
@@ -87,6 +89,14 @@ pub fn Roster.respelled_as(self, other: Roster) -> Roster? {
   })
 
   Roster { lifters }
+}
+
+pub proof fn nobody_is_listed_twice(roster: Roster) {
+  claim every later in 0..roster.lifters.size {
+    every earlier in 0..later {
+      not are_same_person(roster.lifters[earlier], roster.lifters[later])
+    }
+  }
 }
 
 pub proof fn order_never_matters(pasted: [Lifter], shuffled: [Lifter]) {
