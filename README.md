@@ -54,9 +54,9 @@ checked against a real meet. Where the brief was silent:
   default, lets the worst loss grow by up to 30 seconds for each platform that a coach is spared.
   *Lifters first* allows nothing, and *Coaches first* splits a coach only for pins. These apply
   when the page matches. A move by hand can split any coach, until the next rematch.
-- Two **names** are the same if they differ only in capitals, or in how an accent was typed. That
-  goes for lifters and for coaches. Odd spaces and invisible formatting marks are tidied as a list is
-  read. The Turkish ı and İ aren't paired with I and i, nor ’ with '.
+- Two **names** are the same if they differ only in capitals, in ’ for ', or in how an accent was
+  typed. That goes for lifters and for coaches. Odd spaces and invisible formatting marks are tidied as
+  a list is read. The Turkish ı and İ aren't paired with I and i.
 - A cell means **no coach** if it has no letter or digit, or if all of it is `n/a`, `none`, `no coach`,
   `unattached`, `tba`, `tbc` or `tbd`, in any capitals. Anything else is a name, including `Na`, though
   a bare number is refused. A plan that was saved with such a coach opens without them, and nobody moves.
@@ -73,9 +73,9 @@ checked against a real meet. Where the brief was silent:
 
 | Rule | Proved | Only tested |
 |-|-|-|
-| Every lifter has exactly one platform. | A plan gives each lifter one of the room's platforms, and the timetable has them there once and nowhere else. Nobody is on a roster twice, in any capitals. | That the pasted text is read into the right lifters. |
+| Every lifter has exactly one platform. | A plan gives each lifter one of the room's platforms, and the timetable has them there once and nowhere else. Nobody is on a roster twice, in any capitals or with either apostrophe. | That the pasted text is read into the right lifters. |
 | One bar never serves two lifts at once. | No two lifts in a platform's running order overlap, within a half or across the break. There's time to move the plates that are listed, and to empty the bar between the halves. | Counting the plates. That the charts and tables draw that running order. |
-| Rematching leaves pinned lifters alone. | A rematch, or a change of room, moves no pinned lifter and changes no pin. After a new list and its rematch, whoever was pinned and is still listed, in any capitals, is pinned to the same platform. | That the page warns of pinned lifters who are no longer listed. |
+| Rematching leaves pinned lifters alone. | A rematch, or a change of room, moves no pinned lifter and changes no pin. After a new list and its rematch, whoever was pinned and is still listed, under the same name, is pinned to the same platform. | That the page warns of pinned lifters who are no longer listed. |
 | The order of the names never affects the result. | Any 1 to 40 different lifters make a roster, and the same one in any order. | That shuffled lines of text are read as the same lifters, and give the same page. |
 | Every lifter gets their whole warm-up. | In each half, their platform's running order has every step from their own opener, in order and under their name, and no other platform's has any. Each lift is a full rest before their next, and before their own call. | Estimating the calls, and the exact weight of each step. |
 | A change by hand moves nobody else. | Moving, pinning or swapping lifters, or changing an opener, leaves everyone else's platform, pin and openers as they were. Changing the timing or the bar moves nobody. | That a control passes on the lifter and the values that were chosen. |
@@ -91,7 +91,7 @@ These are proved too:
 - The lifters to warn of are just those with an opener lighter than the empty bar. That includes anyone
   whom a running order gives more than their opener, and on the 15 kg bar there are none. That the page
   and the sheets show the warning is only tested.
-- When a plan is set against a kept one for the same lifters, in any capitals, the kept one's
+- When a plan is set against a kept one for the same lifters, by the same names, the kept one's
   platforms, pins, coaches, openers and room stay as they were.
 - Among the headings that could be one column, only the sole one or the sole plain one is taken.
   Which headings could be it, which are plain, and joining names are only tested.
@@ -107,7 +107,7 @@ A saved plan is checked as it's loaded, and gives way to the sample if a lifter 
 no platform.
 
 **Where the proofs stop.** They're about calls that return, so they don't rule out a panic or an
-endless search. They trust Stet's `unicode.name_key` to say when two names are the same, and they
+endless search. They trust Stet's `unicode.name_key` to even out capitals and accents, and they
 take from the code how long a lift and a rest last, and which opener goes with which half. They reach
 the plan that each of `desk`'s changes hands on to be saved, by Stet's experimental model of a page.
 That it hands one on at all, which of those a control calls, saving, undo, going back to the kept

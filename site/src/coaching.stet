@@ -3,6 +3,8 @@ import ./plan { Place, Plan, keeps_pins }
 import ./roster { Lifter, are_same_name }
 
 spec fn share_a_coach(a: Lifter, b: Lifter) -> Bool {
+  opaque
+
   a.coach != "" and b.coach != "" and are_same_name(a.coach, b.coach)
 }
 
@@ -29,6 +31,13 @@ pub fn gathered(plan: Plan) -> Plan {
   claim if splits_only_for_pins(plan) { result == plan }
 
   teams = plan.roster.lifters.map(lifter => lifter.team())
+  prove every a in 0..teams.size {
+    every b in 0..teams.size {
+      share_a_coach(plan.roster.lifters[a], plan.roster.lifters[b])
+        == (teams[a] is not none and teams[a] == teams[b])
+    }
+  }
+
   plan.with_platforms(
     List.filled_by(plan.size(), lifter => plan.places[leader(lifter, teams, plan.places)].platform)
   )

@@ -80,7 +80,7 @@ pub fn load(roster: Roster) {
   // Sending the list back as it was shouldn't undo the moves that were made by hand.
   if roster == @plan.roster { return }
   lost = @plan.pins_lost_to(roster).map(lifter => @plan.lifter(lifter).name)
-  change_to(search.rematch(@plan.with_roster(roster)))
+  change_to(search.rematch_for(@plan, roster))
   if not lost.is_empty() {
     toasts.show("Pinned, but not on the new list: {listed(lost)}.", kind: :warning)
   }

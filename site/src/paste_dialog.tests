@@ -127,6 +127,19 @@ test "a saved plan that breaks the rules gives way to the sample" {
   expect tab.count(css(".ranking li")) == 14
 }
 
+test "a saved plan with both apostrophes opens, unless they put someone on it twice" {
+  set_time_limit(120s)
+  tab = open_five()
+  tab.click("Pin Eve")
+  saved = tab.stored(:local, "warm-up-room") else panic("it was saved")
+  tab.store(:local, "warm-up-room", saved.replace("Dina", "O'Neil").replace("Eve", "O’Shea"))
+  tab.reload()
+  expect lineup(tab, 1) == ["Bea", "O'Neil"] and pinned_on(tab, 2) == ["O’Shea"]
+  tab.store(:local, "warm-up-room", saved.replace("Dina", "O'Neil").replace("Eve", "O’Neil"))
+  tab.reload()
+  expect tab.count(css(".ranking li")) == 14
+}
+
 test "the largest session is shared out" {
   set_time_limit(120s)
   tab = open_tab("/")

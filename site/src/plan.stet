@@ -182,6 +182,8 @@ pub fn Plan.with_room(self, room: Room) -> Plan? {
 
 // Whoever was pinned, and is still listed, is pinned to the same platform.
 pub spec fn carries_pins(before: Plan, after: Plan) -> Bool {
+  opaque
+
   every was in 0..before.places.size {
     every now in 0..after.places.size {
       if before.places[was].is_pinned

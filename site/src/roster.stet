@@ -28,8 +28,11 @@ pub fn Lifter.opener(self, half: Half) -> Opener {
   }
 }
 
-// A name is the same name in any capitals, both within a list and from one list to the next.
-pub fn Lifter.identity(self) -> Text { unicode.name_key(@name) }
+// A name is the same name in any capitals and with either apostrophe, both within a list and from
+// one list to the next.
+fn key_of(name: Str) -> Text { unicode.name_key(name).replace("’", "'") }
+
+pub fn Lifter.identity(self) -> Text { key_of(@name) }
 
 pub spec fn are_same_name(a: Str, b: Str) -> Bool {
   unicode.name_key(a).replace("’", "'") == unicode.name_key(b).replace("’", "'")
@@ -91,11 +94,13 @@ pub fn Roster.respelled_as(self, other: Roster) -> Roster? {
   Roster { lifters }
 }
 
-pub proof fn nobody_is_listed_twice(roster: Roster) {
-  claim every later in 0..roster.lifters.size {
-    every earlier in 0..later {
-      not are_same_person(roster.lifters[earlier], roster.lifters[later])
-    }
+pub proof fn nobody_is_listed_twice(roster: Roster, earlier: Size, later: Size) {
+  require earlier < later < roster.lifters.size
+
+  spec first = roster.lifters[earlier]
+  spec second = roster.lifters[later]
+  claim if first.identity() returns _ and second.identity() returns _ {
+    not are_same_person(first, second)
   }
 }
 
@@ -126,10 +131,10 @@ pub fn Roster.with_real_coaches(self) -> Roster {
   Roster { lifters: @lifters.map(lifter => Lifter { ..lifter, coach: coach_in(lifter.coach) }) }
 }
 
-// Lifters are in one team if their coaches' names differ only in capitals.
+// Lifters are in one team if their coaches have the same name.
 pub fn Lifter.team(self) -> Text? {
   if @coach.is_empty() { return none }
-  unicode.name_key(@coach)
+  key_of(@coach)
 }
 
 pub data Team { coach: Text, members: List<Int> }

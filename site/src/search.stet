@@ -3,7 +3,8 @@
 import random
 import ./coaching { gathered, splits_only_for_pins }
 import ./judge { Judge, bit, groups_of }
-import ./plan { Plan, keeps_pins }
+import ./plan { Plan, carries_pins, keeps_pins }
+import ./roster { Roster }
 import ./score { Score, score_of }
 
 const max_rounds = 120
@@ -23,6 +24,13 @@ pub fn rematch(plan: Plan) -> Plan {
   found = plan.with_platforms(renumbered(propose(plan), plan))
   proposed = if plan.room.priority == :coaches { gathered(found) } else { found }
   if score_of(proposed) < score_of(plan) { proposed } else { plan }
+}
+
+pub fn rematch_for(plan: Plan, roster: Roster) -> Plan {
+  claim result.roster == roster and carries_pins(plan, result)
+  claim if result.room.priority == :coaches { splits_only_for_pins(result) }
+
+  rematch(plan.with_roster(roster))
 }
 
 // Platforms are all alike, so two that have no pins trade numbers if fewer lifters then have to
