@@ -16,14 +16,21 @@ browser. It's written in Stet, whose pages are experimental. It has only been tr
   Rows from a spreadsheet work too, with its headings if it has other columns. The page takes up to
   40 lifters and 10 platforms, and openers of 15 to 300 kg. One bad line refuses the whole list.
   What you've typed lasts until you share it out, press *Cancel* or close the tab.
+  Whenever the list can be read, a table under it shows every lifter as read, in order of name.
 - **Read** who has it hardest and why, and each platform's bar through both halves.
   *Running order* has a sheet for each platform, to print.
 - **Change it.** Drag a lifter, swap two (each choice shows its effect first), or click a name to
   change an opener. None of those moves anyone else. *Rematch* shares out everyone who isn't pinned,
   and so does changing the list, the number of platforms or whom to favor.
 - **Compare.** The figures and charts are set against the plan that you last kept. A list that adds,
-  drops or renames a lifter starts a new comparison. Undo lasts until a reload, or a change in another
-  tab.
+  drops or renames a lifter starts a new comparison. If that would replace a kept plan that differs,
+  the list's dialog says so first. Undo lasts until a reload, or a change in another tab.
+
+### Line breaks and semicolons
+
+Each row has to be on one line, so a quoted cell with a line break in it is refused. A line is split at
+its tabs, or else its semicolons, or else its commas, so in a line with commas, a semicolon needs quotes:
+`Ana, "Kim; Lee", 70, 90`. Both refusals name their cause, and say what to do.
 
 ### A spreadsheet's headings
 
