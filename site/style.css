@@ -39,7 +39,18 @@
 h2 { font: 700 1.5rem / 1.2 var(--font-heading) }
 
 .wide-dialog { width: min(42rem, 100vw - 2rem); max-width: none }
-.start-list { min-height: 14rem; max-height: 40vh; font-family: ui-monospace, monospace }
+
+/* The dialog hangs from the top, so that the text stays put as the table comes and goes. The table
+   scrolls in whatever height is left. */
+.list-dialog { margin-top: 1rem }
+.list-dialog form { display: flex; flex-direction: column; gap: 0.6rem; max-height: calc(100dvh - 5.25rem) }
+.start-list { min-height: min(14rem, 20vh); max-height: 30vh; font-family: ui-monospace, monospace }
+.roster-table { min-height: 6rem }
+.roster-table td:nth-child(-n + 2) { white-space: normal; overflow-wrap: anywhere }
+
+@media (max-height: 44rem) {
+  .start-list { max-height: 20vh }
+}
 
 /* A lifter has the same ink on their card as in the charts. Red is kept for the hardest hit. */
 .ink-0 { --ink: light-dark(#1f5fa8, #7db4f5) }
@@ -62,7 +73,7 @@ h2 { font: 700 1.5rem / 1.2 var(--font-heading) }
 .fields, .halves { display: grid; gap: 0.75rem 1.5rem }
 .fields { grid-template-columns: repeat(auto-fit, minmax(8rem, 1fr)); align-items: end }
 .halves { grid-template-columns: repeat(auto-fit, minmax(min(var(--half-width, 18rem), 100%), 1fr)) }
-.lift-table :is(th, td) { height: auto; padding-block: 0.25rem }
+:is(.lift-table, .roster-table) :is(th, td) { height: auto; padding-block: 0.25rem }
 .halves h3 { margin-bottom: 0.4rem; font-size: 1.05rem }
 
 .views { justify-content: space-between; margin-top: 0.5rem }

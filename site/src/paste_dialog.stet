@@ -2,6 +2,7 @@ import json { Json }
 import storage
 import widgets/dialog
 import ./desk
+import ./roster_table { RosterTable }
 import ./start_list
 
 const problems_shown = 5
@@ -30,7 +31,11 @@ pub view PasteDialog(on.close) {
   }
 
   // A stray click outside this kind of dialog doesn't close it.
-  <dialog.AlertDialog aria-label="The session’s lifters" class="wide-dialog" on.close={on.close()}>
+  <dialog.AlertDialog
+    aria-label="The session’s lifters"
+    class="wide-dialog list-dialog"
+    on.close={on.close()}
+  >
     <form on.submit={submit()}>
       <h2>"Who’s lifting?"</h2>
       <label>
@@ -56,6 +61,7 @@ pub view PasteDialog(on.close) {
         }
         if not @draft.text.is_blank() { <Verdict reading={@reading}/> }
       </div>
+      if @reading is :read(roster) { <RosterTable roster={roster}/> }
       <footer>
         <button type="button" on.click={finish()}>"Cancel"</button>
         <button class="primary" disabled={@reading is :refused(_)}>

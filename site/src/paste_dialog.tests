@@ -143,7 +143,7 @@ test "a saved plan with both apostrophes opens, unless they put someone on it tw
 test "the largest session is shared out" {
   set_time_limit(120s)
   tab = open_tab("/")
-  paste_list(tab, List.filled_by(40, i => "L{i}, C{i % 9}, {60 + 2 * i}, {80 + 3 * i}").join("\n"))
+  paste_list(tab, forty_lifters())
   expect tab.count(css(".ranking li")) == 40
 }
 
@@ -225,4 +225,64 @@ test "a plan that was saved with such coaches opens without them, and nobody mov
   tab.click("Edit the lifters")
   tab.click("Share out the platforms")
   expect lineup(tab, 3) == ["Ana", "Bea", "Cleo"] and tab.is_disabled("Undo")
+}
+
+fn shown_as_read(tab: BrowserTab) -> List<Text> {
+  tab.texts(css(".roster-table td")).chunks(4).map(row => row.join(" | "))
+}
+
+test "the dialog shows each lifter as read, and follows the typing" {
+  set_time_limit(120s)
+  tab = open_tab("/")
+  tab.click("Paste your lifters")
+  expect tab.count(css(".roster-table")) == 0
+  tab.type(css("textarea"), "4, Ana, 70, 90")
+  expect tab.texts(css(".roster-table th")) == ["Name", "Coach", "Snatch", "C&J"]
+  expect shown_as_read(tab) == ["4 | Ana | 70 | 90"]
+  tab.type(css("textarea"), "Name, Trainer, Snatch, C&J\nAna, Kim, 70, 90")
+  expect shown_as_read(tab) == ["Ana | no coach | 70 | 90"]
+  tab.type(css("textarea"), "Eve, Na, 70, 90\nAna, —, 71, 91\nCleo, N/A, 72 kg, 92")
+  expect shown_as_read(tab)
+    == ["Ana | no coach | 71 | 91", "Cleo | no coach | 72 | 92", "Eve | Na | 70 | 90"]
+  tab.type(css("textarea"), "Ana, Kim, 70, 90\nBea")
+  expect tab.count(css(".roster-table")) == 0
+  expect tab.count(css(".ranking li")) == 14
+}
+
+fn forty_lifters() -> Text {
+  List.filled_by(40, i => "L{i}, C{i % 9}, {60 + 2 * i}, {80 + 3 * i}").join("\n")
+}
+
+test "the lifters who are shown are those who are shared out, in the largest session too" {
+  set_time_limit(120s)
+  tab = open_tab("/")
+  tab.click("Paste your lifters")
+  tab.paste(css("textarea"), forty_lifters())
+  cells = tab.texts(css(".roster-table td"))
+  shown = cells.chunks(4).map(row => "{row[0]} {row[2]} / {row[3]} kg · {row[1]}")
+  tab.click("Share out the platforms")
+  cards = tab.texts(css(".lifter .name, .lifter small")).chunks(2).map(card => card.join(" "))
+  expect shown.size == 40 and shown.sorted() == cards.sorted()
+}
+
+test "with 40 lifters on a phone, the text, the table and both buttons are in view" {
+  set_time_limit(120s)
+  tab = open_tab("/")
+  (width, height) = each((390, 800), (360, 640))
+  tab.resize(width, height)
+  tab.click("Paste your lifters")
+  tab.paste(css("textarea"), forty_lifters().replace("L0", "Wolfeschlegelstein".repeat(3)))
+  frame = tab.bounding_box(css("dialog"))
+  expect frame.y >= 0.0 and frame.y + frame.height <= F64(height)
+  for part in [css("textarea"), css(".roster-table"), "Cancel", "Share out the platforms"] {
+    box = tab.bounding_box(part)
+    expect box.y >= frame.y and box.y + box.height <= frame.y + frame.height
+    expect box.x >= 0.0 and box.x + box.width <= F64(width)
+  }
+
+  table = tab.bounding_box(css(".roster-table"))
+  expect table.height >= 90.0 and tab.bounding_box(css("textarea")).height >= 90.0
+  expect not tab.overflows_horizontally(css(".roster-table"))
+  tab.scroll_by(css(".roster-table"), 0.0, 5000.0)
+  expect tab.bounding_box(css(".roster-table tbody tr:last-child")).overlaps(table)
 }
