@@ -99,7 +99,9 @@ These are proved too:
   whom a running order gives more than their opener, and on the 15 kg bar there are none. That the page
   and the sheets show the warning is only tested.
 - When a plan is set against a kept one for the same lifters, by the same names, the kept one's
-  platforms, pins, coaches, openers and room stay as they were.
+  platforms, pins, coaches, openers and room stay as they were. For any other lifters it's replaced,
+  and the check behind the dialog's word about that is true just when a kept plan that differs would be.
+  That the dialog says so, and that its table has the lifters who are then shared out, is only tested.
 - Among the headings that could be one column, only the sole one or the sole plain one is taken.
   Which headings could be it, which are plain, and joining names are only tested.
 

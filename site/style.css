@@ -52,6 +52,12 @@ h2 { font: 700 1.5rem / 1.2 var(--font-heading) }
   .start-list { max-height: 20vh }
 }
 
+/* On a phone that's held sideways no height is left, so the dialog scrolls too. */
+@media (max-height: 36rem) {
+  .list-dialog form { max-height: none }
+  .roster-table { max-height: 50vh }
+}
+
 /* A lifter has the same ink on their card as in the charts. Red is kept for the hardest hit. */
 .ink-0 { --ink: light-dark(#1f5fa8, #7db4f5) }
 .ink-1 { --ink: light-dark(#8f6500, #e6b94f) }

@@ -1,7 +1,7 @@
 // The plan that's being tried, and the one that it's measured against.
 import json { Json }
 import ./plan { Plan, Room }
-import ./roster { Lifter, are_same_person, have_same_people }
+import ./roster { Lifter, Roster, are_same_person, have_same_people }
 import ./score { platforms_of }
 import ./timetable { Timetable }
 import ./wording { duration }
@@ -15,6 +15,7 @@ pub Comparison is Json
 // A plan for other lifters is nothing to measure against, so then the new plan is the kept one.
 pub fn Comparison.new(plan: Plan, kept: Plan) -> Comparison {
   claim result.plan == plan
+  claim have_same_people(kept.roster, plan.roster) or result.kept == plan
 
   // While the lifters are the same, only the spelling of their names can change in the kept plan.
   claim if have_same_people(kept.roster, plan.roster) {
@@ -31,6 +32,13 @@ pub fn Comparison.new(plan: Plan, kept: Plan) -> Comparison {
 
   respelled = kept.roster.respelled_as(plan.roster) else return Comparison { plan, kept: plan }
   Comparison { plan, kept: kept.with_roster(respelled) }
+}
+
+// Whether there's a kept plan to go back to, which a plan for these lifters would replace.
+pub fn Comparison.loses_kept_to(self, roster: Roster) -> Bool {
+  claim result == (@plan != @kept and not have_same_people(@kept.roster, roster))
+
+  @plan != @kept and @kept.roster.respelled_as(roster) is none
 }
 
 // A plan that an earlier version of the page saved may have a coach such as "-".

@@ -73,6 +73,8 @@ pub fn redo() {
   if @history.redo(edit state) { show(state) }
 }
 
+pub fn loses_kept_to(roster: Roster) -> Bool { @compared.loses_kept_to(roster) }
+
 pub fn load(roster: Roster) {
   claim before change_to(next) { next.roster == roster and carries_pins(@plan, next) }
   claim before change_to(next) { next.room.priority != :coaches or splits_only_for_pins(next) }

@@ -79,6 +79,9 @@ view Verdict(reading: start_list.Reading) {
         "Found {roster.lifters.size.with_noun("lifter", "lifters")} and "
         "{roster.teams().size.with_noun("coach", "coaches")}."
       </p>
+      if desk.loses_kept_to(roster) {
+        <p class="warning">"The lifters differ, so sharing out will replace the kept plan."</p>
+      }
     }
     :refused(problems) => {
       for problem in problems[..min(problems.size, problems_shown)] {

@@ -270,6 +270,7 @@ test "with 40 lifters on a phone, the text, the table and both buttons are in vi
   tab = open_tab("/")
   (width, height) = each((390, 800), (360, 640))
   tab.resize(width, height)
+  tab.click("Pin Ren Sato")  // The word about the kept plan needs room too.
   tab.click("Paste your lifters")
   tab.paste(css("textarea"), forty_lifters().replace("L0", "Wolfeschlegelstein".repeat(3)))
   frame = tab.bounding_box(css("dialog"))
@@ -285,4 +286,37 @@ test "with 40 lifters on a phone, the text, the table and both buttons are in vi
   expect not tab.overflows_horizontally(css(".roster-table"))
   tab.scroll_by(css(".roster-table"), 0.0, 5000.0)
   expect tab.bounding_box(css(".roster-table tbody tr:last-child")).overlaps(table)
+}
+
+const replaces_kept = "The lifters differ, so sharing out will replace the kept plan."
+
+test "the dialog says when a list would replace the kept plan, and undo brings that back" {
+  set_time_limit(120s)
+  (tab, two) = (open_tab("/"), "Ana, Kim, 70, 90\nBea, Kim, 74, 100")
+  three = "{two}\nCleo, Lee, 78, 95"
+  paste_list(tab, three)
+
+  // The plan is the kept one so far, so there's nothing to lose.
+  tab.click("Edit the lifters")
+  tab.type(css("textarea"), two)
+  expect not tab.has_text(css("dialog"), "kept plan")
+  tab.click("Cancel")
+
+  tab.click("Pin Ana")
+  before = tab.stored(:local, "warm-up-room")
+  tab.click("Edit the lifters")
+  for same in [three.replace("74", "75"), three.replace("Ana", "ANA").replace("Lee", "Kim")] {
+    tab.type(css("textarea"), same)
+    expect not tab.has_text(css("dialog"), "kept plan")
+  }
+
+  for other in ["{three}\nDi, 50, 60", three.replace("Ana", "Anna"), Text(two)] {
+    tab.type(css("textarea"), other)
+    expect tab.is_visible(replaces_kept)
+  }
+
+  tab.click("Share out the platforms")
+  expect tab.count(css("dialog")) == 0 and not tab.is_visible("Back to the kept plan")
+  tab.click("Undo")
+  expect tab.stored(:local, "warm-up-room") == before and tab.is_visible("Back to the kept plan")
 }
