@@ -13,25 +13,36 @@ data BadLine { reason: Text }
 const without_coach = Columns { coach: none, snatch: 1, jerk: 2, count: 3 }
 const as_typed = csv.Leniency { quotes: :allow_bare, trim_around_quotes: true }
 
+const line_break =
+  "a quoted cell has a line break in it. Take the break out, so that the row is on one line."
+
+const stray_semicolon = "it has a semicolon among its commas. "
+  + "If that’s part of a cell, put the cell in double quotes. Otherwise make it a comma."
+
 // One bad line refuses the whole list, since a lifter who was quietly dropped would have no
 // platform.
 pub fn parse(text: Str) -> Reading {
-  lines = text.lines()
-  rows = lines.map(line => cells_of(line))
+  lines = lines_of(text)
+  rows = lines.map(line => cells_of(line, separator_of(line)))
   var layouts = List<Columns>(), problems = List<Text>(), headings_use_commas = false
   for index, cells in rows {
     if not is_heading_row(cells) { continue }
     if separator_of(lines[index]) == ',' { headings_use_commas = true }
     layouts.push(columns_of(cells) catch unclear {
-      return :refused(["Line {index + 1}: {unclear.reason}"])
+      return :refused(["Line {index + 1}: {why_missplit(lines[index]) else unclear.reason}"])
     })
   }
 
   var lifters = List<Lifter>(), names = Set<Text>()
   for index, cells in rows {
+    if lines[index].has('\n') {
+      problems.push("Line {index + 1}: {line_break}")
+      continue
+    }
+
     if cells.is_empty() or is_heading_row(cells) { continue }
     lifter = as_lifter(cells, layouts.first()) catch bad {
-      problems.push("Line {index + 1}: {bad.reason}")
+      problems.push("Line {index + 1}: {why_missplit(lines[index]) else bad.reason}")
       continue
     }
 
@@ -69,6 +80,48 @@ fn quoted(cell: Str) -> Text {
   `"` + cell.replace(`"`, `""`) + `"`
 }
 
+// If a quoted cell runs over several lines, the first gets them all. The others are left blank, so
+// that every line keeps its number.
+fn lines_of(text: Str) -> List<Text> {
+  var lines = text.lines().map(line => Text(line)), opened: Int? = none
+  for index in 0..lines.size {
+    if lines[index].bytes.count(byte => byte == '"') % 2 == 0 { continue }
+    if opened.take() is some(first) {
+      lines[first] = lines[first..=index].join("\n")
+      lines[first + 1..=index].fill("")
+    } else if ends_inside_quotes(lines[index]) {
+      opened = index
+    }
+  }
+
+  lines
+}
+
+fn ends_inside_quotes(line: Str) -> Bool {
+  separator = separator_of(line)
+  _ = csv.rows(csv.repair(line, separator, leniency: as_typed), separator) catch bad {
+    return bad.kind == :unclosed_quote
+  }
+
+  false
+}
+
+// If a refused line wasn't split as it was meant to be, what's wrong with its cells is beside the
+// point.
+fn why_missplit(line: Str) -> Text? {
+  if line.has('\n') { return line_break }
+  if separator_of(line) != ';' { return none }
+
+  // A sheet with semicolons may have commas in its cells, as in "Silva, Ana; Kim; 70,5; 90".
+  (by_commas, by_semicolons) = (cells_of(line, ','), cells_of(line, ';'))
+  if by_semicolons.size < without_coach.count <= by_commas.size
+      or by_semicolons.count(is_opener) < by_commas.count(is_opener) {
+    return stray_semicolon
+  }
+
+  none
+}
+
 // Each line finds its own separator, so that a line can be typed below some from a spreadsheet.
 fn separator_of(line: Str) -> csv.Separator {
   var unquoted = ""
@@ -80,8 +133,7 @@ fn separator_of(line: Str) -> csv.Separator {
 }
 
 // Empty cells at the end are dropped, so a blank line has no cells.
-fn cells_of(line: Str) -> List<Text> {
-  separator = separator_of(line)
+fn cells_of(line: Str, separator: csv.Separator) -> List<Text> {
   repaired = csv.repair(line, separator, leniency: as_typed)
   rows = csv.rows(repaired, separator) catch _ { return [line] }
   var cells = rows.flat_map(row => row.map(cell => as_seen(cell)))
@@ -138,6 +190,10 @@ fn as_opener(cell: Str, name: Str, half: Half) -> Opener {
   if kilos_in(cell) is some(kilos) and Opener.of(kilos) is some(opener) { return opener }
   range = "whole kilos from {lightest_opener} to {heaviest_opener}"
   fail BadLine { reason: "{name}’s {half.label} should be {range}, not “{cell}”." }
+}
+
+fn is_opener(cell: Text) -> Bool {
+  kilos_in(cell) is some(kilos) and Opener.of(kilos) is not none
 }
 
 fn kilos_in(cell: Str) -> Int? {

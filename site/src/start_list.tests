@@ -253,6 +253,58 @@ test "every bad line is reported" {
   ])
 }
 
+test "a semicolon among commas is named as the reason" {
+  line = each(
+    "Ana, Kim; Lee, 70, 90",
+    "Ana,Kim;Lee;Max;Pat,70,90",
+    "Ana; jr, 70, 90",
+    "Ana, Kim, 70; 90",
+    "Ana; Kim; 70, 90",
+    "Ana, Kim, 70, 90;",
+    "Name, Club; team, Snatch, C&J",
+  )
+  expect parse(line) == :refused([
+    "Line 1: it has a semicolon among its commas. "
+      + "If that’s part of a cell, put the cell in double quotes. Otherwise make it a comma.",
+  ])
+}
+
+test "a semicolon isn't blamed where it's quoted, or where it parts the cells" {
+  expect lifters_in(`Ana, "Kim; Lee", 70, 90`) == [Lifter { ..ana, coach: "Kim; Lee" }]
+  expect lifters_in("Silva, Ana;Kim;70;90") == [Lifter { ..ana, name: "Silva, Ana" }]
+  expect lifters_in("Silva, Ana\tKim; Lee\t70\t90")[0].coach == "Kim; Lee"
+  expect parse(`Ana, "Kim; Lee", 70`) == :refused(["Line 1: Ana has no clean and jerk opener."])
+  expect parse("Silva, Ana;Park, Kim;70,5;90,5")
+    == :refused(["Line 1: Silva, Ana’s snatch should be whole kilos from 15 to 300, not “70,5”."])
+  expect parse("Silva, Ana;Kim;;")
+    == :refused(["Line 1: it should have a name, a coach and two openers."])
+}
+
+test "a line break in a quoted cell is named as the reason, and later lines keep their numbers" {
+  expect parse("Ana, \"Kim\nPark\", 70, 90\nBo, Kim, 70") == :refused([
+    "Line 1: a quoted cell has a line break in it. Take the break out, so that the row is on one line.",
+    "Line 3: Bo has no clean and jerk opener.",
+  ])
+}
+
+test "a line break is the one problem, whichever cell of a sheet it's in" {
+  var rows: List<List<Text>> = [
+    ["Name", "Coach", "Snatch", "C&J", "Notes"],
+    ["Ana", "Kim", "70", "90", "late"],
+  ]
+  (row, column, separator) = (each(0..2), each(0..5), each(", ", ";", "\t"))
+  cell = copy rows[row][column]
+  rows[row][column] = `"` + each("{cell}\n", "\r\n{cell}", "{cell}\n\n\"\"new\"\"") + `"`
+  expect parse(rows.map(cells => cells.join(separator)).join("\n"))
+    == :refused(["Line {row + 1}: {line_break}"])
+}
+
+test "quotes that open no cell, or are never closed, aren't taken for a line break" {
+  expect lifters_in("Ana 5\", 70, 90\nBea 6\", 74, 100").map(it => it.name) == [`Ana 5"`, `Bea 6"`]
+  expect parse("Ana, \"Kim, 70, 90\nBea, \"Lee\", 74, 100")
+    == :refused(["Line 1: it should have a name, a coach and two openers."])
+}
+
 test "a number that could be misread is refused" {
   line = each("Ana, Kim, 63, 70, 90", "Ana, Kim, 70.5, 90", "Ana, Kim, 14, 90", "Ana, 63, 70, 90")
   expect parse(line) is :refused(_)
