@@ -79,6 +79,7 @@ test "a list that was put aside warns that it would undo a later change" {
   expect tab.texts(css("#reading p")) == [
     "The lifters have changed since you began this list. Sharing it out will undo that.",
     "Found 6 lifters and 2 coaches.",
+    replaces_kept,
   ]
 }
 
