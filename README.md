@@ -18,13 +18,48 @@ browser. It's written in Stet, whose pages are experimental. It has only been tr
   What you've typed lasts until you share it out, press *Cancel* or close the tab.
   Whenever the list can be read, a table under it shows every lifter as read, in order of name.
 - **Read** who has it hardest and why, and each platform's bar through both halves.
-  *Running order* has a sheet for each platform, to print.
+  A chart's notes leave out waits under 15 seconds. *Running order* has a sheet for each platform, to print.
 - **Change it.** Drag a lifter, swap two (each choice shows its effect first), or click a name to
   change an opener. None of those moves anyone else. *Rematch* shares out everyone who isn't pinned,
   and so does changing the list, the number of platforms or whom to favor.
 - **Compare.** The figures and charts are set against the plan that you last kept. A list that adds,
   drops or renames a lifter starts a new comparison. If that would replace a kept plan that differs,
   the list's dialog says so first. Undo lasts until a reload, or a change in another tab.
+- **Follow the session** on the *Stage* tab, which lists the attempts that remain in the current half.
+
+### Following the session
+
+**Past times are estimates too.** Only the end of the latest result is taken from the clock, and the
+rest is counted from there by the pace. **The page doesn't know which warm-ups were really taken,** so
+it works them all out afresh, with their losses, after each change.
+
+- **Results.** *Good lift* and *No lift* are offered for everyone whose next attempt is at the lightest
+  weight waiting. After a miss the same weight is expected, and otherwise 3% of the opener more.
+  Three misses withdraw nobody. The clean and jerk follows when no snatch remains.
+- **The clock.** The whole timetable slides, so that the latest result ends at the second that it was
+  recorded, in the device's time zone. That overrides the first call's setting. Time passing changes
+  nothing. That half's charts mark the time, and so do the other's if it's on their axis.
+- **Weights.** Press a lifter's next weight to change it, in whole kilos up to 350. It can't be lighter
+  than the half's last result, and has to exceed their own good lifts in the half. A first attempt is the
+  opener, so it's 15 to 300 kg, and it's fixed once it's taken. The lifter's dialog keeps the same rules.
+  The 350 only limits what's typed, so the attempt that's expected after it may be heavier.
+- **Withdrawals.** Anyone can be withdrawn, except the last who hasn't been. Their remaining attempts
+  go, and so do their warm-ups for any half in which they have no result. They stay on their platform,
+  and don't split their coach. The warm-ups that they keep still count towards the losses.
+- **Out,** on the Stage, is how many of the remaining attempts come before an opener. In a table of
+  warm-ups, it's how many of the half's attempts are called from the start of that lift until the
+  lifter's opener. It's a dash for a lift before the half's first call.
+- **The record** is the results, the changes to later attempts and the withdrawals. It's saved with the
+  plan, and each entry is one step of Undo. While there's one, *Rematch*, the number of platforms, whom
+  to favor and editing the list are unavailable. The first entry keeps the current plan, and from then
+  on both plans share the record and the openers. *Clear the record* removes it in one step, and leaves
+  platforms, pins and openers as they are. Giving a lifter the weight that they already have is no entry.
+
+These must always hold:
+
+- Within a half, the stage's bar never gets lighter, and nobody has more than three attempts.
+- While there's a record, nobody changes platform except by the organizer's own hand.
+- Recording just what was expected, when it was expected, changes no time and no loss.
 
 ### Line breaks and semicolons
 
