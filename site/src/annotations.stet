@@ -9,6 +9,9 @@ const gap = 14.0
 const widest = (axes.width - gap) / 2.0
 const longest_name = 18
 
+// In seconds. Anything less isn't worth pointing out.
+const shortest_wait = 15
+
 // The note's text begins at `left`, and it points at the lift at `x` and `y`.
 pub data Note { title: Text, detail: Text, x: F64, y: F64, left: F64 = 0.0 }
 
@@ -29,11 +32,11 @@ pub fn notes(entries: [Entry], hardest_hit: [Int], scale: Axes) -> List<Note> {
     })
   }
 
-  waits = entries.filter(it => it.wait > 0)
+  waits = entries.filter(it => it.wait >= shortest_wait)
   if waits.max_by(it => (hardest_hit.has(it.lifter), it.wait)) is some(early) {
     found.push(Note {
       title: "A wait of {duration(early.wait)}",
-      detail: "{shortened(early.name, longest_name)} lifts {early.kilos} kg early",
+      detail: "{shortened(early.name, longest_name)} goes early at {early.kilos} kg",
       x: scale.x(early.time),
       y: scale.y(early.kilos),
     })

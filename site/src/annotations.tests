@@ -7,11 +7,18 @@ fn entry(lifter: Int, time: Int, kilos: Int, wait: Int) -> Entry {
 expect notes([entry(0, 100, 90, 0)], [0], scale).is_empty()
 
 test "the worst moments are picked, unless the lifter in the headline has some" {
-  entries = [entry(0, 100, 70, 5), entry(1, 200, 40, 0), entry(1, 300, 60, 75)]
+  entries = [entry(0, 100, 70, 15), entry(1, 200, 40, 0), entry(1, 300, 60, 75)]
   expect notes(entries, [], scale).map(it => it.title)
     == ["Stripped from 80 to 40 kg", "A wait of 1m 15s"]
   expect notes(entries, [0], scale).map(it => it.title)
-    == ["Stripped from 80 to 70 kg", "A wait of 5s"]
+    == ["Stripped from 80 to 70 kg", "A wait of 15s"]
+}
+
+test "a wait under 15 seconds gets no note, even if it's the headline's lifter who waits" {
+  brief = entry(0, 100, 90, 14)
+  expect notes([brief], [0], scale).is_empty()
+  expect notes([brief, entry(1, 300, 95, 20)], [0], scale).map(it => "{it.title}: {it.detail}")
+    == ["A wait of 20s: Lifter 1 goes early at 95 kg"]
 }
 
 test "notes stay apart and inside the chart" (first: u8, second: u8, name: Text) {

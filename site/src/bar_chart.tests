@@ -52,7 +52,7 @@ test "the axes, lanes and notes are labeled" {
   ]
   expect tab.texts(css("#platform-2 .jerk .note")) == [
     "A wait of 46s",
-    "Cleo lifts 83 kg early",
+    "Cleo goes early at 83 kg",
     "Stripped from 85 to 60 kg",
     "Eve moves 8 plates",
   ]
