@@ -46,7 +46,7 @@ h2 { font: 700 1.5rem / 1.2 var(--font-heading) }
 .list-dialog form { display: flex; flex-direction: column; gap: 0.6rem; max-height: calc(100dvh - 5.25rem) }
 .start-list { min-height: min(14rem, 20vh); max-height: 30vh; font-family: ui-monospace, monospace }
 .roster-table { min-height: 6rem }
-.roster-table td:nth-child(-n + 2) { white-space: normal; overflow-wrap: anywhere }
+.roster-table td:nth-child(-n + 2), .call-table td:nth-child(2) { white-space: normal; overflow-wrap: anywhere }
 
 @media (max-height: 44rem) {
   .start-list { max-height: 20vh }
@@ -79,8 +79,13 @@ h2 { font: 700 1.5rem / 1.2 var(--font-heading) }
 .fields, .halves { display: grid; gap: 0.75rem 1.5rem }
 .fields { grid-template-columns: repeat(auto-fit, minmax(8rem, 1fr)); align-items: end }
 .halves { grid-template-columns: repeat(auto-fit, minmax(min(var(--half-width, 18rem), 100%), 1fr)) }
-:is(.lift-table, .roster-table) :is(th, td) { height: auto; padding-block: 0.25rem }
+:is(.lift-table, .roster-table, .call-table) :is(th, td) { height: auto; padding-block: 0.25rem }
 .halves h3 { margin-bottom: 0.4rem; font-size: 1.05rem }
+
+@media (max-width: 30rem) {
+  .call-table :is(th, td) { padding-inline: 0.25rem }
+  .call-table th { font-size: 0.72rem }
+}
 
 .views { justify-content: space-between; margin-top: 0.5rem }
 

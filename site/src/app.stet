@@ -11,6 +11,7 @@ import ./method { Method }
 import ./paste_dialog { PasteDialog }
 import ./scoreboard { Scoreboard }
 import ./sheets { Sheets }
+import ./stage_panel { StagePanel }
 import ./timing_dialog { TimingDialog }
 import ./toolbar { Toolbar }
 
@@ -19,6 +20,7 @@ type Shortcut = undo | redo | cancel_swap
 table Display | label: Str {
   charts      | "Charts"
   sheets      | "Running order"
+  stage | "Stage"
 }
 
 view Page() {
@@ -73,6 +75,7 @@ view Platforms() {
     match @shown {
       :charts => <Board/>
       :sheets => <Sheets/>
+      :stage => <StagePanel/>
     }
   </tabs.Panel>
 }

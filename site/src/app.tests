@@ -19,6 +19,9 @@ test "the page fits a phone, even with a very long name" {
   expect not tab.overflows_horizontally(css("html"))
   tab.click("Running order")
   expect not tab.overflows_horizontally(css("html"))
+  tab.click("Stage")
+  expect not tab.overflows_horizontally(css("html"))
+  expect not tab.overflows_horizontally(css(".call-table"))
 }
 
 test "no form that was left open undoes another tab's work" {

@@ -1,6 +1,6 @@
 import json
 import random
-import test_tabs { BrowserTab, css, open_blank_tab }
+import test_tabs { BrowserTab, css, open_blank_tab, open_tab }
 import ./comparison { Comparison }
 import ./plan { Plan, PlatformCount, Priority, Room }
 import ./roster { Roster }
@@ -56,4 +56,29 @@ pub fn paste_list(tab: BrowserTab, text: Str) {
   tab.click(css(".masthead .primary"))
   tab.type(css("textarea"), text)
   tab.click("Share out the platforms")
+}
+
+pub const three_lifters = """
+  Ana, Kim, 70, 90
+  Bea, Kim, 70, 100
+  Cleo, Lee, 73, 95
+  """
+
+// Opens the Stage, with those three on a platform each.
+pub fn open_three() -> BrowserTab {
+  tab = open_tab("/")
+  paste_list(tab, three_lifters)
+  tab.click("Stage")
+  tab
+}
+
+// The Stage's rows, such as "Ana 2 at 72 (10:02)".
+pub fn attempts(tab: BrowserTab) -> List<Text> {
+  tab.texts(css(".call-table td")).chunks(6).map(row => "{row[1]} {row[3]} at {row[4]} ({row[0]})")
+}
+
+// How far out each opener on the Stage is, such as "Cleo 4".
+pub fn outs(tab: BrowserTab) -> List<Text> {
+  rows = tab.texts(css(".call-table td")).chunks(6)
+  rows.filter(row => not row[5].is_empty()).map(row => "{row[1]} {row[5]}")
 }

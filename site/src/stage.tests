@@ -1,5 +1,10 @@
 import ./roster { Opener }
 
+fn turns(openers: [Int], pace: Pace) -> List<Turn> {
+  called = calls(order(openers), pace)
+  List.filled_by(openers.size, lifter => turn_of(lifter, called, pace))
+}
+
 test "attempts interleave as the bar rises" {
   // The order is A 100, B 103, A 103, B 106, A 106, B 109, and then C three times.
   expect turns([150, 100, 103], 60) == [

@@ -7,25 +7,27 @@ import ./roster { Half }
 import ./sharing {
   Lift, are_rested, leave_time_to_load, never_overlap, plates_before, share, weights_of,
 }
-import ./stage
+import ./stage { Call }
 import ./warm_up { WarmUp, lift_seconds, plate_seconds, rest_seconds }
 
 pub const usual_break_seconds = 600
 
 // What the stage asks of each lifter in one half. It's the same however the platforms are shared.
-pub data Demand { bar: Bar, warm_ups: List<WarmUp>, finishes: List<Int> }
+pub data Demand { bar: Bar, calls: List<Call>, warm_ups: List<WarmUp>, finishes: List<Int> }
 
 // Each lifter's weights and times follow from their own opener in this half.
 spec fn is_demand_of(demand: Demand, plan: Plan, half: Half) -> Bool {
   lifters = plan.roster.lifters
-  turns = stage.turns(lifters.map(lifter => Int(lifter.opener(half))), plan.room.pace)
+  openers = lifters.map(lifter => Int(lifter.opener(half)))
   demand.bar == plan.room.bar
+    and demand.calls == stage.calls(stage.order(openers), plan.room.pace)
     and demand.warm_ups.size == lifters.size
     and demand.finishes.size == lifters.size
     and every i in 0..lifters.size {
+      turn = stage.turn_of(i, demand.calls, plan.room.pace)
       demand.warm_ups[i].weights == warm_up.weights(half, lifters[i].opener(half), plan.room.bar)
-        and demand.warm_ups[i].call == turns[i].called
-        and demand.finishes[i] == turns[i].finished
+        and demand.warm_ups[i].call == turn.called
+        and demand.finishes[i] == turn.finished
     }
 }
 
@@ -33,14 +35,15 @@ pub fn Demand.new(plan: Plan, half: Half) -> Demand {
   claim is_demand_of(result, plan, half)
 
   openers = plan.roster.lifters.map(lifter => Int(lifter.opener(half)))
-  turns = stage.turns(openers, plan.room.pace)
+  calls = stage.calls(stage.order(openers), plan.room.pace)
+  turns = List.filled_by(plan.size(), lifter => stage.turn_of(lifter, calls, plan.room.pace))
   bar = plan.room.bar
   warm_ups = List.filled_by(turns.size, i => WarmUp {
     weights: warm_up.weights(half, plan.lifter(i).opener(half), bar),
     call: turns[i].called,
   })
 
-  Demand { bar, warm_ups, finishes: turns.map(turn => turn.finished) }
+  Demand { bar, calls, warm_ups, finishes: turns.map(turn => turn.finished) }
 }
 
 pub fn Demand.end(self) -> Int { @finishes.max() else 0 }

@@ -12,7 +12,7 @@ test "with a platform each, nobody loses anything" {
 test "a light and a heavy lifter who are called together strip each other's bar" {
   // The bar goes 60, 70, 83, 93 for lifters who would otherwise go 60, 83 and 70, 93.
   warm_ups = [WarmUp { weights: [60, 83], call: 600 }, WarmUp { weights: [70, 93], call: 630 }]
-  run = Demand { bar: :men, warm_ups, finishes: [] }.run([0, 1])
+  run = Demand { bar: :men, calls: [], warm_ups, finishes: [] }.run([0, 1])
 
   // The first needs 30 + 8 × 4 seconds before the other's last lift, and has 30. They move 2 + 4
   // plates in place of 2 + 8, which isn't a loss. The second moves 4 + 8 in place of 2 + 4.

@@ -17,6 +17,11 @@ pub fn exact_time_of_day(seconds: Int) -> Text {
   "{time_of_day(seconds)}:{seconds.floor_mod(60).zero_pad(2)}"
 }
 
+// Gives the seconds only if there are any.
+pub fn brief_time_of_day(seconds: Int) -> Text {
+  if seconds % 60 == 0 { time_of_day(seconds) } else { exact_time_of_day(seconds) }
+}
+
 pub fn listed(items: [Text]) -> Text {
   if items.size < 2 { return items.join("") }
   "{items[..items.size - 1].join(", ")} and {items[items.size - 1]}"
@@ -35,4 +40,5 @@ pub fn shortened(name: Str, letters: Int) -> Text {
 expect shortened("Tomás", 5) == "Tomás" and shortened("Tomás Vega", 5) == "Tomá…"
 expect [0, 59, 60, 126].map(it => duration(it)) == ["0s", "59s", "1 min", "2m 06s"]
 expect time_of_day(36_119) == "10:01" and exact_time_of_day(-1) == "23:59:59"
+expect brief_time_of_day(36_060) == "10:01" and brief_time_of_day(36_090) == "10:01:30"
 expect listed(["a"]) == "a" and listed(["a", "b", "c"]) == "a, b and c"

@@ -1,0 +1,38 @@
+import fields
+import extra/data_table { column }
+import ./call_list { Line }
+import ./desk
+import ./roster { Half, max_lifters }
+import ./stage { attempts_each }
+import ./wording { brief_time_of_day }
+
+const one_page = data_table.Query { page_size: max_lifters * attempts_each }
+
+data Row { time: Text, name: Text, platform: Int, number: Int, kilos: Int, out: Text }
+Row is fields.Fields
+
+fn row_of(line: Line) -> Row {
+  Row {
+    time: brief_time_of_day(line.time),
+    name: desk.plan.lifter(line.lifter).name,
+    platform: desk.plan.places[line.lifter].platform + 1,
+    number: line.number,
+    kilos: line.kilos,
+    out: if line.number == 1 { "{line.out}" } else { "" },
+  }
+}
+
+pub view CallTable(half: Half) {
+  live columns = [
+    column("time", "Time", sortable: false),
+    column("name", "Lifter", sortable: false),
+    column("platform", "Platform", sortable: false, numeric: true),
+    column("number", "Attempt", sortable: false, numeric: true),
+    column("kilos", "Kg", sortable: false, numeric: true),
+    column("out", "Out", sortable: false, numeric: true),
+  ]
+  live rows = call_list.remaining(desk.times, half).map(line => row_of(line))
+  live table = data_table.table(@rows, row => "{row.number} {row.name}", @columns, one_page)
+
+  <data_table.Table table={@table} label="The attempts to come" cards={false} class="call-table"/>
+}
