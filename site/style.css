@@ -80,6 +80,8 @@ h2 { font: 700 1.5rem / 1.2 var(--font-heading) }
 .fields { grid-template-columns: repeat(auto-fit, minmax(8rem, 1fr)); align-items: end }
 .halves { grid-template-columns: repeat(auto-fit, minmax(min(var(--half-width, 18rem), 100%), 1fr)) }
 :is(.lift-table, .roster-table, .call-table) :is(th, td) { height: auto; padding-block: 0.25rem }
+.lift-table :is(th, td) { padding-inline: 0.3rem }
+.lift-table th { white-space: normal }
 .halves h3 { margin-bottom: 0.4rem; font-size: 1.05rem }
 
 @media (max-width: 30rem) {
@@ -92,5 +94,6 @@ h2 { font: 700 1.5rem / 1.2 var(--font-heading) }
 @media print {
   :root { --background: white }
   .controls, [role="tablist"], .masthead .row, .lineup button:not(.name) { display: none }
+  .lift-table th:nth-last-child(-n + 3) { width: 0 }
   i { print-color-adjust: exact }
 }

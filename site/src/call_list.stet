@@ -15,3 +15,11 @@ pub fn remaining(times: Timetable, half: Half) -> List<Line> {
     out: i,
   })
 }
+
+// What a coach counts at the start of a warm-up lift: the attempts that are called from then until
+// the lifter's opener. There's nothing to count before the half's first call.
+pub fn attempts_out(times: Timetable, half: Half, lifter: Int, time: Int) -> Int? {
+  (demand, start) = (times.demand(half), time - times.clock(half, 0))
+  if start < 0 { return none }
+  demand.calls.count(call => start <= call.time < demand.warm_ups[lifter].call)
+}

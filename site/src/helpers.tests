@@ -3,7 +3,7 @@ import random
 import test_tabs { BrowserTab, css, open_blank_tab, open_tab }
 import ./comparison { Comparison }
 import ./plan { Plan, PlatformCount, Priority, Room }
-import ./roster { Roster }
+import ./roster { Half, Roster }
 import ./start_list
 
 pub fn roster_of(text: Str) -> Roster {
@@ -81,4 +81,10 @@ pub fn attempts(tab: BrowserTab) -> List<Text> {
 pub fn outs(tab: BrowserTab) -> List<Text> {
   rows = tab.texts(css(".call-table td")).chunks(6)
   rows.filter(row => not row[5].is_empty()).map(row => "{row[1]} {row[5]}")
+}
+
+// A lifter's rows on the sheets: time, name, kilos, plates, wait and out.
+pub fn warm_ups(tab: BrowserTab, name: Str, half: Half) -> List<List<Text>> {
+  rows = tab.texts(css(".running-order .{half.name} td")).chunks(6)
+  rows.filter(row => row[1] == name).map(row => row.map(cell => cell))
 }

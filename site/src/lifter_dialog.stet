@@ -73,6 +73,8 @@ view WarmUpCard(times: Timetable, lifter: Int, half: Half) {
   <div class={half.name}>
     <h3>"{half.title}, called at {time_of_day(times.call(lifter, half))}"</h3>
     <LiftTable
+      times={times}
+      half={half}
       entries={@entries.filter(entry => entry.lifter == lifter)}
       label="{half.title} warm-up"
       shows_names={false}

@@ -9,7 +9,7 @@ test "a lifter's dialog has their own warm-up" {
   expect tab.texts(css("dialog h3"))
     == ["Snatch, called at 10:06", "Clean and jerk, called at 10:34"]
   expect tab.texts(css("dialog .jerk td")).join(" ")
-    == "10:18:14 50 6 – 10:21:14 60 0 – 10:24:14 75 2 – 10:27:14 83 8 46s 10:31:00 89 10 –"
+    == "10:18:14 50 6 – – 10:21:14 60 0 – – 10:24:14 75 2 – – 10:27:14 83 8 46s – 10:31:00 89 10 – 2"
 }
 
 test "a new opener is previewed, and when it's saved nobody moves" {
@@ -91,5 +91,7 @@ test "the dialog closes if another tab takes its lifter away" {
 test "no column of a warm-up is cut off" {
   tab = open_five()
   tab.click("Cleo")
+  expect not tab.overflows_horizontally(css("dialog .snatch .lift-table"))
+  tab.resize(390, 800)
   expect not tab.overflows_horizontally(css("dialog .snatch .lift-table"))
 }

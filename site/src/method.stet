@@ -24,7 +24,8 @@ pub view Method() {
       "{warm_up.rest_seconds / 60} minutes, counted back from their call. A lift takes "
       "{warm_up.lift_seconds} seconds, and each plate on or off takes {warm_up.plate_seconds}. "
       "After their last snatch, a lifter has at least {warm_up.rest_seconds / 60} minutes before "
-      "warming up again."
+      "warming up again. “Out” is how many attempts are called from the start of a lift until that "
+      "lifter’s opener."
     </p>
     <p>
       <strong>"The loss. "</strong>

@@ -25,6 +25,8 @@ pub view Sheets() {
             <h3>{half.title}</h3>
             <p class="muted">"Calls: {calls(desk.times, platform, half)}."</p>
             <LiftTable
+              times={desk.times}
+              half={half}
               entries={running_order.entries(desk.times, platform, half)}
               label="Platform {platform + 1}’s {half.label} warm-ups"
               shows_names={true}
