@@ -1,6 +1,7 @@
 import json
 import random
 import test_tabs { BrowserTab, css, open_blank_tab, open_tab }
+import time { TimeOfDay }
 import ./comparison { Comparison }
 import ./plan { Plan, PlatformCount, Priority, Room }
 import ./roster { Half, Roster }
@@ -88,3 +89,5 @@ pub fn warm_ups(tab: BrowserTab, name: Str, half: Half) -> List<List<Text>> {
   rows = tab.texts(css(".running-order .{half.name} td")).chunks(6)
   rows.filter(row => row[1] == name).map(row => row.map(cell => cell))
 }
+
+pub fn at(time: Str) -> TimeOfDay { TimeOfDay.parse(time) else panic("it's a time") }

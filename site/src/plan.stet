@@ -1,9 +1,11 @@
-// Everything that the organizer decides: who is lifting, in what room, and on which platform.
+// Everything that the organizer enters: who is lifting, in what room and on which platform, and
+// what has happened so far.
 import json { Json }
 import time { TimeOfDay }
 import ./plates { Bar }
+import ./record { Record }
 import ./roster { Half, Lifter, Opener, Roster, are_same_person }
-import ./stage { Pace }
+import ./stage { Pace, Progress }
 
 pub const max_platforms = 10
 
@@ -31,10 +33,12 @@ pub type Plan {
   pub readonly roster: Roster,
   pub readonly room: Room,
   pub readonly places: List<Place>,
+  pub readonly record: Record = Record {},
 }
   // Every lifter has exactly one platform, and it's one that the room has.
   claim @places.size == @roster.lifters.size
   claim every place in @places { 0 <= place.platform < @room.platforms }
+  claim @record.fits(@roster)
 
 pub Plan is Json
 
@@ -177,7 +181,7 @@ pub fn Plan.with_room(self, room: Room) -> Plan? {
 
   if @places.any(it => it.is_pinned and it.platform >= room.platforms) { return none }
   places = @places.map(it => Place { ..it, platform: min(it.platform, room.platforms - 1) })
-  Plan { roster: @roster, room, places }
+  Plan { ..self, room, places }
 }
 
 // Whoever was pinned, and is still listed, is pinned to the same platform.
@@ -194,7 +198,8 @@ pub spec fn carries_pins(before: Plan, after: Plan) -> Bool {
   }
 }
 
-// Lifters who are on the new list too keep their places and their pins.
+// Lifters who are on the new list too keep their places and their pins. A record is of one list, so
+// it's left behind.
 pub fn Plan.with_roster(self, roster: Roster) -> Plan {
   claim result.roster == roster and result.room == @room
   claim every now in 0..roster.lifters.size {
@@ -219,7 +224,7 @@ pub fn Plan.with_roster(self, roster: Roster) -> Plan {
     Place { platform: 0 }
   })
 
-  Plan { roster, room: @room, places }
+  Plan { roster, room: @room, places, record: Record {} }
 }
 
 pub fn Plan.with_real_coaches(self) -> Plan { Plan { ..self, roster: @roster.with_real_coaches() } }
@@ -236,4 +241,22 @@ pub fn Plan.pins_lost_to(self, roster: Roster) -> List<Int> {
   List
     .filled_by(@size(), lifter => Int(lifter))
     .filter(lifter => @places[lifter].is_pinned and not identities.has(@lifter(lifter).identity()))
+}
+
+pub fn Plan.progress(self, half: Half) -> Progress { @record.progress(@roster, half) }
+
+// Returns none once the session is over.
+pub fn Plan.current_half(self) -> Half? {
+  if not @progress(:snatch).is_over() { return :snatch }
+  if not @progress(:jerk).is_over() { return :jerk }
+  none
+}
+
+// Returns none unless the lifter's next attempt is at the lightest weight that's waiting.
+pub fn Plan.with_result(self, lifter: Int, is_good: Bool, time: TimeOfDay) -> Plan? {
+  half = try @current_half()
+  if not @progress(half).may_go_next(lifter) { return none }
+  var record = @record
+  record.results(half).push(@progress(half).result_for(lifter, is_good, time))
+  Plan { ..self, record }
 }

@@ -73,6 +73,10 @@ pub fn Roster.from(lifters: [Lifter]) -> Roster? {
   Roster { lifters: sorted }
 }
 
+pub fn Roster.openers(self, half: Half) -> List<Int> {
+  @lifters.map(lifter => Int(lifter.opener(half)))
+}
+
 pub spec fn have_same_people(a: Roster, b: Roster) -> Bool {
   a.lifters.size == b.lifters.size and every lifter in b.lifters {
     any other in a.lifters { are_same_person(other, lifter) }

@@ -1,16 +1,74 @@
 // Estimates the order of a half's attempts, and when each is called to the competition platform.
+import time { TimeOfDay }
 
 pub type Pace = Int where 30 <= it <= 180, "Give 30 to 180 seconds."
 
 pub const attempts_each = 3
 
-// Each attempt is assumed to be good, and the next to be this much of the opener heavier.
+// An attempt that's still to come is assumed to be good, and the next to be this much of the
+// opener heavier.
 pub const jump_percent = 3
 
 // A lifter who follows themselves is given two minutes on the clock in place of one.
 const follow_self_seconds = 60
 
 pub data Attempt { lifter: Int, kilos: Int }
+
+// `next_kilos` is what the lifter goes on to, if they have an attempt left. The time is when this
+// was recorded, by the device's clock.
+pub data Result { lifter: Int, kilos: Int, is_good: Bool, next_kilos: Int, time: TimeOfDay }
+
+// One half, as far as it has gone.
+pub data Progress { openers: List<Int>, results: List<Result> = [] }
+
+pub fn Progress.taken(self, lifter: Int) -> Int { @results.count(it => it.lifter == lifter) }
+
+pub fn Progress.left(self, lifter: Int) -> Int { attempts_each - @taken(lifter) }
+
+pub fn Progress.is_over(self) -> Bool {
+  every lifter in 0..@openers.size { @left(lifter) <= 0 }
+}
+
+fn Progress.last_of(self, lifter: Int) -> Int? {
+  @results.find_last_where(it => it.lifter == lifter)
+}
+
+pub fn Progress.next_kilos(self, lifter: Int) -> Int {
+  if @last_of(lifter) is some(last) { @results[last].next_kilos } else { @openers[lifter] }
+}
+
+// The weight of the half's last recorded attempt, which is 0 before the first.
+pub fn Progress.bar(self) -> Int { @results.last()?.kilos else 0 }
+
+// Each lifter began at their opener and has had no more than three attempts. The bar hasn't got any
+// lighter, and won't have to for anyone who's waiting.
+pub fn Progress.is_sound(self) -> Bool {
+  @results.all(it => 0 <= it.lifter < @openers.size)
+    and (every i in 1..@results.size { @results[i - 1].kilos <= @results[i].kilos })
+    and every lifter in 0..@openers.size {
+      @first_kilos(lifter) == @openers[lifter]
+        and @taken(lifter) <= attempts_each
+        and (@left(lifter) <= 0 or @bar() <= @next_kilos(lifter))
+    }
+}
+
+fn Progress.first_kilos(self, lifter: Int) -> Int {
+  @results.first_where(it => it.lifter == lifter)?.kilos else @openers[lifter]
+}
+
+// Lots may break a tie differently from the page, so anyone at the lightest weight can be next.
+pub fn Progress.may_go_next(self, lifter: Int) -> Bool {
+  0 <= lifter < @openers.size and @left(lifter) > 0 and every other in 0..@openers.size {
+    @left(other) <= 0 or @next_kilos(lifter) <= @next_kilos(other)
+  }
+}
+
+// What to record for a lifter's next attempt. After a miss, they're expected to try it again.
+pub fn Progress.result_for(self, lifter: Int, is_good: Bool, time: TimeOfDay) -> Result {
+  kilos = @next_kilos(lifter)
+  next_kilos = if is_good { kilos + jump(@openers[lifter]) } else { kilos }
+  Result { lifter, kilos, is_good, next_kilos, time }
+}
 
 // A lifter's next attempt. `left` counts that one too, and `previous` is where their last one comes
 // in the order.
@@ -22,20 +80,21 @@ fn first_up(waiting: [Next]) -> Next? {
   waiting.filter(it => it.left > 0).min_by(it => (it.kilos, -it.left, it.previous, it.lifter))
 }
 
-pub fn order(openers: [Int]) -> List<Attempt> {
-  var found = List<Attempt>()
-  var waiting = List.filled_by(openers.size, lifter => Next {
+// The recorded attempts, and then those that are expected.
+pub fn Progress.order(self) -> List<Attempt> {
+  var found = @results.map(it => Attempt { lifter: it.lifter, kilos: it.kilos })
+  var waiting = List.filled_by(@openers.size, lifter => Next {
     lifter,
-    kilos: openers[lifter],
-    left: attempts_each,
-    previous: 0,
+    kilos: @next_kilos(lifter),
+    left: @left(lifter),
+    previous: @last_of(lifter) else 0,
   })
 
   loop {
     Next { lifter, kilos, left, .. } = first_up(waiting) else return found
     waiting[lifter] = Next {
       lifter,
-      kilos: kilos + jump(openers[lifter]),
+      kilos: kilos + jump(@openers[lifter]),
       left: left - 1,
       previous: found.size,
     }

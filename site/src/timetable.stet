@@ -1,5 +1,6 @@
 // What will happen on every platform, if a plan is followed. Each half has its own clock, which
 // counts seconds from its first call.
+import time { TimeOfDay }
 import ./loss { Loss, losses }
 import ./plan { Plan }
 import ./plates { Bar }
@@ -18,9 +19,8 @@ pub data Demand { bar: Bar, calls: List<Call>, warm_ups: List<WarmUp>, finishes:
 // Each lifter's weights and times follow from their own opener in this half.
 spec fn is_demand_of(demand: Demand, plan: Plan, half: Half) -> Bool {
   lifters = plan.roster.lifters
-  openers = lifters.map(lifter => Int(lifter.opener(half)))
   demand.bar == plan.room.bar
-    and demand.calls == stage.calls(stage.order(openers), plan.room.pace)
+    and demand.calls == stage.calls(plan.progress(half).order(), plan.room.pace)
     and demand.warm_ups.size == lifters.size
     and demand.finishes.size == lifters.size
     and every i in 0..lifters.size {
@@ -34,8 +34,7 @@ spec fn is_demand_of(demand: Demand, plan: Plan, half: Half) -> Bool {
 pub fn Demand.new(plan: Plan, half: Half) -> Demand {
   claim is_demand_of(result, plan, half)
 
-  openers = plan.roster.lifters.map(lifter => Int(lifter.opener(half)))
-  calls = stage.calls(stage.order(openers), plan.room.pace)
+  calls = stage.calls(plan.progress(half).order(), plan.room.pace)
   turns = List.filled_by(plan.size(), lifter => stage.turn_of(lifter, calls, plan.room.pace))
   bar = plan.room.bar
   warm_ups = List.filled_by(turns.size, i => WarmUp {
@@ -87,7 +86,8 @@ pub fn Platform.run(self, half: Half) -> read Run {
 
 pub fn Platform.loss(self, seat: Int) -> Loss { @snatch.losses[seat].plus(@jerk.losses[seat]) }
 
-// `jerk_start` is the time on the snatch's clock at which the clean and jerk's reads zero.
+// `jerk_start` is the time on the snatch's clock at which the clean and jerk's reads zero, and
+// `first_call` is when the snatch's does, in seconds since midnight.
 // Other files can't make or change a timetable, so its claims hold of any that the page shows.
 pub type Timetable {
   pub readonly plan: Plan,
@@ -95,6 +95,7 @@ pub type Timetable {
   pub readonly jerk: Demand,
   pub readonly platforms: List<Platform>,
   pub readonly jerk_start: Int,
+  first_call: Int,
 }
   // Every lifter is on their own platform once, and on no other.
   claim @platforms.size == @plan.room.platforms
@@ -129,14 +130,25 @@ pub fn Timetable.new(plan: Plan) -> Timetable {
   platforms =
     List.filled_by(plan.room.platforms, number => Platform(members_of(plan, number), snatch, jerk))
   needed = platforms.map(platform => earliest_jerk_start(platform, snatch)).max() else 0
-  Timetable {
-    plan,
-    snatch,
-    jerk,
-    platforms,
-    jerk_start: max(needed, snatch.end() + usual_break_seconds),
+  jerk_start = max(needed, snatch.end() + usual_break_seconds)
+  first_call = if plan.record.latest_half() == :snatch {
+    slid_first_call(plan, snatch, 0)
+  } else {
+    slid_first_call(plan, jerk, jerk_start)
   }
+
+  Timetable { plan, snatch, jerk, platforms, jerk_start, first_call }
 }
+
+// The timetable slides until the latest result ends when it was recorded. That result is in the
+// half with this demand, which starts `offset` seconds after the first call.
+fn slid_first_call(plan: Plan, demand: Demand, offset: Int) -> Int {
+  results = plan.record.results(plan.record.latest_half())
+  latest = results.last() else return since_midnight(plan.room.first_call)
+  since_midnight(latest.time) - (offset + demand.calls[results.size - 1].time + plan.room.pace)
+}
+
+pub fn since_midnight(time: TimeOfDay) -> Int { time.ms_since_midnight() / 1000 }
 
 fn members_of(plan: Plan, platform: Int) -> List<Int> {
   claim result.all_distinct(lifter => lifter)
@@ -226,8 +238,7 @@ pub fn Timetable.worst_seconds(self) -> Int { @loss(@ranking()[0]).seconds() }
 
 // Turns a time on a half's clock into seconds since midnight.
 pub fn Timetable.clock(self, half: Half, seconds: Int) -> Int {
-  first_call = @plan.room.first_call.ms_since_midnight() / 1000
-  first_call + seconds + (if half == :jerk { @jerk_start } else { 0 })
+  @first_call + seconds + (if half == :jerk { @jerk_start } else { 0 })
 }
 
 // A platform's lifters, in the order that they're called to snatch.
