@@ -1,23 +1,19 @@
 // The attempts that are still to come on the stage, as people read them.
 import ./roster { Half }
+import ./stage { Call }
 import ./timetable { Timetable }
 
-// The time is in seconds since midnight, and `out` is how many of the attempts come before this
-// one.
-pub data Line { time: Int, lifter: Int, number: Int, kilos: Int, out: Int }
+// The time is in seconds since midnight, and `out` is how many of the attempts come before this.
+pub data Line { time: Int, lifter: Int, number: Int, kilos: Int, out: Int, may_go_next: Bool }
 
 pub fn remaining(times: Timetable, half: Half) -> List<Line> {
-  calls = times.demand(half).calls
-  recorded = times.plan.record.results(half).size
+  (calls, progress) = (times.demand(half).calls, times.plan.progress(half))
+  recorded = progress.results.size
   List.filled_by(calls.size - recorded, out => {
-    call = calls[recorded + out]
-    Line {
-      time: times.clock(half, call.time),
-      lifter: call.lifter,
-      number: calls[..=recorded + out].count(it => it.lifter == call.lifter),
-      kilos: call.kilos,
-      out,
-    }
+    Call { lifter, kilos, time } = calls[recorded + out]
+    number = calls[..=recorded + out].count(it => it.lifter == lifter)
+    may_go_next = number == progress.taken(lifter) + 1 and progress.may_go_next(lifter)
+    Line { time: times.clock(half, time), lifter, number, kilos, out, may_go_next }
   })
 }
 

@@ -2,7 +2,7 @@ import fields
 import extra/data_table { column }
 import ./call_list { Line }
 import ./desk
-import ./roster { Half, max_lifters }
+import ./roster { max_lifters }
 import ./stage { attempts_each }
 import ./wording { brief_time_of_day }
 
@@ -22,7 +22,7 @@ fn row_of(line: Line) -> Row {
   }
 }
 
-pub view CallTable(half: Half) {
+pub view CallTable(lines: List<Line>) {
   live columns = [
     column("time", "Time", sortable: false),
     column("name", "Lifter", sortable: false),
@@ -31,7 +31,7 @@ pub view CallTable(half: Half) {
     column("kilos", "Kg", sortable: false, numeric: true),
     column("out", "Out", sortable: false, numeric: true),
   ]
-  live rows = call_list.remaining(desk.times, half).map(line => row_of(line))
+  live rows = lines.map(line => row_of(line))
   live table = data_table.table(@rows, row => "{row.number} {row.name}", @columns, one_page)
 
   <data_table.Table table={@table} label="The attempts to come" cards={false} class="call-table"/>

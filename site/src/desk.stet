@@ -1,5 +1,7 @@
 // The page's state, and every change that the organizer can make to it.
+import locale
 import storage
+import time
 import extra/undo as undoing
 import widgets/toasts
 import ./coaching { splits_only_for_pins }
@@ -170,6 +172,12 @@ pub fn swapped_with(lifter: Int) -> Plan? {
   var next = @plan
   next.swap(first, lifter)
   next
+}
+
+pub fn record_result(lifter: Int, is_good: Bool) {
+  now = Clock.now()
+  offset = locale.utc_offset(now) else panic("the device knows its own time zone")
+  change_to(@plan.with_result(lifter, is_good, time.time_of_day(now + offset)) else return)
 }
 
 pub fn open_lifter(lifter: Int) { @opened = lifter }

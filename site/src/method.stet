@@ -14,8 +14,9 @@ pub view Method() {
       <strong>"The calls. "</strong>
       "The competition bar goes from light to heavy, at {desk.plan.room.pace} seconds an attempt and "
       "a minute more for a lifter who follows themselves. Everyone is assumed to make three lifts, "
-      "adding {stage.jump_percent}% each time. Equal openers go by name. Misses and late changes "
-      "will shift the real times, so coaches should still count attempts."
+      "adding {stage.jump_percent}% each time. Equal openers go by name. Results that are "
+      "recorded on the Stage come first, and everything slides so that the latest ends when it was "
+      "recorded. Past times are estimates too, so coaches should still count attempts."
     </p>
     <p>
       <strong>"The warm-ups. "</strong>

@@ -1,10 +1,54 @@
 // The session as it goes on, attempt by attempt.
+import ./call_list { Line }
 import ./call_table { CallTable }
-import ./roster { Half }
+import ./desk
+import ./timetable { since_midnight }
+import ./wording { exact_time_of_day }
 
 pub view StagePanel() {
-  <section class="stage">
-    <h2>{Half.snatch.title}</h2>
-    <CallTable half={:snatch}/>
+  live current = desk.plan.current_half()
+
+  <section class="stage" tabindex="-1">
+    <hgroup>
+      <h2>{@current?.title else "The session is over"}</h2>
+      <p id="latest" role="status">{latest_note()}</p>
+    </hgroup>
+    if @current is some(half) {
+      lines = call_list.remaining(desk.times, half)
+      <ul class="up-next" aria-label="Who may lift next">
+        for line in lines.filter(it => it.may_go_next) key line.lifter {
+          <ResultButtons line={line}/>
+        }
+      </ul>
+      <CallTable lines={lines}/>
+    }
   </section>
+}
+
+fn latest_note() -> Text {
+  latest = desk.plan.record.latest() else return "No result has been recorded."
+  verdict = if latest.is_good { "good lift" } else { "no lift" }
+  "Latest: {verdict} for {desk.plan.lifter(latest.lifter).name} at {latest.kilos} kg, "
+    + "recorded at {exact_time_of_day(since_midnight(latest.time))}."
+}
+
+view ResultButtons(line: Line) {
+  name = desk.plan.lifter(line.lifter).name
+
+  <li>
+    <div>
+      <strong>{name}</strong>
+      <small>"Attempt {line.number} at {line.kilos} kg"</small>
+    </div>
+    <button
+      class="primary"
+      aria-label="Good lift for {name}"
+      on.click={desk.record_result(line.lifter, true)}
+    >
+      "Good lift"
+    </button>
+    <button aria-label="No lift for {name}" on.click={desk.record_result(line.lifter, false)}>
+      "No lift"
+    </button>
+  </li>
 }

@@ -24,6 +24,9 @@ pub view TimingDialog(on.close) {
     <form on.submit={save()}>
       <h2>"How does the session run?"</h2>
       <label>"First snatch is called at" <input type="time" value={edit @first_call}/></label>
+      if desk.plan.record.latest() is not none {
+        <p class="muted">"While there’s a result, the time of the latest one overrides this."</p>
+      }
       <label>
         "Seconds for each attempt (30 to 180)" <input inputmode="numeric" value={edit @pace}/>
       </label>
