@@ -9,6 +9,7 @@ import ./lead { Lead }
 import ./lifter_dialog { LifterDialog }
 import ./method { Method }
 import ./paste_dialog { PasteDialog }
+import ./record_note { RecordNote }
 import ./scoreboard { Scoreboard }
 import ./sheets { Sheets }
 import ./stage_panel { StagePanel }
@@ -20,7 +21,7 @@ type Shortcut = undo | redo | cancel_swap
 table Display | label: Str {
   charts      | "Charts"
   sheets      | "Running order"
-  stage | "Stage"
+  stage       | "Stage"
 }
 
 view Page() {
@@ -43,6 +44,7 @@ view Page() {
     <Masthead/>
     <main>
       <Lead/>
+      <RecordNote/>
       <div class="controls">
         <Toolbar/>
         <Scoreboard/>
@@ -96,7 +98,7 @@ view Masthead() {
       <button class="ghost wide-only" on.click={Window.print()}>
         <Icon name={icons.printer}/>"Print"
       </button>
-      <button class="primary" on.click={@is_pasting = true}>
+      <button class="primary" disabled={desk.has_record} on.click={@is_pasting = true}>
         <Icon name={icons.clipboard_paste}/>
         if desk.is_sample { "Paste your lifters" } else { "Edit the lifters" }
       </button>

@@ -9,11 +9,15 @@ import ./wording { duration }
 pub type Comparison { pub readonly plan: Plan, pub readonly kept: Plan }
   // A position means the same lifter in both plans.
   claim @plan.names() == @kept.names()
+  // Both have the same record, and while there is one, the same openers.
+  claim @plan.record == @kept.record
+  claim @plan.record.is_empty() or @plan.roster == @kept.roster
 
 pub Comparison is Json
 
 // A plan for other lifters is nothing to measure against, so then the new plan is the kept one.
 pub fn Comparison.new(plan: Plan, kept: Plan) -> Comparison {
+  require plan.record.is_empty() and kept.record.is_empty()
   claim result.plan == plan
   claim have_same_people(kept.roster, plan.roster) or result.kept == plan
 
@@ -32,6 +36,18 @@ pub fn Comparison.new(plan: Plan, kept: Plan) -> Comparison {
 
   respelled = kept.roster.respelled_as(plan.roster) else return Comparison { plan, kept: plan }
   Comparison { plan, kept: kept.with_roster(respelled) }
+}
+
+pub fn Comparison.with_plan_kept(self) -> Comparison { Comparison { plan: @plan, kept: @plan } }
+
+// The record's first entry keeps the plan. From then on, and as it's cleared, the kept plan follows
+// the record and the openers.
+pub fn Comparison.with_plan(self, plan: Plan) -> Comparison {
+  require @plan.record.is_empty() or plan.names() == @plan.names()
+
+  if not @plan.record.is_empty() { return Comparison { plan, kept: @kept.following(plan) } }
+  if not plan.record.is_empty() { return Comparison { plan, kept: plan } }
+  Comparison(plan, @kept)
 }
 
 // Whether there's a kept plan to go back to, which a plan for these lifters would replace.

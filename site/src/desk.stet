@@ -35,6 +35,7 @@ pub live kept_times = @compared.kept_times()
 pub live is_changed = @plan != @compared.kept
 pub live hardest_hit = @times.hardest_hit()
 pub live is_sample = @plan.roster == sample.roster()
+pub live has_record = not @plan.record.is_empty()
 pub live can_undo = @history.can_undo()
 pub live can_redo = @history.can_redo()
 
@@ -47,9 +48,9 @@ fn step_to(next: Comparison) {
 
 // This is private, so a view can only change the plan by one of the functions below, whose claims
 // say what they may save.
-fn change_to(next: Plan) { step_to(Comparison(next, @compared.kept)) }
+fn change_to(next: Plan) { step_to(@compared.with_plan(next)) }
 
-pub fn keep() { step_to(Comparison(@plan, @plan)) }
+pub fn keep() { step_to(@compared.with_plan_kept()) }
 
 pub fn go_back() { change_to(@compared.kept) }
 
@@ -81,6 +82,8 @@ pub fn load(roster: Roster) {
   claim before change_to(next) { next.roster == roster and carries_pins(@plan, next) }
   claim before change_to(next) { next.room.priority != :coaches or splits_only_for_pins(next) }
 
+  if @has_record { return }
+
   // Sending the list back as it was shouldn't undo the moves that were made by hand.
   if roster == @plan.roster { return }
   lost = @plan.pins_lost_to(roster).map(lifter => @plan.lifter(lifter).name)
@@ -94,6 +97,7 @@ pub fn rematch() {
   claim before change_to(next) { keeps_pins(@plan, next) }
   claim before change_to(next) { next.room.priority != :coaches or splits_only_for_pins(next) }
 
+  if @has_record { return }
   matched = search.rematch(@plan)
   moved = @plan.count_moved(matched.platforms())
   change_to(matched)
@@ -110,6 +114,7 @@ pub fn rematch_in(room: Room) {
   claim before change_to(next) { next.room == room and keeps_pins(@plan, next) }
   claim before change_to(next) { next.room.priority != :coaches or splits_only_for_pins(next) }
 
+  if @has_record { return }
   changed = @plan.with_room(room) else {
     toasts.show(
       "Unpin the lifters on the platform that would go, or move them first.",
@@ -179,6 +184,8 @@ pub fn record_result(lifter: Int, is_good: Bool) {
   offset = locale.utc_offset(now) else panic("the device knows its own time zone")
   change_to(@plan.with_result(lifter, is_good, time.time_of_day(now + offset)) else return)
 }
+
+pub fn clear_record() { change_to(@plan.without_record()) }
 
 pub fn open_lifter(lifter: Int) { @opened = lifter }
 

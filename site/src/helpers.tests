@@ -93,7 +93,9 @@ pub fn warm_ups(tab: BrowserTab, name: Str, half: Half) -> List<List<Text>> {
 pub fn at(time: Str) -> TimeOfDay { TimeOfDay.parse(time) else panic("it's a time") }
 
 // A test's clock starts at 09:00 UTC.
-pub fn wait_until(of_day: Str) { wait(time.date(Clock.now()).at(at(of_day)) - Clock.now() + 1ms) }
+pub fn wait_until(of_day: Str) {
+  wait(time.date(Clock.now()).at(at(of_day)) - Clock.now() + 1ms)
+}
 
 pub fn record_at(tab: BrowserTab, of_day: Str, button: Str) {
   wait_until(of_day)

@@ -24,7 +24,13 @@ fn Row.new(entry: Entry, out: Int?) -> Row {
 }
 
 // The columns don't sort, since a running order only makes sense in order of time.
-pub view LiftTable(times: Timetable, half: Half, entries: List<Entry>, label: Str, shows_names: Bool) {
+pub view LiftTable(
+  times: Timetable,
+  half: Half,
+  entries: List<Entry>,
+  label: Str,
+  shows_names: Bool,
+) {
   live columns = [
     column("time", "Time", sortable: false),
     column("name", "Lifter", sortable: false, hidden: not shows_names),

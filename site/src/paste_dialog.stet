@@ -54,6 +54,11 @@ pub view PasteDialog(on.close) {
         </small>
       </label>
       <div role="status" id="reading">
+        if desk.has_record {
+          <p class="danger">
+            "The session has begun, so the list can’t change until the record is cleared."
+          </p>
+        }
         if @draft.original != @current {
           <p class="danger">
             "The lifters have changed since you began this list. Sharing it out will undo that."
@@ -64,7 +69,7 @@ pub view PasteDialog(on.close) {
       if @reading is :read(roster) { <RosterTable roster={roster}/> }
       <footer>
         <button type="button" on.click={finish()}>"Cancel"</button>
-        <button class="primary" disabled={@reading is :refused(_)}>
+        <button class="primary" disabled={desk.has_record or @reading is :refused(_)}>
           "Share out the platforms"
         </button>
       </footer>

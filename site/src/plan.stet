@@ -260,3 +260,12 @@ pub fn Plan.with_result(self, lifter: Int, is_good: Bool, time: TimeOfDay) -> Pl
   record.results(half).push(@progress(half).result_for(lifter, is_good, time))
   Plan { ..self, record }
 }
+
+pub fn Plan.without_record(self) -> Plan { Plan { ..self, record: Record {} } }
+
+// This plan's room, platforms and pins, with the other's openers and record.
+pub fn Plan.following(self, other: Plan) -> Plan {
+  require other.places.size == @places.size
+
+  Plan { ..self, roster: other.roster, record: other.record }
+}

@@ -22,6 +22,8 @@ pub fn Record.fits(self, roster: Roster) -> Bool {
 }
 
 // The half that the latest result is in, if there's been one.
-pub fn Record.latest_half(self) -> Half { if @jerk.is_empty() { :snatch } else { :jerk } }
+pub fn Record.latest_half(self) -> Half {
+  if @jerk.is_empty() { :snatch } else { :jerk }
+}
 
 pub fn Record.latest(self) -> Result? { @results(@latest_half()).last() }

@@ -21,7 +21,7 @@ pub view Toolbar() {
       <button
         class="icon"
         aria-label="One platform fewer"
-        disabled={@room.platforms == 1}
+        disabled={desk.has_record or @room.platforms == 1}
         on.click={set_platforms(@room.platforms - 1)}
       >
         <Icon name={icons.minus}/>
@@ -30,7 +30,7 @@ pub view Toolbar() {
       <button
         class="icon"
         aria-label="One platform more"
-        disabled={@room.platforms == max_platforms}
+        disabled={desk.has_record or @room.platforms == max_platforms}
         on.click={set_platforms(@room.platforms + 1)}
       >
         <Icon name={icons.plus}/>
@@ -40,6 +40,7 @@ pub view Toolbar() {
       for priority in Priority.all {
         <button
           aria-pressed={@room.priority == priority}
+          disabled={desk.has_record}
           data-tip={explanation(priority)}
           on.click={if priority != @room.priority { desk.rematch_in(Room { ..@room, priority }) }}
         >
@@ -47,7 +48,11 @@ pub view Toolbar() {
         </button>
       }
     </div>
-    <button data-tip="Share out everyone who isn’t pinned" on.click={desk.rematch()}>
+    <button
+      disabled={desk.has_record}
+      data-tip="Share out everyone who isn’t pinned"
+      on.click={desk.rematch()}
+    >
       <Icon name={icons.shuffle}/>"Rematch"
     </button>
     <div class="group history">
