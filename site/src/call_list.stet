@@ -4,7 +4,8 @@ import ./stage { Call }
 import ./timetable { Timetable }
 
 // The time is in seconds since midnight, and `out` is how many of the attempts come before this.
-pub data Line { time: Int, lifter: Int, number: Int, kilos: Int, out: Int, may_go_next: Bool }
+// `is_next` says that it's the first of its lifter's.
+pub data Line { time: Int, lifter: Int, number: Int, kilos: Int, out: Int, is_next: Bool }
 
 pub fn remaining(times: Timetable, half: Half) -> List<Line> {
   (calls, progress) = (times.demand(half).calls, times.plan.progress(half))
@@ -12,8 +13,8 @@ pub fn remaining(times: Timetable, half: Half) -> List<Line> {
   List.filled_by(calls.size - recorded, out => {
     Call { lifter, kilos, time } = calls[recorded + out]
     number = calls[..=recorded + out].count(it => it.lifter == lifter)
-    may_go_next = number == progress.taken(lifter) + 1 and progress.may_go_next(lifter)
-    Line { time: times.clock(half, time), lifter, number, kilos, out, may_go_next }
+    is_next = number == progress.taken(lifter) + 1
+    Line { time: times.clock(half, time), lifter, number, kilos, out, is_next }
   })
 }
 

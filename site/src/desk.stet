@@ -29,6 +29,9 @@ pub var swapping: Int? = none
 // The lifter whose dialog is open.
 pub var opened: Int? = none
 
+// The lifter whose next weight is being changed.
+pub var reweighing: Int? = none
+
 pub live plan = @compared.plan
 pub live times = Timetable(@plan)
 pub live kept_times = @compared.kept_times()
@@ -153,6 +156,7 @@ pub fn move(lifter: Int, platform: Int) {
 pub fn revise(lifter: Int, snatch: Opener, jerk: Opener, platform: Int) {
   claim before change_to(next) { changes_only(@plan, next, lifter) }
 
+  if @plan.openers_refusal(lifter, snatch, jerk) is not none { return }
   change_to(@plan.revised(lifter, snatch, jerk, platform))
 }
 
@@ -185,8 +189,17 @@ pub fn record_result(lifter: Int, is_good: Bool) {
   change_to(@plan.with_result(lifter, is_good, time.time_of_day(now + offset)) else return)
 }
 
+pub fn set_next_kilos(lifter: Int, kilos: Int) {
+  change_to(@plan.with_next_kilos(lifter, kilos) else return)
+}
+
 pub fn clear_record() { change_to(@plan.without_record()) }
 
 pub fn open_lifter(lifter: Int) { @opened = lifter }
 
-pub fn close_lifter() { @opened = none }
+pub fn open_weight(lifter: Int) { @reweighing = lifter }
+
+pub fn close_lifter() {
+  @opened = none
+  @reweighing = none
+}

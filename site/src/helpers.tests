@@ -101,3 +101,17 @@ pub fn record_at(tab: BrowserTab, of_day: Str, button: Str) {
   wait_until(of_day)
   tab.click(button)
 }
+
+// Bea has missed her opener, and then Ana has made hers.
+pub fn open_under_way() -> BrowserTab {
+  tab = open_three()
+  record_at(tab, "10:06:00", "No lift for Bea")
+  record_at(tab, "10:07:30", "Good lift for Ana")
+  tab
+}
+
+pub fn change_weight(tab: BrowserTab, name: Str, kilos: Str) {
+  tab.click("Change {name}’s next weight")
+  tab.type(css("dialog input"), kilos)
+  tab.click("Save")
+}

@@ -10,7 +10,16 @@ import ./timetable { Timetable }
 import ./wording { time_of_day }
 
 fn revised(plan: Plan, lifter: Int, snatch: Opener?, jerk: Opener?, platform: Int) -> Plan? {
+  if refusal(plan, lifter, snatch, jerk) is not none { return none }
   plan.revised(lifter, try snatch, try jerk, platform)
+}
+
+fn refusal(plan: Plan, lifter: Int, snatch: Opener?, jerk: Opener?) -> Text? {
+  if snatch is some(first) and jerk is some(second) {
+    return plan.openers_refusal(lifter, first, second)
+  }
+
+  "Give both openers, in whole kilos from {roster.lightest_opener} to {roster.heaviest_opener}."
 }
 
 pub view LifterDialog(lifter: Int) {
@@ -48,11 +57,7 @@ pub view LifterDialog(lifter: Int) {
         </label>
       </div>
       <p id="outcome" role="status" class.danger={@draft is none}>
-        if @draft is none {
-          "Give both openers, in whole kilos from {roster.lightest_opener} to {roster.heaviest_opener}."
-        } else {
-          {loss_sentence(@times, lifter)}
-        }
+        {refusal(desk.plan, lifter, @snatch, @jerk) else loss_sentence(@times, lifter)}
       </p>
       <div class="halves">
         for half in Half.all {

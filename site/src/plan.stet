@@ -6,6 +6,7 @@ import ./plates { Bar }
 import ./record { Record }
 import ./roster { Half, Lifter, Opener, Roster, are_same_person }
 import ./stage { Pace, Progress }
+import ./weights { next_refusal, opener_refusal }
 
 pub const max_platforms = 10
 
@@ -118,8 +119,14 @@ pub fn Plan.swap(edit self, a: Int, b: Int) {
   @places[b].platform = first
 }
 
+// Why a lifter can't have these openers, if they can't.
+pub fn Plan.openers_refusal(self, lifter: Int, snatch: Opener, jerk: Opener) -> Text? {
+  opener_refusal(@progress(:snatch), lifter, snatch)?.reason(:snatch)
+    else opener_refusal(@progress(:jerk), lifter, jerk)?.reason(:jerk)
+}
+
 pub fn Plan.set_openers(edit self, lifter: Int, snatch: Opener, jerk: Opener) {
-  require 0 <= lifter < @places.size
+  require 0 <= lifter < @places.size, @openers_refusal(lifter, snatch, jerk) is none
   claim changes_only(old self, self, lifter) and @places == old @places
   claim @roster.lifters[lifter] == Lifter { ..old @roster.lifters[lifter], snatch, jerk }
 
@@ -129,6 +136,7 @@ pub fn Plan.set_openers(edit self, lifter: Int, snatch: Opener, jerk: Opener) {
 // All that a lifter's dialog can change.
 pub fn Plan.revised(self, lifter: Int, snatch: Opener, jerk: Opener, platform: Int) -> Plan {
   require 0 <= lifter < @places.size, 0 <= platform < @room.platforms
+  require @openers_refusal(lifter, snatch, jerk) is none
   claim changes_only(self, result, lifter)
   claim result.places[lifter] == Place { ..@places[lifter], platform }
   claim result.roster.lifters[lifter] == Lifter { ..@roster.lifters[lifter], snatch, jerk }
@@ -259,6 +267,25 @@ pub fn Plan.with_result(self, lifter: Int, is_good: Bool, time: TimeOfDay) -> Pl
   var record = @record
   record.results(half).push(@progress(half).result_for(lifter, is_good, time))
   Plan { ..self, record }
+}
+
+// Returns none if the current half doesn't allow that weight. A first attempt is the opener, which
+// isn't part of the record.
+pub fn Plan.with_next_kilos(self, lifter: Int, kilos: Int) -> Plan? {
+  require 0 <= lifter < @places.size
+
+  half = try @current_half()
+  if next_refusal(@progress(half), lifter, kilos) is not none { return none }
+  var next = self
+  if @progress(half).last_of(lifter) is some(last) {
+    next.record.results(half)[last].next_kilos = kilos
+  } else if half == :snatch {
+    next.set_openers(lifter, kilos, @lifter(lifter).jerk)
+  } else {
+    next.set_openers(lifter, @lifter(lifter).snatch, kilos)
+  }
+
+  next
 }
 
 pub fn Plan.without_record(self) -> Plan { Plan { ..self, record: Record {} } }

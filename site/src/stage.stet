@@ -29,7 +29,8 @@ pub fn Progress.is_over(self) -> Bool {
   every lifter in 0..@openers.size { @left(lifter) <= 0 }
 }
 
-fn Progress.last_of(self, lifter: Int) -> Int? {
+// Where the lifter's latest result is, if they have one.
+pub fn Progress.last_of(self, lifter: Int) -> Int? {
   @results.find_last_where(it => it.lifter == lifter)
 }
 

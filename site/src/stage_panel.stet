@@ -3,6 +3,7 @@ import ./call_list { Line }
 import ./call_table { CallTable }
 import ./desk
 import ./timetable { since_midnight }
+import ./weight_dialog { WeightDialog }
 import ./wording { exact_time_of_day }
 
 pub view StagePanel() {
@@ -15,12 +16,17 @@ pub view StagePanel() {
     </hgroup>
     if @current is some(half) {
       lines = call_list.remaining(desk.times, half)
+      progress = desk.plan.progress(half)
       <ul class="up-next" aria-label="Who may lift next">
-        for line in lines.filter(it => it.may_go_next) key line.lifter {
+        for line in lines.filter(it => it.is_next and progress.may_go_next(it.lifter))
+            key line.lifter {
           <ResultButtons line={line}/>
         }
       </ul>
       <CallTable lines={lines}/>
+      if desk.reweighing is some(lifter) {
+        <WeightDialog key={lifter} lifter={lifter} half={half}/>
+      }
     }
   </section>
 }
