@@ -93,8 +93,14 @@ view Notes(entries: List<Entry>, scale: Axes) {
 }
 
 view Lane(lifter: Int, half: Half, entries: List<Entry>, scale: Axes) {
+  if not desk.plan.record.takes_part(lifter, half) {
+    <text class="lane-name" x={plot_left}>
+      "{shortened(desk.plan.lifter(lifter).name, 18)}, withdrawn"
+    </text>
+  }
+
   first = entries.first() else return
-  call = desk.times.call(lifter, half)
+  call = desk.times.call(lifter, half) else return
   (from, to) = (scale.x(first.time), scale.x(call))
   is_late = from + to > axes.width
 

@@ -9,7 +9,17 @@ import ./wording { brief_time_of_day }
 
 const one_page = data_table.Query { page_size: max_lifters * attempts_each }
 
-data Row { time: Text, name: Text, platform: Int, number: Int, kilos: Int, out: Text, lifter: Int, is_next: Bool }
+data Row {
+  time: Text,
+  name: Text,
+  platform: Int,
+  number: Int,
+  kilos: Int,
+  out: Text,
+  lifter: Int,
+  is_next: Bool,
+}
+
 Row is fields.Fields
 
 fn row_of(line: Line) -> Row {

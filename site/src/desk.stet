@@ -193,6 +193,8 @@ pub fn set_next_kilos(lifter: Int, kilos: Int) {
   change_to(@plan.with_next_kilos(lifter, kilos) else return)
 }
 
+pub fn withdraw(lifter: Int) { change_to(@plan.with_withdrawal(lifter) else return) }
+
 pub fn clear_record() { change_to(@plan.without_record()) }
 
 pub fn open_lifter(lifter: Int) { @opened = lifter }

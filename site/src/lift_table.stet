@@ -42,5 +42,7 @@ pub view LiftTable(
   live rows = entries.map(entry => Row(entry, attempts_out(times, half, entry.lifter, entry.time)))
   live table = data_table.table(@rows, row => row.time, @columns, one_page)
 
-  <data_table.Table table={@table} label={label} cards={false} class="lift-table"/>
+  if not entries.is_empty() {
+    <data_table.Table table={@table} label={label} cards={false} class="lift-table"/>
+  }
 }

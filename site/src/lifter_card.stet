@@ -23,6 +23,7 @@ pub view LifterCard(lifter: Int, ...div) {
       <Preview outcome={outcome}/>
     } else {
       <small>
+        if desk.plan.is_withdrawn(lifter) { <strong>"withdrawn"</strong>" · " }
         "{who.snatch} / {who.jerk} kg"
         if not who.coach.is_empty() { " · {who.coach}" }
       </small>

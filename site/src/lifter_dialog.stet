@@ -76,7 +76,14 @@ view WarmUpCard(times: Timetable, lifter: Int, half: Half) {
   live entries = running_order.entries(times, times.plan.places[lifter].platform, half)
 
   <div class={half.name}>
-    <h3>"{half.title}, called at {time_of_day(times.call(lifter, half))}"</h3>
+    <h3>
+      "{half.title}, "
+      if times.call(lifter, half) is some(call) {
+        "called at {time_of_day(call)}"
+      } else {
+        "withdrawn"
+      }
+    </h3>
     <LiftTable
       times={times}
       half={half}

@@ -288,6 +288,21 @@ pub fn Plan.with_next_kilos(self, lifter: Int, kilos: Int) -> Plan? {
   next
 }
 
+pub fn Plan.is_withdrawn(self, lifter: Int) -> Bool { @record.withdrawn.has(lifter) }
+
+pub fn Plan.may_withdraw(self, lifter: Int) -> Bool {
+  not @is_withdrawn(lifter)
+    and any other in 0..@size() { other != lifter and not @is_withdrawn(other) }
+}
+
+// Returns none for a lifter who's already withdrawn, or who's the last one left.
+pub fn Plan.with_withdrawal(self, lifter: Int) -> Plan? {
+  require 0 <= lifter < @places.size
+
+  if not @may_withdraw(lifter) { return none }
+  Plan { ..self, record: Record { ..@record, withdrawn: @record.withdrawn + [lifter] } }
+}
+
 pub fn Plan.without_record(self) -> Plan { Plan { ..self, record: Record {} } }
 
 // This plan's room, platforms and pins, with the other's openers and record.

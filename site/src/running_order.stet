@@ -1,7 +1,7 @@
 // One platform's lifts as people read them, with names and times of day.
 import ./roster { Half }
 import ./sharing { Lift, kilos_before, plates_before, weights_of }
-import ./timetable { Timetable }
+import ./timetable { Timetable, steps_of }
 import ./warm_up { lift_seconds, plate_seconds, rest_seconds }
 
 // The lifter finds `from` kilos on the bar, and moves `plates` to make it `kilos`.
@@ -22,11 +22,7 @@ pub fn entries(times: Timetable, platform: Int, half: Half) -> List<Entry> {
   // A lifter's whole warm-up is listed on their own platform, and none of it on any other.
   claim every lifter in 0..plan.places.size {
     kilos_for(result, lifter)
-      == if plan.places[lifter].platform == platform {
-        warm_up.weights(half, plan.roster.lifters[lifter].opener(half), plan.room.bar)
-      } else {
-        []
-      }
+      == if plan.places[lifter].platform == platform { steps_of(plan, lifter, half) } else { [] }
   }
 
   // Each lift has its lifter's name, and leaves them a full rest before their call.
@@ -35,7 +31,9 @@ pub fn entries(times: Timetable, platform: Int, half: Half) -> List<Entry> {
   }
 
   claim every entry in result {
-    if times.call(entry.lifter, half) returns call { entry.time + rest_seconds <= call }
+    if times.call(entry.lifter, half) returns call {
+      call is some(time) and entry.time + rest_seconds <= time
+    }
   }
 
   // By the times that are shown, the bar has one lift at a time, and each lifter is rested.
@@ -83,10 +81,7 @@ pub fn entries(times: Timetable, platform: Int, half: Half) -> List<Entry> {
     }
   }
 
-  prove every lifter in members {
-    kilos_for(listed, lifter)
-      == warm_up.weights(half, plan.roster.lifters[lifter].opener(half), plan.room.bar)
-  }
+  prove every lifter in members { kilos_for(listed, lifter) == steps_of(plan, lifter, half) }
 
   listed
 }

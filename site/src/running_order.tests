@@ -5,6 +5,10 @@ import ./sample
 
 type Entrants = List<(Opener, Opener, u8)> where 1 <= it.size <= 8
 
+fn call(times: Timetable, lifter: Int, half: Half) -> Int {
+  times.call(lifter, half) else panic("nobody has withdrawn")
+}
+
 // The claims are about calls that return, and take the calls and the losses on trust.
 test "any session has a running order, which agrees with the calls and the losses" (
   entrants: Entrants,
@@ -18,11 +22,11 @@ test "any session has a running order, which agrees with the calls and the losse
     var waiting = 0, plates = 0
     for half in Half.all {
       own = entries(times, platform, half).filter(entry => entry.lifter == lifter)
-      waiting += times.call(lifter, half) - own[0].time - 180 * own.size
+      waiting += call(times, lifter, half) - own[0].time - 180 * own.size
       plates += max(own.sum(it => it.plates) - entries(alone, 0, half).sum(it => it.plates), 0)
       for other in 0..platforms.size {
         if times.plan.lifter(lifter).opener(half) < times.plan.lifter(other).opener(half) {
-          expect times.call(lifter, half) + room.pace <= times.call(other, half)
+          expect call(times, lifter, half) + room.pace <= call(times, other, half)
         }
       }
     }

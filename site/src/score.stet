@@ -58,7 +58,9 @@ pub fn count_splits(plan: Plan) -> Int {
   plan.roster.teams().sum(team => platforms_of(team, plan).size - 1)
 }
 
+// A lifter who's withdrawn no longer needs their coach.
 pub fn platforms_of(team: Team, plan: Plan) -> List<Int> {
   all = List.filled_by(plan.room.platforms, platform => Int(platform))
-  all.filter(platform => team.members.any(lifter => plan.places[lifter].platform == platform))
+  members = team.members.filter(lifter => not plan.is_withdrawn(lifter))
+  all.filter(platform => members.any(lifter => plan.places[lifter].platform == platform))
 }

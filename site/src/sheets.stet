@@ -8,8 +8,9 @@ import ./timetable { Timetable }
 import ./wording { listed, time_of_day }
 
 fn calls(times: Timetable, platform: Int, half: Half) -> Text {
-  lifters = times.lineup(platform).sorted_by(lifter => times.call(lifter, half))
-  listed(lifters.map(it => "{times.plan.lifter(it).name} at {time_of_day(times.call(it, half))}"))
+  called = times.lineup(platform).filter_map(lifter => some((try times.call(lifter, half), lifter)))
+  if called.is_empty() { return "none" }
+  listed(called.sorted().map(((time, it)) => "{times.plan.lifter(it).name} at {time_of_day(time)}"))
 }
 
 pub view Sheets() {
@@ -19,6 +20,9 @@ pub view Sheets() {
     <section class="running-order" id="sheet-{platform + 1}">
       <h2>"Platform {platform + 1}"</h2>
       <BarWarning lifters={desk.plan.under_the_bar().filter(lifter => lineup.has(lifter))}/>
+      for lifter in lineup.filter(it => desk.plan.is_withdrawn(it)) {
+        <p class="withdrawn">"{desk.plan.lifter(lifter).name} has withdrawn."</p>
+      }
       <div class="halves">
         for half in Half.all {
           <div class={half.name}>

@@ -19,11 +19,13 @@ pub data Attempt { lifter: Int, kilos: Int }
 pub data Result { lifter: Int, kilos: Int, is_good: Bool, next_kilos: Int, time: TimeOfDay }
 
 // One half, as far as it has gone.
-pub data Progress { openers: List<Int>, results: List<Result> = [] }
+pub data Progress { openers: List<Int>, results: List<Result> = [], withdrawn: List<Int> = [] }
 
 pub fn Progress.taken(self, lifter: Int) -> Int { @results.count(it => it.lifter == lifter) }
 
-pub fn Progress.left(self, lifter: Int) -> Int { attempts_each - @taken(lifter) }
+pub fn Progress.left(self, lifter: Int) -> Int {
+  if @withdrawn.has(lifter) { 0 } else { attempts_each - @taken(lifter) }
+}
 
 pub fn Progress.is_over(self) -> Bool {
   every lifter in 0..@openers.size { @left(lifter) <= 0 }
@@ -123,7 +125,9 @@ pub fn calls(attempts: [Attempt], pace: Pace) -> List<Call> {
 // From a lifter's first call to the end of their last attempt.
 pub data Turn { called: Int, finished: Int }
 
+// A lifter who's never called has a turn of no length, at the start.
 pub fn turn_of(lifter: Int, called: [Call], pace: Pace) -> Turn {
   own = called.filter(call => call.lifter == lifter)
+  if own.is_empty() { return Turn { called: 0, finished: 0 } }
   Turn { called: own[0].time, finished: own[own.size - 1].time + pace }
 }

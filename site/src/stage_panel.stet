@@ -4,6 +4,7 @@ import ./call_table { CallTable }
 import ./desk
 import ./timetable { since_midnight }
 import ./weight_dialog { WeightDialog }
+import ./withdrawals { Withdrawals }
 import ./wording { exact_time_of_day }
 
 pub view StagePanel() {
@@ -28,6 +29,7 @@ pub view StagePanel() {
         <WeightDialog key={lifter} lifter={lifter} half={half}/>
       }
     }
+    <Withdrawals/>
   </section>
 }
 

@@ -75,7 +75,9 @@ fn most_to_blame(times: Timetable, lifter: Int, cause: Cause, half: Half) -> Int
 fn gap(times: Timetable, a: Int, b: Int, half: Half) -> Text {
   kilos = (times.plan.lifter(a).opener(half) - times.plan.lifter(b).opener(half)).abs()
   opening = if kilos == 0 { "at the same weight" } else { "{kilos} kg apart" }
-  "open {opening} and are called {duration((times.call(a, half) - times.call(b, half)).abs())} apart"
+  (some(first), some(second)) =
+    (times.call(a, half), times.call(b, half)) else panic("both warm up in this half")
+  "open {opening} and are called {duration((first - second).abs())} apart"
 }
 
 fn ties(times: Timetable) -> Text {
@@ -84,7 +86,7 @@ fn ties(times: Timetable) -> Text {
 }
 
 pub fn coaches_note(plan: Plan) -> Text {
-  teams = plan.roster.teams()
+  teams = plan.roster.teams().filter(team => not platforms_of(team, plan).is_empty())
   var split = List<Text>()
   for team in teams {
     numbers = platforms_of(team, plan).map(platform => "{platform + 1}")

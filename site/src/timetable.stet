@@ -25,10 +25,17 @@ spec fn is_demand_of(demand: Demand, plan: Plan, half: Half) -> Bool {
     and demand.finishes.size == lifters.size
     and every i in 0..lifters.size {
       turn = stage.turn_of(i, demand.calls, plan.room.pace)
-      demand.warm_ups[i].weights == warm_up.weights(half, lifters[i].opener(half), plan.room.bar)
+      demand.warm_ups[i].weights == steps_of(plan, i, half)
         and demand.warm_ups[i].call == turn.called
         and demand.finishes[i] == turn.finished
     }
+}
+
+// A lifter's whole warm-up, which is nothing if they withdrew before they had a result in the half.
+pub spec fn steps_of(plan: Plan, lifter: Int, half: Half) -> [Int] {
+  has_result = any it in plan.record.results(half) { it.lifter == lifter }
+  if plan.record.withdrawn.has(lifter) and not has_result { return [] }
+  warm_up.weights(half, plan.roster.lifters[lifter].opener(half), plan.room.bar)
 }
 
 pub fn Demand.new(plan: Plan, half: Half) -> Demand {
@@ -38,7 +45,11 @@ pub fn Demand.new(plan: Plan, half: Half) -> Demand {
   turns = List.filled_by(plan.size(), lifter => stage.turn_of(lifter, calls, plan.room.pace))
   bar = plan.room.bar
   warm_ups = List.filled_by(turns.size, i => WarmUp {
-    weights: warm_up.weights(half, plan.lifter(i).opener(half), bar),
+    weights: if plan.record.takes_part(i, half) {
+      warm_up.weights(half, plan.lifter(i).opener(half), bar)
+    } else {
+      []
+    },
     call: turns[i].called,
   })
 
@@ -190,6 +201,7 @@ spec fn is_reloaded(platform: Platform, bar: Bar, jerk_start: Int) -> Bool {
 
 fn Platform.plates_between_halves(self, bar: Bar) -> Int {
   last = @snatch.lifts.last() else return 0
+  if @jerk.lifts.is_empty() { return 0 }
   bar.plates_moved(last.kilos, bar.kilos) + plates_before(@jerk.lifts, 0, bar)
 }
 
@@ -208,8 +220,9 @@ pub fn Timetable.demand(self, half: Half) -> read Demand {
   if half == :snatch { @snatch } else { @jerk }
 }
 
-// In seconds since midnight.
-pub fn Timetable.call(self, lifter: Int, half: Half) -> Int {
+// In seconds since midnight. Returns none for a lifter who has no part in the half.
+pub fn Timetable.call(self, lifter: Int, half: Half) -> Int? {
+  if not @plan.record.takes_part(lifter, half) { return none }
   @clock(half, @demand(half).warm_ups[lifter].call)
 }
 
@@ -241,9 +254,9 @@ pub fn Timetable.clock(self, half: Half, seconds: Int) -> Int {
   @first_call + seconds + (if half == :jerk { @jerk_start } else { 0 })
 }
 
-// A platform's lifters, in the order that they're called to snatch.
+// A platform's lifters, in the order that they're called to snatch, and then any who aren't.
 pub fn Timetable.lineup(self, platform: Int) -> List<Int> {
-  @platforms[platform].members.sorted_by(lifter => @call(lifter, :snatch))
+  @platforms[platform].members.sorted_by(lifter => @call(lifter, :snatch) else Int.max_value())
 }
 
 pub fn Timetable.break_seconds(self) -> Int { @jerk_start - @snatch.end() }
