@@ -14,11 +14,15 @@ const max_ticks = 6
 // Times are in seconds since midnight.
 pub data Axes { from: Int, to: Int, heaviest: Int }
 
-// The axes have room for all of the timetables.
+// The axes have room for all of the timetables, and for the latest result if it's in this half.
 pub fn Axes.new(timetables: [Timetable], half: Half) -> Axes {
   var moments = List<Int>(), heaviest = 1
   for times in timetables {
     moments += times.demand(half).warm_ups.map(it => times.clock(half, it.call))
+    if times.latest_time() is some(time) and times.plan.record.latest_half() == half {
+      moments.push(time)
+    }
+
     for platform in times.platforms {
       moments += platform.run(half).lifts.map(lift => times.clock(half, lift.start))
       for lift in platform.snatch.lifts + platform.jerk.lifts {

@@ -30,3 +30,4 @@ g { fill: var(--ink); transition: opacity 0.15s }
 .late { text-anchor: end }
 .call { fill: var(--background); stroke: var(--ink); stroke-width: 1.4 }
 .kept { fill: none; stroke: var(--muted-foreground); stroke-dasharray: 2 2; opacity: 0.6 }
+.latest { stroke: var(--relief); stroke-width: 1; stroke-dasharray: 5 3 }

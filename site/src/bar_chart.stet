@@ -25,6 +25,9 @@ pub view BarChart(platform: Int, half: Half, scale: Axes, spotlit: Int?) {
       aria-label="The weight on platform {platform + 1}’s bar through the {half.label} warm-ups"
     >
       <Grid scale={scale}/>
+      if desk.times.latest_time() is some(time) and scale.from <= time <= scale.to {
+        <line class="latest" x1={scale.x(time)} x2={scale.x(time)} y1={axes.plot_top} y2={@height}/>
+      }
       if @kept_entries != @entries {
         <polyline class="kept" points={bar_line(@kept_entries, scale)}/>
       }

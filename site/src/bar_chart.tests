@@ -1,5 +1,5 @@
 import test_tabs { BrowserTab, css }
-import ./helpers { open_five }
+import ./helpers { open_five, open_three, record_at }
 
 with test_tabs
 
@@ -67,4 +67,29 @@ test "after a change, the kept plan's line is drawn behind the new one" {
   tab.click("Swap with Bea")
   expect corners(tab, "#platform-1 .jerk .kept") == before
   expect corners(tab, "#platform-1 .jerk .bar") != before
+}
+
+test "the latest result's time is marked, even once every opener has been called" {
+  tab = open_three()
+  tab.click("Charts")
+  expect tab.count(css(".latest")) == 0
+  tab.click("Stage")
+  for name in ["Ana", "Bea", "Ana", "Bea", "Cleo", "Ana", "Bea"] {
+    tab.click("Good lift for {name}")
+  }
+
+  record_at(tab, "10:10:00", "Good lift for Cleo")
+  tab.click("Charts")
+  expect tab.is_visible("The latest result, at 10:10:00")
+  expect tab.count(css(".snatch .latest")) == 3 and tab.count(css(".jerk .latest")) == 0
+  tick = css("#platform-1 .snatch .time", text: "10:10")
+  expect tab.attribute(css("#platform-1 .snatch .latest"), "x1") == tab.attribute(tick, "x")
+
+  tab.click("Stage")
+  tab.click("Good lift for Cleo")
+  record_at(tab, "10:30:00", "Good lift for Ana")
+  tab.click("Charts")
+  expect tab.count(css(".snatch .latest")) == 0 and tab.count(css(".jerk .latest")) == 3
+  later = css("#platform-1 .jerk .time", text: "10:30")
+  expect tab.attribute(css("#platform-1 .jerk .latest"), "x1") == tab.attribute(later, "x")
 }

@@ -10,6 +10,7 @@
 .legend span { display: inline-flex; align-items: center; gap: 0.45rem }
 .line { width: 1.2rem; border-top: 2px solid var(--foreground) }
 .kept { border-top: 2px dotted var(--muted-foreground) }
+.latest { height: 14px; border-left: 2px dashed var(--relief) }
 .dot { width: 8px; height: 8px; border-radius: 50%; background: var(--slate) }
 .block { width: 6px; height: 12px; background: var(--slate) }
 .diamond { width: 8px; height: 8px; border: 1.5px solid var(--slate); rotate: 45deg }

@@ -4,6 +4,7 @@ import ./axes { Axes }
 import ./bar_chart { BarChart }
 import ./desk
 import ./lifter_card { LifterCard }
+import ./wording { exact_time_of_day }
 
 pub view Board() {
   var spotlit: Int? = none
@@ -67,5 +68,8 @@ pub view Legend() {
     <span><i class="dot"></i>"A warm-up lift"</span>
     <span><i class="block"></i>"Waiting beyond the usual rest"</span>
     <span><i class="diamond"></i>"Called to the stage"</span>
+    if desk.times.latest_time() is some(time) {
+      <span><i class="latest"></i>"The latest result, at {exact_time_of_day(time)}"</span>
+    }
   </p>
 }

@@ -2,7 +2,6 @@
 import ./call_list { Line }
 import ./call_table { CallTable }
 import ./desk
-import ./timetable { since_midnight }
 import ./weight_dialog { WeightDialog }
 import ./withdrawals { Withdrawals }
 import ./wording { exact_time_of_day }
@@ -34,10 +33,11 @@ pub view StagePanel() {
 }
 
 fn latest_note() -> Text {
-  latest = desk.plan.record.latest() else return "No result has been recorded."
+  (some(latest), some(time)) =
+    (desk.plan.record.latest(), desk.times.latest_time()) else return "No result has been recorded."
   verdict = if latest.is_good { "good lift" } else { "no lift" }
   "Latest: {verdict} for {desk.plan.lifter(latest.lifter).name} at {latest.kilos} kg, "
-    + "recorded at {exact_time_of_day(since_midnight(latest.time))}."
+    + "recorded at {exact_time_of_day(time)}."
 }
 
 view ResultButtons(line: Line) {

@@ -159,7 +159,7 @@ fn slid_first_call(plan: Plan, demand: Demand, offset: Int) -> Int {
   since_midnight(latest.time) - (offset + demand.calls[results.size - 1].time + plan.room.pace)
 }
 
-pub fn since_midnight(time: TimeOfDay) -> Int { time.ms_since_midnight() / 1000 }
+fn since_midnight(time: TimeOfDay) -> Int { time.ms_since_midnight() / 1000 }
 
 fn members_of(plan: Plan, platform: Int) -> List<Int> {
   claim result.all_distinct(lifter => lifter)
@@ -258,5 +258,8 @@ pub fn Timetable.clock(self, half: Half, seconds: Int) -> Int {
 pub fn Timetable.lineup(self, platform: Int) -> List<Int> {
   @platforms[platform].members.sorted_by(lifter => @call(lifter, :snatch) else Int.max_value())
 }
+
+// When the latest result was recorded, in seconds since midnight.
+pub fn Timetable.latest_time(self) -> Int? { since_midnight((try @plan.record.latest()).time) }
 
 pub fn Timetable.break_seconds(self) -> Int { @jerk_start - @snatch.end() }

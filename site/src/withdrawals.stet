@@ -8,7 +8,7 @@ pub view Withdrawals() {
       <li>
         <span>{name}</span>
         if desk.plan.is_withdrawn(lifter) {
-          <span class="badge">"withdrawn"</span>
+          <span class="badge warning">"withdrawn"</span>
         } else if desk.plan.may_withdraw(lifter) {
           <button class="small" aria-label="Withdraw {name}" on.click={desk.withdraw(lifter)}>
             "Withdraw"
