@@ -44,6 +44,16 @@ pub fn Comparison.with_plan_kept(self) -> Comparison { Comparison { plan: @plan,
 // the record and the openers.
 pub fn Comparison.with_plan(self, plan: Plan) -> Comparison {
   require @plan.record.is_empty() or plan.names() == @plan.names()
+  claim result.plan == plan
+  claim if not @plan.record.is_empty() {
+    result.kept.places == @kept.places
+      and result.kept.room == @kept.room
+      and result.kept.roster == plan.roster
+  } else if not plan.record.is_empty() {
+    result.kept == plan
+  } else {
+    result == Comparison(plan, @kept)
+  }
 
   if not @plan.record.is_empty() { return Comparison { plan, kept: @kept.following(plan) } }
   if not plan.record.is_empty() { return Comparison { plan, kept: plan } }

@@ -82,6 +82,7 @@ pub fn redo() {
 pub fn loses_kept_to(roster: Roster) -> Bool { @compared.loses_kept_to(roster) }
 
 pub fn load(roster: Roster) {
+  claim before change_to(_) { @plan.record.is_empty() }
   claim before change_to(next) { next.roster == roster and carries_pins(@plan, next) }
   claim before change_to(next) { next.room.priority != :coaches or splits_only_for_pins(next) }
 
@@ -97,6 +98,7 @@ pub fn load(roster: Roster) {
 }
 
 pub fn rematch() {
+  claim before change_to(_) { @plan.record.is_empty() }
   claim before change_to(next) { keeps_pins(@plan, next) }
   claim before change_to(next) { next.room.priority != :coaches or splits_only_for_pins(next) }
 
@@ -114,6 +116,7 @@ pub fn rematch() {
 }
 
 pub fn rematch_in(room: Room) {
+  claim before change_to(_) { @plan.record.is_empty() }
   claim before change_to(next) { next.room == room and keeps_pins(@plan, next) }
   claim before change_to(next) { next.room.priority != :coaches or splits_only_for_pins(next) }
 
@@ -184,18 +187,33 @@ pub fn swapped_with(lifter: Int) -> Plan? {
 }
 
 pub fn record_result(lifter: Int, is_good: Bool) {
+  claim before change_to(next) { next.places == @plan.places and next.roster == @plan.roster }
+
   now = Clock.now()
   offset = locale.utc_offset(now) else panic("the device knows its own time zone")
   change_to(@plan.with_result(lifter, is_good, time.time_of_day(now + offset)) else return)
 }
 
 pub fn set_next_kilos(lifter: Int, kilos: Int) {
+  claim before change_to(next) {
+    next.places == @plan.places and changes_only(@plan, next, lifter)
+  }
+
   change_to(@plan.with_next_kilos(lifter, kilos) else return)
 }
 
-pub fn withdraw(lifter: Int) { change_to(@plan.with_withdrawal(lifter) else return) }
+pub fn withdraw(lifter: Int) {
+  claim before change_to(next) { next.places == @plan.places and next.roster == @plan.roster }
 
-pub fn clear_record() { change_to(@plan.without_record()) }
+  change_to(@plan.with_withdrawal(lifter) else return)
+}
+
+pub fn clear_record() {
+  claim before change_to(next) { next.places == @plan.places and next.roster == @plan.roster }
+  claim before change_to(next) { next.record.is_empty() }
+
+  change_to(@plan.without_record())
+}
 
 pub fn open_lifter(lifter: Int) { @opened = lifter }
 

@@ -262,10 +262,16 @@ pub fn Plan.current_half(self) -> Half? {
 
 // Returns none unless the lifter's next attempt is at the lightest weight that's waiting.
 pub fn Plan.with_result(self, lifter: Int, is_good: Bool, time: TimeOfDay) -> Plan? {
+  claim (result is not none)
+    == (@current_half() is some(half) and @progress(half).may_go_next(lifter))
+  claim if result is some(next) { next == Plan { ..self, record: next.record } }
+
   half = try @current_half()
   if not @progress(half).may_go_next(lifter) { return none }
   var record = @record
-  record.results(half).push(@progress(half).result_for(lifter, is_good, time))
+  added = @progress(half).result_for(lifter, is_good, time)
+  record.results(half).push(added)
+  proof stage.a_result_is_sound(@progress(half), record.progress(@roster, half), added)
   Plan { ..self, record }
 }
 
@@ -273,6 +279,7 @@ pub fn Plan.with_result(self, lifter: Int, is_good: Bool, time: TimeOfDay) -> Pl
 // isn't part of the record.
 pub fn Plan.with_next_kilos(self, lifter: Int, kilos: Int) -> Plan? {
   require 0 <= lifter < @places.size
+  claim if result is some(next) { changes_only(self, next, lifter) and next.places == @places }
 
   half = try @current_half()
   if next_refusal(@progress(half), lifter, kilos) is not none { return none }
@@ -300,7 +307,10 @@ pub fn Plan.with_withdrawal(self, lifter: Int) -> Plan? {
   require 0 <= lifter < @places.size
 
   if not @may_withdraw(lifter) { return none }
-  Plan { ..self, record: Record { ..@record, withdrawn: @record.withdrawn + [lifter] } }
+  record = Record { ..@record, withdrawn: @record.withdrawn + [lifter] }
+  proof stage.a_withdrawal_is_sound(@progress(:snatch), record.progress(@roster, :snatch), lifter)
+  proof stage.a_withdrawal_is_sound(@progress(:jerk), record.progress(@roster, :jerk), lifter)
+  Plan { ..self, record }
 }
 
 pub fn Plan.without_record(self) -> Plan { Plan { ..self, record: Record {} } }

@@ -132,6 +132,8 @@ pub fn coach_in(cell: Str) -> Text {
 }
 
 pub fn Roster.with_real_coaches(self) -> Roster {
+  claim result.openers(:snatch) == @openers(:snatch) and result.openers(:jerk) == @openers(:jerk)
+
   Roster { lifters: @lifters.map(lifter => Lifter { ..lifter, coach: coach_in(lifter.coach) }) }
 }
 

@@ -73,6 +73,35 @@ pub fn Progress.result_for(self, lifter: Int, is_good: Bool, time: TimeOfDay) ->
   Result { lifter, kilos, is_good, next_kilos, time }
 }
 
+pub proof fn a_result_is_sound(before: Progress, after: Progress, added: Result) {
+  require before.is_sound(), before.may_go_next(added.lifter)
+  require before.next_kilos(added.lifter) == added.kilos <= added.next_kilos
+  require after.openers == before.openers, after.withdrawn == before.withdrawn
+  require after.results == before.results + [added]
+  claim after.is_sound()
+
+  prove after.bar() == added.kilos
+  prove every lifter in 0..before.openers.size {
+    after.taken(lifter) == before.taken(lifter) + (if lifter == added.lifter { 1 } else { 0 })
+  }
+
+  prove every lifter in 0..before.openers.size {
+    after.next_kilos(lifter)
+      == if lifter == added.lifter { added.next_kilos } else { before.next_kilos(lifter) }
+  }
+
+  prove every lifter in 0..before.openers.size {
+    after.first_kilos(lifter) == before.first_kilos(lifter)
+  }
+}
+
+pub proof fn a_withdrawal_is_sound(before: Progress, after: Progress, lifter: Int) {
+  require after.openers == before.openers, after.results == before.results
+  require after.withdrawn == before.withdrawn + [lifter]
+  claim if before.is_sound() { after.is_sound() }
+  claim if before.is_over() { after.is_over() }
+}
+
 // A lifter's next attempt. `left` counts that one too, and `previous` is where their last one comes
 // in the order.
 data Next { lifter: Int, kilos: Int, left: Int, previous: Int }
@@ -80,11 +109,30 @@ data Next { lifter: Int, kilos: Int, left: Int, previous: Int }
 // As in the sport's rules, the lightest bar goes first, then the lower attempt, then whoever lifted
 // earlier. The order of the list stands in for the lot numbers.
 fn first_up(waiting: [Next]) -> Next? {
+  claim if result is some(first) {
+    first.left > 0
+      and waiting.has(first)
+      and every it in waiting { it.left <= 0 or first.kilos <= it.kilos }
+  } else {
+    every it in waiting { it.left <= 0 }
+  }
+
   waiting.filter(it => it.left > 0).min_by(it => (it.kilos, -it.left, it.previous, it.lifter))
 }
 
 // The recorded attempts, and then those that are expected.
 pub fn Progress.order(self) -> List<Attempt> {
+  proved require @is_sound()
+  claim result.size >= @results.size and every i in 0..@results.size {
+    result[i] == Attempt { lifter: @results[i].lifter, kilos: @results[i].kilos }
+  }
+
+  claim every i in 1..result.size { result[i - 1].kilos <= result[i].kilos }
+  claim every it in result { 0 <= it.lifter < @openers.size }
+  claim every lifter in 0..@openers.size {
+    result.count(it => it.lifter == lifter) == @taken(lifter) + @left(lifter)
+  }
+
   var found = @results.map(it => Attempt { lifter: it.lifter, kilos: it.kilos })
   var waiting = List.filled_by(@openers.size, lifter => Next {
     lifter,
@@ -94,6 +142,16 @@ pub fn Progress.order(self) -> List<Attempt> {
   })
 
   loop {
+    invariant waiting.size == @openers.size and every i in 0..waiting.size {
+      waiting[i].lifter == i
+        and waiting[i].left >= 0
+        and found.count(it => it.lifter == i) + waiting[i].left == @taken(i) + @left(i)
+    }
+
+    invariant every it in waiting {
+      it.left <= 0 or found.is_empty() or found[found.size - 1].kilos <= it.kilos
+    }
+
     Next { lifter, kilos, left, .. } = first_up(waiting) else return found
     waiting[lifter] = Next {
       lifter,
@@ -112,6 +170,16 @@ fn jump(opener: Int) -> Int { max((opener * jump_percent + 50) / 100, 1) }
 pub data Call { lifter: Int, kilos: Int, time: Int }
 
 pub fn calls(attempts: [Attempt], pace: Pace) -> List<Call> {
+  claim result.map(it => Attempt { lifter: it.lifter, kilos: it.kilos }) == attempts
+  claim every i in 0..result.size {
+    result[i].time
+      == if i == 0 {
+        0
+      } else {
+        result[i - 1].time + pace + (if result[i - 1].lifter == result[i].lifter { 60 } else { 0 })
+      }
+  }
+
   var found = List<Call>(), now = 0
   for attempt in attempts {
     if found.last()?.lifter == attempt.lifter { now += follow_self_seconds }
