@@ -280,6 +280,11 @@ pub fn Plan.with_result(self, lifter: Int, is_good: Bool, time: TimeOfDay) -> Pl
 pub fn Plan.with_next_kilos(self, lifter: Int, kilos: Int) -> Plan? {
   require 0 <= lifter < @places.size
   claim if result is some(next) { changes_only(self, next, lifter) and next.places == @places }
+  claim (result is not none)
+    == (@current_half() is some(half) and weights.is_allowed(@progress(half), lifter, kilos))
+  claim if result is some(next) and @current_half() is some(half) {
+    next.progress(half).next_kilos(lifter) == kilos
+  }
 
   half = try @current_half()
   if next_refusal(@progress(half), lifter, kilos) is not none { return none }
@@ -305,6 +310,15 @@ pub fn Plan.may_withdraw(self, lifter: Int) -> Bool {
 // Returns none for a lifter who's already withdrawn, or who's the last one left.
 pub fn Plan.with_withdrawal(self, lifter: Int) -> Plan? {
   require 0 <= lifter < @places.size
+  claim if result is some(next) {
+    next == Plan { ..self, record: next.record }
+      and next.record.snatch == @record.snatch
+      and next.record.jerk == @record.jerk
+      and next.record.withdrawn == @record.withdrawn + [lifter]
+  } else {
+    @is_withdrawn(lifter)
+      or every other in 0..@places.size { other == lifter or @is_withdrawn(other) }
+  }
 
   if not @may_withdraw(lifter) { return none }
   record = Record { ..@record, withdrawn: @record.withdrawn + [lifter] }

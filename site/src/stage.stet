@@ -1,5 +1,8 @@
 // Estimates the order of a half's attempts, and when each is called to the competition platform.
 import time { TimeOfDay }
+import ./stage_rules {
+  are_calls_of, are_spaced, begins_with, count_in, is_expected, is_no_later, kilos_after, last_in,
+}
 
 pub type Pace = Int where 30 <= it <= 180, "Give 30 to 180 seconds."
 
@@ -11,8 +14,6 @@ pub const jump_percent = 3
 
 // A lifter who follows themselves is given two minutes on the clock in place of one.
 const follow_self_seconds = 60
-
-pub data Attempt { lifter: Int, kilos: Int }
 
 // `next_kilos` is what the lifter goes on to, if they have an attempt left. The time is when this
 // was recorded, by the device's clock.
@@ -102,6 +103,11 @@ pub proof fn a_withdrawal_is_sound(before: Progress, after: Progress, lifter: In
   claim if before.is_over() { after.is_over() }
 }
 
+fn jump(opener: Int) -> Int { max((opener * jump_percent + 50) / 100, 1) }
+
+// The time is in seconds from the first call of the half.
+pub data Call { lifter: Int, kilos: Int, time: Int }
+
 // A lifter's next attempt. `left` counts that one too, and `previous` is where their last one comes
 // in the order.
 data Next { lifter: Int, kilos: Int, left: Int, previous: Int }
@@ -110,9 +116,13 @@ data Next { lifter: Int, kilos: Int, left: Int, previous: Int }
 // earlier. The order of the list stands in for the lot numbers.
 fn first_up(waiting: [Next]) -> Next? {
   claim if result is some(first) {
-    first.left > 0
-      and waiting.has(first)
-      and every it in waiting { it.left <= 0 or first.kilos <= it.kilos }
+    first.left > 0 and waiting.has(first) and every it in waiting {
+      it.left <= 0
+        or is_no_later(
+          (first.kilos, -first.left, first.previous, first.lifter),
+          (it.kilos, -it.left, it.previous, it.lifter),
+        )
+    }
   } else {
     every it in waiting { it.left <= 0 }
   }
@@ -121,19 +131,20 @@ fn first_up(waiting: [Next]) -> Next? {
 }
 
 // The recorded attempts, and then those that are expected.
-pub fn Progress.order(self) -> List<Attempt> {
+pub fn Progress.calls(self, pace: Pace) -> List<Call> {
   proved require @is_sound()
-  claim result.size >= @results.size and every i in 0..@results.size {
-    result[i] == Attempt { lifter: @results[i].lifter, kilos: @results[i].kilos }
+  claim are_calls_of(result, self, pace)
+
+  var found = List<Call>()
+  for at, it in @results {
+    invariant found.size == at and are_spaced(found, pace)
+    invariant every i in 0..at {
+      found[i].lifter == @results[i].lifter and found[i].kilos == @results[i].kilos
+    }
+
+    found.push(call_after(found, it.lifter, it.kilos, pace))
   }
 
-  claim every i in 1..result.size { result[i - 1].kilos <= result[i].kilos }
-  claim every it in result { 0 <= it.lifter < @openers.size }
-  claim every lifter in 0..@openers.size {
-    result.count(it => it.lifter == lifter) == @taken(lifter) + @left(lifter)
-  }
-
-  var found = @results.map(it => Attempt { lifter: it.lifter, kilos: it.kilos })
   var waiting = List.filled_by(@openers.size, lifter => Next {
     lifter,
     kilos: @next_kilos(lifter),
@@ -141,18 +152,34 @@ pub fn Progress.order(self) -> List<Attempt> {
     previous: @last_of(lifter) else 0,
   })
 
+  prove every i in 0..waiting.size { count_in(found, i) == @taken(i) }
+  prove every i in 0..waiting.size { last_in(found, i) == @last_of(i) }
+
   loop {
+    invariant begins_with(found, @results) and are_spaced(found, pace)
+    invariant every i in 1..found.size { found[i - 1].kilos <= found[i].kilos }
+    invariant every it in found { 0 <= it.lifter < @openers.size }
     invariant waiting.size == @openers.size and every i in 0..waiting.size {
       waiting[i].lifter == i
         and waiting[i].left >= 0
-        and found.count(it => it.lifter == i) + waiting[i].left == @taken(i) + @left(i)
+        and count_in(found, i) + waiting[i].left == @taken(i) + @left(i)
+    }
+
+    invariant every i in 0..waiting.size {
+      waiting[i].kilos == kilos_after(found, self, i)
+        and waiting[i].previous == (last_in(found, i) else 0)
     }
 
     invariant every it in waiting {
       it.left <= 0 or found.is_empty() or found[found.size - 1].kilos <= it.kilos
     }
 
+    invariant every i in @results.size..found.size { is_expected(found[i], found[..i], self) }
+
     Next { lifter, kilos, left, .. } = first_up(waiting) else return found
+    call = call_after(found, lifter, kilos, pace)
+    prove is_expected(call, found, self)
+    spec before = found
     waiting[lifter] = Next {
       lifter,
       kilos: kilos + jump(@openers[lifter]),
@@ -160,34 +187,19 @@ pub fn Progress.order(self) -> List<Attempt> {
       previous: found.size,
     }
 
-    found.push(Attempt { lifter, kilos })
+    found.push(call)
+    prove every i in 0..waiting.size {
+      last_in(found, i) == if i == lifter { some(before.size) } else { last_in(before, i) }
+    }
+
+    prove every i in 0..=before.size { found[..i] == before[..i] }
   }
 }
 
-fn jump(opener: Int) -> Int { max((opener * jump_percent + 50) / 100, 1) }
-
-// The time is in seconds from the first call of the half.
-pub data Call { lifter: Int, kilos: Int, time: Int }
-
-pub fn calls(attempts: [Attempt], pace: Pace) -> List<Call> {
-  claim result.map(it => Attempt { lifter: it.lifter, kilos: it.kilos }) == attempts
-  claim every i in 0..result.size {
-    result[i].time
-      == if i == 0 {
-        0
-      } else {
-        result[i - 1].time + pace + (if result[i - 1].lifter == result[i].lifter { 60 } else { 0 })
-      }
-  }
-
-  var found = List<Call>(), now = 0
-  for attempt in attempts {
-    if found.last()?.lifter == attempt.lifter { now += follow_self_seconds }
-    found.push(Call { lifter: attempt.lifter, kilos: attempt.kilos, time: now })
-    now += pace
-  }
-
-  found
+fn call_after(called: [Call], lifter: Int, kilos: Int, pace: Pace) -> Call {
+  last = called.last() else return Call { lifter, kilos, time: 0 }
+  extra = if last.lifter == lifter { follow_self_seconds } else { 0 }
+  Call { lifter, kilos, time: last.time + pace + extra }
 }
 
 // From a lifter's first call to the end of their last attempt.

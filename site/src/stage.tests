@@ -1,7 +1,7 @@
 import ./roster { Opener }
 
 fn turns(openers: [Int], pace: Pace) -> List<Turn> {
-  called = calls(Progress { openers }.order(), pace)
+  called = Progress { openers }.calls(pace)
   List.filled_by(openers.size, lifter => turn_of(lifter, called, pace))
 }
 

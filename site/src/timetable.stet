@@ -9,6 +9,7 @@ import ./sharing {
   Lift, are_rested, leave_time_to_load, never_overlap, plates_before, share, weights_of,
 }
 import ./stage { Call }
+import ./stage_rules { are_calls_of }
 import ./warm_up { WarmUp, lift_seconds, plate_seconds, rest_seconds }
 
 pub const usual_break_seconds = 600
@@ -20,7 +21,7 @@ pub data Demand { bar: Bar, calls: List<Call>, warm_ups: List<WarmUp>, finishes:
 spec fn is_demand_of(demand: Demand, plan: Plan, half: Half) -> Bool {
   lifters = plan.roster.lifters
   demand.bar == plan.room.bar
-    and demand.calls == stage.calls(plan.progress(half).order(), plan.room.pace)
+    and are_calls_of(demand.calls, plan.progress(half), plan.room.pace)
     and demand.warm_ups.size == lifters.size
     and demand.finishes.size == lifters.size
     and every i in 0..lifters.size {
@@ -41,7 +42,7 @@ pub spec fn steps_of(plan: Plan, lifter: Int, half: Half) -> [Int] {
 pub fn Demand.new(plan: Plan, half: Half) -> Demand {
   claim is_demand_of(result, plan, half)
 
-  calls = stage.calls(plan.progress(half).order(), plan.room.pace)
+  calls = plan.progress(half).calls(plan.room.pace)
   turns = List.filled_by(plan.size(), lifter => stage.turn_of(lifter, calls, plan.room.pace))
   bar = plan.room.bar
   warm_ups = List.filled_by(turns.size, i => WarmUp {
@@ -136,6 +137,17 @@ pub type Timetable {
 
 pub fn Timetable.new(plan: Plan) -> Timetable {
   claim result.plan == plan
+
+  // The latest result ends at the second that it was recorded. Until there is one, the setting
+  // holds.
+  spec half = plan.record.latest_half()
+  spec results = plan.record.results(half)
+  claim if results.last() is some(latest) {
+    result.clock(half, result.demand(half).calls[results.size - 1].time) + plan.room.pace
+      == latest.time.ms_since_midnight() / 1000
+  } else {
+    result.clock(:snatch, 0) == plan.room.first_call.ms_since_midnight() / 1000
+  }
 
   (snatch, jerk) = (Demand(plan, :snatch), Demand(plan, :jerk))
   platforms =

@@ -21,8 +21,24 @@ pub fn opener_refusal(progress: Progress, lifter: Int, kilos: Int) -> Refusal? {
   none
 }
 
+pub spec fn is_allowed(progress: Progress, lifter: Int, kilos: Int) -> Bool {
+  results = progress.results
+  taken = results.count(it => it.lifter == lifter)
+  taken < 3
+    and not progress.withdrawn.has(lifter)
+    and (if taken == 0 { 15 <= kilos <= 300 } else { kilos <= 350 })
+    and (if results.last() is some(last) { last.kilos <= kilos } else { true })
+    and every it in results { it.lifter != lifter or not it.is_good or it.kilos < kilos }
+}
+
 // Why the lifter's next attempt can't be at this weight, if it can't.
 pub fn next_refusal(progress: Progress, lifter: Int, kilos: Int) -> Refusal? {
+  claim if progress.is_sound()
+      and 0 <= lifter < progress.openers.size
+      and 15 <= progress.openers[lifter] <= 300 {
+    (result is none) == is_allowed(progress, lifter, kilos)
+  }
+
   if progress.left(lifter) <= 0 { return :no_attempt_left }
   if progress.taken(lifter) == 0 { return opener_refusal(progress, lifter, kilos) }
   if kilos > heaviest_attempt { return :not_an_attempt }
