@@ -5,7 +5,7 @@ import time { TimeOfDay }
 import ./plates { Bar }
 import ./record { Record }
 import ./roster { Half, Lifter, Opener, Roster, are_same_person }
-import ./stage { Pace, Progress }
+import ./stage { Pace, Progress, Result }
 import ./weights { next_refusal, opener_refusal }
 
 pub const max_platforms = 10
@@ -265,6 +265,23 @@ pub fn Plan.with_result(self, lifter: Int, is_good: Bool, time: TimeOfDay) -> Pl
   claim (result is not none)
     == (@current_half() is some(half) and @progress(half).may_go_next(lifter))
   claim if result is some(next) { next == Plan { ..self, record: next.record } }
+
+  // Only that result is added. After a miss the same weight is expected, and otherwise 3% more.
+  claim if result is some(next) and @current_half() is some(half) {
+    kilos = @progress(half).next_kilos(lifter)
+    jump = max((@roster.lifters[lifter].opener(half) * 3 + 50) / 100, 1)
+    added = Result {
+      lifter,
+      kilos,
+      is_good,
+      next_kilos: if is_good { kilos + jump } else { kilos },
+      time,
+    }
+
+    next.record.withdrawn == @record.withdrawn
+      and next.record.snatch == @record.snatch + (if half == :snatch { [added] } else { [] })
+      and next.record.jerk == @record.jerk + (if half == :jerk { [added] } else { [] })
+  }
 
   half = try @current_half()
   if not @progress(half).may_go_next(lifter) { return none }
