@@ -31,12 +31,7 @@ proof fn same_call(a: [Call], b: [Call], before: Progress, after: Progress, pace
     prove every lifter in 0..before.openers.size {
       kilos_after(a[..i], before, lifter) == kilos_after(a[..i], after, lifter)
     }
-
-    prove a[i].lifter == b[i].lifter and a[i].kilos == b[i].kilos
   }
-
-  prove a[i].lifter == b[i].lifter and a[i].kilos == b[i].kilos
-  prove i == 0 or a[i - 1] == b[i - 1]
 }
 
 proof fn same_start(
@@ -69,6 +64,7 @@ proof fn same_calls(a: [Call], b: [Call], before: Progress, after: Progress, pac
     prove count_in(a, b[a.size].lifter) == 3
   }
 
+  // And likewise the other way round.
   if b.size < a.size {
     prove is_expected(a[b.size], b, before)
     prove count_in(b, a[b.size].lifter) == 3
@@ -92,10 +88,6 @@ pub proof fn the_first_may_go_next(calls: [Call], progress: Progress, pace: Int)
 
   prove every lifter in 0..progress.openers.size {
     last_in(done, lifter) == progress.last_of(lifter)
-  }
-
-  prove every lifter in 0..progress.openers.size {
-    kilos_after(done, progress, lifter) == progress.next_kilos(lifter)
   }
 }
 

@@ -87,11 +87,6 @@ pub proof fn a_result_is_sound(before: Progress, after: Progress, added: Result)
   }
 
   prove every lifter in 0..before.openers.size {
-    after.next_kilos(lifter)
-      == if lifter == added.lifter { added.next_kilos } else { before.next_kilos(lifter) }
-  }
-
-  prove every lifter in 0..before.openers.size {
     after.first_kilos(lifter) == before.first_kilos(lifter)
   }
 }
