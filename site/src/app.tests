@@ -1,5 +1,5 @@
 import test_tabs { css, open_tab }
-import ./helpers { open_five, paste_list }
+import ./helpers { open_five, open_under_way, paste_list }
 
 with test_tabs
 
@@ -22,6 +22,12 @@ test "the page fits a phone, even with a very long name" {
   tab.click("Stage")
   expect not tab.overflows_horizontally(css("html"))
   expect not tab.overflows_horizontally(css(".call-table"))
+  tab.click(css(".up-next .primary"))
+  tab.click("Withdraw Bea")
+  expect not tab.overflows_horizontally(css("html"))
+  expect not tab.overflows_horizontally(css(".call-table"))
+  tab.click(css(".call-table button"))
+  expect not tab.overflows_horizontally(css("dialog"))
 }
 
 test "no form that was left open undoes another tab's work" {
@@ -50,5 +56,18 @@ test "whatever is clicked or typed, every lifter is on exactly one platform" {
     tab.run_random_steps(15)
     tab.reload()
     expect tab.texts(css(".lifter .name")).sorted() == tab.texts(css(".ranking .name")).sorted()
+  }
+}
+
+test "whatever is clicked or typed during a session, the stage's bar doesn't get lighter" {
+  set_time_limit(5m)
+  tab = open_under_way()
+  for _ in 0..4 {
+    tab.run_random_steps(15)
+    tab.reload()
+    tab.click("Stage")
+    rows = tab.texts(css(".call-table td")).chunks(6)
+    kilos = rows.map(row => row[4].to_int() else panic("it's a weight"))
+    expect kilos == kilos.sorted()
   }
 }
