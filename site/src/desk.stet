@@ -55,7 +55,12 @@ fn change_to(next: Plan) { step_to(@compared.with_plan(next)) }
 
 pub fn keep() { step_to(@compared.with_plan_kept()) }
 
-pub fn go_back() { change_to(@compared.kept) }
+pub fn go_back() {
+  claim before change_to(next) { next.record == @plan.record }
+  claim before change_to(next) { @plan.record.is_empty() or next.roster == @plan.roster }
+
+  change_to(@compared.kept)
+}
 
 fn show(next: Comparison) {
   cancel_swap()
@@ -134,6 +139,7 @@ pub fn rematch_in(room: Room) {
 
 // The number of platforms and whom to favor only change with a rematch.
 pub fn retime(timing: Room) {
+  claim before change_to(next) { next.record == @plan.record }
   claim before change_to(next) { next.roster == @plan.roster and next.places == @plan.places }
 
   room = Room { ..timing, platforms: @plan.room.platforms, priority: @plan.room.priority }
@@ -141,6 +147,7 @@ pub fn retime(timing: Room) {
 }
 
 pub fn toggle_pin(lifter: Int) {
+  claim before change_to(changed) { changed.record == @plan.record }
   claim before change_to(changed) { changes_only(@plan, changed, lifter) }
 
   var next = copy @plan
@@ -149,6 +156,7 @@ pub fn toggle_pin(lifter: Int) {
 }
 
 pub fn move(lifter: Int, platform: Int) {
+  claim before change_to(changed) { changed.record == @plan.record }
   claim before change_to(changed) { changes_only(@plan, changed, lifter) }
 
   var next = copy @plan
@@ -157,6 +165,7 @@ pub fn move(lifter: Int, platform: Int) {
 }
 
 pub fn revise(lifter: Int, snatch: Opener, jerk: Opener, platform: Int) {
+  claim before change_to(next) { next.record == @plan.record }
   claim before change_to(next) { changes_only(@plan, next, lifter) }
 
   if @plan.openers_refusal(lifter, snatch, jerk) is not none { return }
@@ -165,6 +174,7 @@ pub fn revise(lifter: Int, snatch: Opener, jerk: Opener, platform: Int) {
 
 // A swap takes two picks, on different platforms. Picking the same lifter again calls it off.
 pub fn pick_for_swap(lifter: Int) {
+  claim before change_to(changed) { changed.record == @plan.record }
   claim before change_to(changed) {
     changed.roster == @plan.roster and every i in 0..@plan.places.size {
       i == lifter or @swapping == i or changed.places[i] == @plan.places[i]

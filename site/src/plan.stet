@@ -179,6 +179,7 @@ pub fn Plan.with_room(self, room: Room) -> Plan? {
   claim (result is none)
     == any place in @places { place.is_pinned and place.platform >= room.platforms }
   claim if result is some(changed) { keeps_pins(self, changed) and changed.room == room }
+  claim if result is some(changed) { changed.record == @record }
 
   // Only a lifter whose platform has gone is moved.
   claim if result is some(changed) {
