@@ -45,7 +45,8 @@ it works them all out afresh, with their losses, after each change.
   The 350 only limits what's typed, so the attempt that's expected after it may be heavier.
 - **Withdrawals.** Anyone can be withdrawn, except the last who hasn't been. Their remaining attempts
   go, and so do their warm-ups for any half in which they have no result. They stay on their platform,
-  and don't split their coach. The warm-ups that they keep still count towards the losses.
+  and don't split their coach. The warm-ups that they keep still count towards the losses, and an
+  opener of theirs that's lighter than the empty bar is still warned of.
 - **Out,** on the Stage, is how many of the remaining attempts come before an opener. In a table of
   warm-ups, it's how many of the half's attempts are called from the start of that lift until the
   lifter's opener. It's a dash for a lift before the half's first call.
@@ -54,12 +55,8 @@ it works them all out afresh, with their losses, after each change.
   to favor and editing the list are unavailable. The first entry keeps the current plan, and from then
   on both plans share the record and the openers. *Clear the record* removes it in one step, and leaves
   platforms, pins and openers as they are. Giving a lifter the weight that they already have is no entry.
-
-These must always hold:
-
-- Within a half, the stage's bar never gets lighter, and nobody has more than three attempts.
-- While there's a record, nobody changes platform except by the organizer's own hand.
-- Recording just what was expected, when it was expected, changes no time and no loss.
+  The record outlasts a reload, but Undo doesn't, and only goes back 200 steps. An entry that's out of
+  its reach can only be removed by clearing the record.
 
 ### Line breaks and semicolons
 
@@ -119,12 +116,27 @@ checked against a real meet. Where the brief was silent:
 | One bar never serves two lifts at once. | No two lifts in a platform's running order overlap, within a half or across the break. There's time to move the plates that are listed, and to empty the bar between the halves. | Counting the plates. That the charts and tables draw that running order. |
 | Rematching leaves pinned lifters alone. | A rematch, or a change of room, moves no pinned lifter and changes no pin. After a new list and its rematch, whoever was pinned and is still listed, under the same name, is pinned to the same platform. | That the page warns of pinned lifters who are no longer listed. |
 | The order of the names never affects the result. | Any 1 to 40 different lifters make a roster, and the same one in any order. | That shuffled lines of text are read as the same lifters, and give the same page. |
-| Every lifter gets their whole warm-up. | In each half, their platform's running order has every step from their own opener, in order and under their name, and no other platform's has any. Each lift is a full rest before their next, and before their own call. | Estimating the calls, and the exact weight of each step. |
-| A change by hand moves nobody else. | Moving, pinning or swapping lifters, or changing an opener, leaves everyone else's platform, pin and openers as they were. Changing the timing or the bar moves nobody. | That a control passes on the lifter and the values that were chosen. |
+| Every lifter gets their whole warm-up. | In each half, their platform's running order has every step from their own opener, in order and under their name, and no other platform's has any. Each lift is a full rest before their next, and before their own call. A lifter who withdrew with no result in that half has no steps at all. | Picking each lifter's first and last attempt out of the stage's order, and the exact weight of each step. |
+| A change by hand moves nobody else. | Moving, pinning or swapping lifters, or changing an opener, leaves everyone else's platform, pin and openers as they were. Changing the timing or the bar moves nobody. None of those alters the record. | That a control passes on the lifter and the values that were chosen. |
 | *Coaches first* splits a coach only for pins. | After any rematch with that choice, a coach who covers several platforms has a lifter pinned to each of them. | Which cells mean no coach. The page's count of split coaches, and its sentence about them. |
+| Within a half, the stage's bar never gets lighter, and nobody has more than three attempts. | No attempt, recorded or still to come, is lighter than the one before. Everyone has exactly three, except that a lifter who's withdrawn has none to come. | That the Stage draws that list, and the attempts out, there and in the warm-ups. |
+| While there's a record, nobody changes platform except by the organizer's own hand. | A rematch, a new list, and a change to the number of platforms or whom to favor all do nothing then. A result, a change of weight, a withdrawal and clearing the record move nobody. | That those controls are disabled, and that the page says why. |
+| Recording just what was expected, when expected, changes no time and no loss. | If the first attempt to come is recorded as good, at the second that it was to end, every call, warm-up and loss is as it was, and at the same time of day. | Reading the device's clock. |
 
 These are proved too:
 
+- Recorded attempts come first, as recorded. The rest go by weight, then attempt, then who lifted earlier,
+  then name. They're spaced by the pace, with a minute more for following oneself, and the latest result
+  ends at the second that it was recorded.
+- After a miss the same weight is expected, and otherwise 3% of the opener more. The first attempt that's
+  listed can always be recorded. That the others at its weight can be too is only tested.
+- The Stage takes a new weight just when the rules above allow it, and a first attempt that's been taken
+  is always at the opener. That a lifter's dialog refuses no more than it should, and the reasons that
+  are given, are only tested.
+- Someone is always left, and nobody else is refused a withdrawal. That they no longer split their
+  coach is only tested.
+- The record's first entry keeps the plan. While there's a record, both plans have it and the same
+  openers, and going back to the kept plan alters neither. Clearing it leaves platforms, pins and openers.
 - Nobody warms up for the clean and jerk until three minutes after the estimated end of their last
   snatch, and the break is never shorter than the usual one. That it stretches no further than is
   needed is only tested.
@@ -133,8 +145,8 @@ These are proved too:
 - The lifters to warn of are just those with an opener lighter than the empty bar. That includes anyone
   whom a running order gives more than their opener, and on the 15 kg bar there are none. That the page
   and the sheets show the warning is only tested.
-- When a plan is set against a kept one for the same lifters, by the same names, the kept one's
-  platforms, pins, coaches, openers and room stay as they were. For any other lifters it's replaced,
+- With no record, when a plan is set against a kept one for the same lifters, by the same names, the kept
+  one's platforms, pins, coaches, openers and room stay as they were. For any other lifters it's replaced,
   and the check behind the dialog's word about that is true just when a kept plan that differs would be.
   That the dialog says so, and that its table has the lifters who are then shared out, is only tested.
 - Among the headings that could be one column, only the sole one or the sole plain one is taken.
@@ -148,25 +160,27 @@ These are checked on every call, and the proof is only that the check is made:
   it. The lists of words are only tested.
 
 A saved plan is checked as it's loaded, and gives way to the sample if a lifter is on it twice or has
-no platform.
+no platform, or if its record has a fourth attempt, a bar that gets lighter or nobody left.
 
 **Where the proofs stop.** They're about calls that return, so they don't rule out a panic or an
 endless search. They trust Stet's `unicode.name_key` to even out capitals and accents, and they
 take from the code how long a lift and a rest last, and which opener goes with which half. They reach
 the plan that each of `desk`'s changes hands on to be saved, by Stet's experimental model of a page.
-That it hands one on at all, which of those a control calls, saving, undo, going back to the kept
-plan and all that's drawn are only tested. So is tidying names, and that a name affects no loss
+That it hands one on at all, which of those a control calls, saving, undo, the platforms that going
+back to the kept plan restores and all that's drawn are only tested. So is tidying names, and that a name affects no loss
 unless openers are equal.
 
 **The search isn't proved to find the best plan,** and sometimes misses it. Tests check that it
 matches an exhaustive search on the 14-lifter sample, and on 24 cases with nine lifters. Losses, the
-headline, the charts and the tables are tested by reading them back from the page.
+headline, the charts and the tables are tested by reading them back from the page. Random sessions
+of results, changes and withdrawals are compared with a plain model.
 
 ## The code
 
 It's all in site/src. The rules have no vars or views: `start_list`, `headings` and `roster` read the
 lifters, `stage`, `warm_up`, `plates`, `sharing`, `loss` and `timetable` forecast a `plan`, and `score`,
-`judge`, `search` and `coaching` improve it. `story`, `comparison`, `running_order`, `axes` and
+`judge`, `search` and `coaching` improve it. `record` and `weights` follow the session, and `stage_rules`
+and `as_expected` are only for proofs. `story`, `comparison`, `running_order`, `call_list`, `axes` and
 `annotations` work out what to show. `desk` has the state, and the views begin at `app`.
 
 It uses Stet's look, icons, dialogs, tabs, toasts, tooltips, shortcuts, sortable board, data table and
