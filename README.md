@@ -55,8 +55,20 @@ it works them all out afresh, with their losses, after each change.
   to favor and editing the list are unavailable. The first entry keeps the current plan, and from then
   on both plans share the record and the openers. *Clear the record* removes it in one step, and leaves
   platforms, pins and openers as they are. Giving a lifter the weight that they already have is no entry.
-  The record outlasts a reload, but Undo doesn't, and only goes back 200 steps. An entry that's out of
-  its reach can only be removed by clearing the record.
+  The record outlasts a reload, but Undo doesn't, and only goes back 200 steps.
+- **Take back,** beside the latest result, removes it, even across the break or once the session is
+  over. That attempt is to come again at the weight that was recorded, and any change to that lifter's
+  following attempt in the half goes with it. Other weights, openers and withdrawals stay. The timetable
+  slides to the result before, or with none left, to the first call's setting.
+- **Reinstate,** beside a withdrawn lifter, brings back their remaining attempts, their warm-ups on the
+  platform that they're on now, and their place in their coach's team. The results stay, and so does
+  the latest one's time. **It's refused once the stage has passed them:** if their next attempt is
+  lighter than the half's last result, or if they have a snatch left and the clean and jerk has a result.
+  The page then says why, and never raises a weight by itself. Take back those results first, or if
+  it's their opener that's too light, raise it in their dialog.
+- **Either press** is one step of Undo, is saved, and applies to the kept plan too. Neither changes a
+  platform or a pin. One that leaves the record empty is the same as clearing it, so it doesn't bring
+  back the kept plan that the first entry replaced.
 
 ### Line breaks and semicolons
 
