@@ -204,6 +204,13 @@ pub fn record_result(lifter: Int, is_good: Bool) {
   change_to(@plan.with_result(lifter, is_good, time.time_of_day(now + offset)) else return)
 }
 
+pub fn take_back() {
+  next = @plan.without_latest() else return refuse("There’s no result to take back.")
+  change_to(next)
+}
+
+fn refuse(reason: Str) { toasts.show(reason, kind: :warning, duration: 15s) }
+
 pub fn set_next_kilos(lifter: Int, kilos: Int) {
   claim before change_to(next) {
     next.places == @plan.places and changes_only(@plan, next, lifter)

@@ -110,6 +110,30 @@ pub fn open_under_way() -> BrowserTab {
   tab
 }
 
+// The Stage's rows while Bea's miss is the only result.
+pub const after_the_miss: List<Text> = [
+  "Ana 1 at 70 (10:06)", "Bea 2 at 70 (10:07)", "Ana 2 at 72 (10:08)", "Bea 3 at 72 (10:09)",
+  "Cleo 1 at 73 (10:10)", "Ana 3 at 74 (10:11)", "Cleo 2 at 75 (10:12)", "Cleo 3 at 77 (10:14)",
+]
+
+// Opens the Stage, once the three have made all their snatches at the times that were listed.
+pub fn open_at_the_break() -> BrowserTab {
+  tab = open_three()
+  names = ["Ana", "Bea", "Ana", "Bea", "Cleo", "Ana", "Bea", "Cleo", "Cleo"]
+  for i, minute in [1, 2, 3, 4, 5, 6, 7, 8, 10] {
+    record_at(tab, "10:{minute.zero_pad(2)}:00", "Good lift for {names[i]}")
+  }
+
+  tab
+}
+
+pub fn reload_stage(tab: BrowserTab) {
+  tab.reload()
+  tab.click("Stage")
+}
+
+pub fn saved(tab: BrowserTab) -> Text { tab.stored(:local, "warm-up-room") else panic("it's saved") }
+
 pub fn change_weight(tab: BrowserTab, name: Str, kilos: Str) {
   tab.click("Change {name}’s next weight")
   tab.type(css("dialog input"), kilos)

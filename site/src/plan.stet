@@ -293,6 +293,20 @@ pub fn Plan.with_result(self, lifter: Int, is_good: Bool, time: TimeOfDay) -> Pl
   Plan { ..self, record }
 }
 
+// Takes back the latest result. Returns none if there isn't one.
+pub fn Plan.without_latest(self) -> Plan? {
+  half = @record.latest_half()
+  var record = @record
+  latest = try record.results(half).pop()
+
+  // The attempt comes again at the weight that was recorded. If it's their first, that's the opener.
+  if record.progress(@roster, half).last_of(latest.lifter) is some(last) {
+    record.results(half)[last].next_kilos = latest.kilos
+  }
+
+  Plan { ..self, record }
+}
+
 // Returns none if the current half doesn't allow that weight. A first attempt is the opener, which
 // isn't part of the record.
 pub fn Plan.with_next_kilos(self, lifter: Int, kilos: Int) -> Plan? {

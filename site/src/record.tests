@@ -18,7 +18,7 @@ data Taken { lifter: Int, kilos: Int, is_good: Bool }
 // `asked` is a change to each lifter's next weight.
 data ModelHalf { openers: List<Int>, taken: List<Taken> = [], asked: Map<Int, Int> = Map() }
 
-data Model { halves: List<ModelHalf>, gone: List<Int> = [], recorded_at: Int = 0 }
+data Model { halves: List<ModelHalf>, gone: List<Int> = [], recorded_at: List<Int> = [] }
 
 fn ModelHalf.own(self, lifter: Int) -> List<Taken> { @taken.filter(it => it.lifter == lifter) }
 
@@ -60,7 +60,15 @@ fn Model.record(edit self, lifter: Int, is_good: Bool, now: Int) -> Bool {
   waiting = half.waiting(@gone)
   if not waiting.has(lifter) or half.weight(lifter) > half.weight(waiting[0]) { return false }
   half.lift(lifter, is_good)
-  @recorded_at = now
+  @recorded_at.push(now)
+  true
+}
+
+fn Model.take_back(edit self) -> Bool {
+  edit half = @halves[@halves.find_last_where(it => not it.taken.is_empty()) else return false]
+  latest = half.taken.pop() else panic("the half has a result")
+  half.asked[latest.lifter] = latest.kilos
+  _ = @recorded_at.pop()
   true
 }
 
@@ -92,6 +100,7 @@ fn expect_agreement(model: Model, times: Timetable) {
   pace = times.plan.room.pace
   expect times.plan.current_half() == model.current().map(it => Half.all[it])
   latest = model.halves.find_last_where(it => not it.taken.is_empty())
+  if latest is none { expect times.clock(:snatch, 0) == 10 * 3600 }
   for index, half in Half.all {
     (modeled, start) = (model.halves[index], times.clock(half, 0))
     order = modeled.played_out(model.gone, pace)
@@ -100,7 +109,7 @@ fn expect_agreement(model: Model, times: Timetable) {
     expect remaining(times, half).map(it => (it.lifter, it.kilos, it.time - start))
       == order[modeled.taken.size..]
     if latest == index {
-      expect start + order[modeled.taken.size - 1].2 + pace == model.recorded_at
+      expect model.recorded_at.last() == start + order[modeled.taken.size - 1].2 + pace
     }
 
     for lifter in everyone {
@@ -128,7 +137,7 @@ test "any session goes as the model does, and only a move changes a platform" (s
   var model = Model { halves: openers.map(it => ModelHalf { openers: it }) }
   var compared = Comparison(first, first)
 
-  for _ in 0..120 {
+  for _ in 0..150 {
     (plan, lifter, now) = (compared.plan, generator.below(lifters), generator.below(86_400))
     index = model.current() else 1
     kilos = match generator.below(12) {
@@ -137,7 +146,7 @@ test "any session goes as the model does, and only a move changes a platform" (s
     }
 
     var next: Plan? = plan, places = copy plan.places
-    match generator.below(30) {
+    match generator.below(32) {
       0 => {
         next = plan.with_withdrawal(lifter)
         expect model.withdraw(lifter) == (next is not none)
@@ -158,10 +167,15 @@ test "any session goes as the model does, and only a move changes a platform" (s
         places[lifter].platform = platform
       }
       9 if not plan.record.is_empty() => (next, places) = (compared.kept, copy compared.kept.places)
+      10 | 11 => {
+        next = plan.without_latest()
+        expect model.take_back() == (next is not none)
+      }
       else => {
         is_good = generator.below(3) > 0
         next = plan.with_result(lifter, is_good, TimeOfDay.from_ms_since_midnight(now * 1000 + 999))
         expect model.record(lifter, is_good, now) == (next is not none)
+        if next is some(recorded) { expect recorded.without_latest() == plan }
       }
     }
 

@@ -1,5 +1,5 @@
-import test_tabs { BrowserTab, css, open_blank_tab, open_tab }
-import ./helpers { attempts, five_lifters, lineup, open_five, open_three, record_at }
+import test_tabs { css, open_blank_tab, open_tab }
+import ./helpers { attempts, five_lifters, lineup, open_five, open_three, record_at, saved }
 
 with test_tabs
 
@@ -7,8 +7,6 @@ const locked: List<Text> = [
   "Rematch", "One platform fewer", "One platform more", "Lifters first", "Balanced",
   "Coaches first", "Edit the lifters",
 ]
-
-fn saved(tab: BrowserTab) -> Text? { tab.stored(:local, "warm-up-room") }
 
 test "whatever would rematch is unavailable until the record is cleared" {
   tab = open_three()
@@ -97,7 +95,7 @@ test "a plan that was saved before there were records opens with none" {
 test "a saved record that couldn't have happened gives way to the sample" {
   tab = open_three()
   tab.click("Good lift for Ana")
-  sound = saved(tab) else panic("it was saved")
+  sound = saved(tab)
   for (was, now) in [(`"lifter":0`, `"lifter":3`), (`"next_kilos":72`, `"next_kilos":60`)] {
     tab.store(:local, "warm-up-room", sound)
     tab.reload()

@@ -10,10 +10,17 @@ pub view StagePanel() {
   live current = desk.plan.current_half()
 
   <section class="stage" tabindex="-1">
-    <hgroup>
-      <h2>{@current?.title else "The session is over"}</h2>
-      <p id="latest" role="status">{latest_note()}</p>
-    </hgroup>
+    <header>
+      <hgroup>
+        <h2>{@current?.title else "The session is over"}</h2>
+        <p id="latest" role="status">{latest_note()}</p>
+      </hgroup>
+      if desk.plan.record.latest() is not none {
+        <button class="small" aria-describedby="latest" on.click={desk.take_back()}>
+          "Take back"
+        </button>
+      }
+    </header>
     if @current is some(half) {
       lines = call_list.remaining(desk.times, half)
       progress = desk.plan.progress(half)
