@@ -28,6 +28,10 @@ test "the page fits a phone, even with a very long name" {
   expect not tab.overflows_horizontally(css(".call-table"))
   tab.click(css(".call-table button"))
   expect not tab.overflows_horizontally(css("dialog"))
+  tab.click("Cancel")
+  tab.click("Reinstate Bea")
+  tab.click(css(".withdrawals li:last-child button"))
+  expect tab.is_visible("Take back") and not tab.overflows_horizontally(css("html"))
 }
 
 test "no form that was left open undoes another tab's work" {

@@ -225,6 +225,11 @@ pub fn withdraw(lifter: Int) {
   change_to(@plan.with_withdrawal(lifter) else return)
 }
 
+pub fn reinstate(lifter: Int) {
+  if @plan.reinstating_refusal(lifter) is some(reason) { return refuse(reason) }
+  change_to(@plan.without_withdrawal(lifter))
+}
+
 pub fn clear_record() {
   claim before change_to(next) { next.places == @plan.places and next.roster == @plan.roster }
   claim before change_to(next) { next.record.is_empty() }

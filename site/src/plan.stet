@@ -4,6 +4,7 @@ import json { Json }
 import time { TimeOfDay }
 import ./plates { Bar }
 import ./record { Record }
+import ./reinstating
 import ./roster { Half, Lifter, Opener, Roster, are_same_person }
 import ./stage { Pace, Progress, Result }
 import ./weights { next_refusal, opener_refusal }
@@ -357,6 +358,16 @@ pub fn Plan.with_withdrawal(self, lifter: Int) -> Plan? {
   proof stage.a_withdrawal_is_sound(@progress(:snatch), record.progress(@roster, :snatch), lifter)
   proof stage.a_withdrawal_is_sound(@progress(:jerk), record.progress(@roster, :jerk), lifter)
   Plan { ..self, record }
+}
+
+pub fn Plan.reinstating_refusal(self, lifter: Int) -> Text? {
+  reinstating.refusal(@record, @roster, lifter)?.reason(@lifter(lifter).name)
+}
+
+pub fn Plan.without_withdrawal(self, lifter: Int) -> Plan {
+  require 0 <= lifter < @places.size, @reinstating_refusal(lifter) is none
+
+  Plan { ..self, record: @record.reinstated(lifter) }
 }
 
 pub fn Plan.without_record(self) -> Plan { Plan { ..self, record: Record {} } }

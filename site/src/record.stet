@@ -19,6 +19,10 @@ pub fn Record.takes_part(self, lifter: Int, half: Half) -> Bool {
   not @withdrawn.has(lifter) or @results(half).any(it => it.lifter == lifter)
 }
 
+pub fn Record.reinstated(self, lifter: Int) -> Record {
+  Record { ..self, withdrawn: @withdrawn.filter(it => it != lifter) }
+}
+
 // Whether all of this could have happened to these lifters.
 pub fn Record.fits(self, roster: Roster) -> Bool {
   @progress(roster, :snatch).is_sound()

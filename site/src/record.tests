@@ -96,6 +96,20 @@ fn Model.withdraw(edit self, lifter: Int) -> Bool {
   true
 }
 
+// They come back unless some attempt would then come out of turn.
+fn Model.reinstate(edit self, lifter: Int) -> Bool {
+  if not @gone.has(lifter) { return false }
+  gone = @gone.filter(it => it != lifter)
+  if not @halves[1].taken.is_empty() and not @halves[0].waiting(gone).is_empty() { return false }
+  for half in @halves {
+    kilos = half.played_out(gone, 60).map(it => it.1)
+    if kilos != kilos.sorted() { return false }
+  }
+
+  @gone = gone
+  true
+}
+
 fn expect_agreement(model: Model, times: Timetable) {
   pace = times.plan.room.pace
   expect times.plan.current_half() == model.current().map(it => Half.all[it])
@@ -146,10 +160,11 @@ test "any session goes as the model does, and only a move changes a platform" (s
     }
 
     var next: Plan? = plan, places = copy plan.places
-    match generator.below(32) {
+    match generator.below(34) {
       0 => {
         next = plan.with_withdrawal(lifter)
         expect model.withdraw(lifter) == (next is not none)
+        if next is some(withdrawn) { expect withdrawn.without_withdrawal(lifter) == plan }
       }
       1..=5 => {
         next = plan.with_next_kilos(lifter, kilos)
@@ -170,6 +185,12 @@ test "any session goes as the model does, and only a move changes a platform" (s
       10 | 11 => {
         next = plan.without_latest()
         expect model.take_back() == (next is not none)
+      }
+      12 | 13 => {
+        is_allowed = plan.reinstating_refusal(lifter) is none
+        expect model.reinstate(lifter) == is_allowed
+        if not is_allowed { continue }
+        next = plan.without_withdrawal(lifter)
       }
       else => {
         is_good = generator.below(3) > 0

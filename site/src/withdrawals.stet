@@ -9,6 +9,9 @@ pub view Withdrawals() {
         <span>{name}</span>
         if desk.plan.is_withdrawn(lifter) {
           <span class="badge warning">"withdrawn"</span>
+          <button class="small" aria-label="Reinstate {name}" on.click={desk.reinstate(lifter)}>
+            "Reinstate"
+          </button>
         } else if desk.plan.may_withdraw(lifter) {
           <button class="small" aria-label="Withdraw {name}" on.click={desk.withdraw(lifter)}>
             "Withdraw"

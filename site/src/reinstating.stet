@@ -1,0 +1,38 @@
+// Whether a lifter who's withdrawn can come back.
+import ./record { Record }
+import ./roster { Half, Roster }
+
+pub type Refusal =
+  | not_withdrawn
+  | snatch_is_over
+  | bar_has_passed(half: Half, kilos: Int, bar: Int, is_opener: Bool)
+
+// Why the lifter can't be reinstated, if they can't. The results stay, so the stage can't go back
+// to a lighter bar for them, or to the snatch.
+pub fn refusal(record: Record, roster: Roster, lifter: Int) -> Refusal? {
+  if not record.withdrawn.has(lifter) { return :not_withdrawn }
+  returned = record.reinstated(lifter)
+  if not record.jerk.is_empty() and returned.progress(roster, :snatch).left(lifter) > 0 {
+    return :snatch_is_over
+  }
+
+  half = record.latest_half()
+  progress = returned.progress(roster, half)
+  (kilos, bar) = (progress.next_kilos(lifter), progress.bar())
+  if progress.left(lifter) <= 0 or bar <= kilos { return none }
+  :bar_has_passed(half, kilos, bar, progress.taken(lifter) == 0)
+}
+
+pub fn Refusal.reason(self, name: Str) -> Text {
+  match self {
+    :not_withdrawn => "{name} isn’t withdrawn."
+    :snatch_is_over =>
+      "{name} can’t be reinstated with a snatch left, since the clean and jerk has begun. "
+        + "Take back its results first."
+    :bar_has_passed(half, kilos, bar, is_opener) => {
+      cure = if is_opener { "Raise their opener, or take" } else { "Take" }
+      "{name} can’t be reinstated at {kilos} kg. The last {half.label} was at {bar} kg, and the "
+        + "bar can’t get lighter. {cure} back the heavier results first."
+    }
+  }
+}
