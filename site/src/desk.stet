@@ -205,8 +205,10 @@ pub fn record_result(lifter: Int, is_good: Bool) {
 }
 
 pub fn take_back() {
-  next = @plan.without_latest() else return refuse("There’s no result to take back.")
-  change_to(next)
+  claim before change_to(next) { next.places == @plan.places and next.roster == @plan.roster }
+  claim before change_to(next) { @plan.without_latest() == next }
+
+  change_to(@plan.without_latest() else return refuse("There’s no result to take back."))
 }
 
 fn refuse(reason: Str) { toasts.show(reason, kind: :warning, duration: 15s) }
@@ -226,6 +228,9 @@ pub fn withdraw(lifter: Int) {
 }
 
 pub fn reinstate(lifter: Int) {
+  claim before change_to(next) { next.places == @plan.places and next.roster == @plan.roster }
+  claim before change_to(next) { @plan.without_withdrawal(lifter) == next }
+
   if @plan.reinstating_refusal(lifter) is some(reason) { return refuse(reason) }
   change_to(@plan.without_withdrawal(lifter))
 }

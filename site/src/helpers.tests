@@ -132,7 +132,9 @@ pub fn reload_stage(tab: BrowserTab) {
   tab.click("Stage")
 }
 
-pub fn saved(tab: BrowserTab) -> Text { tab.stored(:local, "warm-up-room") else panic("it's saved") }
+pub fn saved(tab: BrowserTab) -> Text {
+  tab.stored(:local, "warm-up-room") else panic("it's saved")
+}
 
 pub fn change_weight(tab: BrowserTab, name: Str, kilos: Str) {
   tab.click("Change {name}’s next weight")

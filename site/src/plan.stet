@@ -7,6 +7,7 @@ import ./record { Record }
 import ./reinstating
 import ./roster { Half, Lifter, Opener, Roster, are_same_person }
 import ./stage { Pace, Progress, Result }
+import ./stage_rules { is_taken_back }
 import ./weights { next_refusal, opener_refusal }
 
 pub const max_platforms = 10
@@ -296,15 +297,29 @@ pub fn Plan.with_result(self, lifter: Int, is_good: Bool, time: TimeOfDay) -> Pl
 
 // Takes back the latest result. Returns none if there isn't one.
 pub fn Plan.without_latest(self) -> Plan? {
+  claim (result is none) == (@record.snatch.is_empty() and @record.jerk.is_empty())
+  claim if result is some(next) { next == Plan { ..self, record: next.record } }
+  claim if result is some(next) {
+    next.record.withdrawn == @record.withdrawn
+      and if @record.jerk.is_empty() {
+        is_taken_back(@progress(:snatch), next.progress(:snatch)) and next.record.jerk.is_empty()
+      } else {
+        is_taken_back(@progress(:jerk), next.progress(:jerk))
+          and next.record.snatch == @record.snatch
+      }
+  }
+
   half = @record.latest_half()
   var record = @record
   latest = try record.results(half).pop()
 
-  // The attempt comes again at the weight that was recorded. If it's their first, that's the opener.
+  // The attempt comes again at the weight that was recorded. If it's their first, that's the
+  // opener.
   if record.progress(@roster, half).last_of(latest.lifter) is some(last) {
     record.results(half)[last].next_kilos = latest.kilos
   }
 
+  proof stage.taking_back_is_sound(@progress(half), record.progress(@roster, half))
   Plan { ..self, record }
 }
 
@@ -361,13 +376,28 @@ pub fn Plan.with_withdrawal(self, lifter: Int) -> Plan? {
 }
 
 pub fn Plan.reinstating_refusal(self, lifter: Int) -> Text? {
+  require 0 <= lifter < @places.size
+  claim (result is none) == reinstating.is_allowed(@record, @roster, lifter)
+
   reinstating.refusal(@record, @roster, lifter)?.reason(@lifter(lifter).name)
 }
 
 pub fn Plan.without_withdrawal(self, lifter: Int) -> Plan {
   require 0 <= lifter < @places.size, @reinstating_refusal(lifter) is none
+  claim result == Plan { ..self, record: result.record }
+  claim result.record.snatch == @record.snatch and result.record.jerk == @record.jerk
+  claim every other in 0..@places.size {
+    result.is_withdrawn(other) == (other != lifter and @is_withdrawn(other))
+  }
 
-  Plan { ..self, record: @record.reinstated(lifter) }
+  record = @record.reinstated(lifter)
+  proof stage.a_reinstatement_is_sound(
+    @progress(:snatch),
+    record.progress(@roster, :snatch),
+    lifter,
+  )
+  proof stage.a_reinstatement_is_sound(@progress(:jerk), record.progress(@roster, :jerk), lifter)
+  Plan { ..self, record }
 }
 
 pub fn Plan.without_record(self) -> Plan { Plan { ..self, record: Record {} } }

@@ -7,6 +7,20 @@ pub type Refusal =
   | snatch_is_over
   | bar_has_passed(half: Half, kilos: Int, bar: Int, is_opener: Bool)
 
+// In each half, they've either had all three attempts, or the stage hasn't gone past their next.
+pub spec fn is_allowed(record: Record, roster: Roster, lifter: Int) -> Bool {
+  record.withdrawn.has(lifter) and every half: Half {
+    progress = record.progress(roster, half)
+    progress.taken(lifter) >= 3
+      or ((half == :jerk or record.jerk.is_empty())
+        and if progress.results.last() is some(last) {
+          last.kilos <= progress.next_kilos(lifter)
+        } else {
+          true
+        })
+  }
+}
+
 // Why the lifter can't be reinstated, if they can't. The results stay, so the stage can't go back
 // to a lighter bar for them, or to the snatch.
 pub fn refusal(record: Record, roster: Roster, lifter: Int) -> Refusal? {

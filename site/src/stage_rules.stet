@@ -85,3 +85,18 @@ pub spec fn are_calls_of(calls: [Call], progress: Progress, pace: Int) -> Bool {
         }
     }
 }
+
+// The last result is gone, and the rest stand. Its lifter is to take that weight again, and
+// everyone else's next weight is as it was.
+pub spec fn is_taken_back(before: Progress, after: Progress) -> Bool {
+  latest = before.results.last() else return false
+  after.openers == before.openers
+    and after.results.size == before.results.size - 1
+    and (every i in 0..after.results.size {
+      after.results[i] == Result { ..before.results[i], next_kilos: after.results[i].next_kilos }
+    })
+    and every lifter in 0..before.openers.size {
+      after.next_kilos(lifter)
+        == if lifter == latest.lifter { latest.kilos } else { before.next_kilos(lifter) }
+    }
+}
