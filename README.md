@@ -134,6 +134,8 @@ checked against a real meet. Where the brief was silent:
 | Within a half, the stage's bar never gets lighter, and nobody has more than three attempts. | No attempt, recorded or still to come, is lighter than the one before. Everyone has exactly three, except that a lifter who's withdrawn has none to come. | That the Stage draws that list, and the attempts out, there and in the warm-ups. |
 | While there's a record, nobody changes platform except by the organizer's own hand. | A rematch, a new list, and a change to the number of platforms or whom to favor all do nothing then. A result, a change of weight, a withdrawal and clearing the record move nobody. | That those controls are disabled, and that the page says why. |
 | Recording just what was expected, when expected, changes no time and no loss. | If the first attempt to come is recorded as good, at the second that it was to end, every call, warm-up and loss is as it was, and at the same time of day. | Reading the device's clock. |
+| Neither *Take back* nor *Reinstate* changes anyone's platform or pin. | Each changes the record and nothing else, and the kept plan's platforms and pins stay too. | That *Reinstate* passes on the lifter beside it. |
+| Taking back a result that's just been recorded, or reinstating someone who's just been withdrawn, restores every attempt, time and loss. | Neither is refused then, and the plan and its whole timetable are just as they were. | That the page saves that plan and draws it. |
 
 These are proved too:
 
@@ -147,6 +149,10 @@ These are proved too:
   are given, are only tested.
 - Someone is always left, and nobody else is refused a withdrawal. That they no longer split their
   coach is only tested.
+- A result can be taken back whenever there's one. Only the latest goes, its lifter's next weight is the
+  one that was recorded, and everyone else's next weight and the withdrawals stay.
+- A withdrawn lifter can be reinstated just when the rules above allow it. The results and the other
+  withdrawals stay. That they count for their coach again, and the reasons for a refusal, are only tested.
 - The record's first entry keeps the plan. While there's a record, both plans have it and the same
   openers, and going back to the kept plan alters neither. Clearing it leaves platforms, pins and openers.
 - Nobody warms up for the clean and jerk until three minutes after the estimated end of their last
@@ -185,15 +191,16 @@ unless openers are equal.
 **The search isn't proved to find the best plan,** and sometimes misses it. Tests check that it
 matches an exhaustive search on the 14-lifter sample, and on 24 cases with nine lifters. Losses, the
 headline, the charts and the tables are tested by reading them back from the page. Random sessions
-of results, changes and withdrawals are compared with a plain model.
+of results, changes, withdrawals, *Take back* and *Reinstate* are compared with a plain model.
 
 ## The code
 
 It's all in site/src. The rules have no vars or views: `start_list`, `headings` and `roster` read the
 lifters, `stage`, `warm_up`, `plates`, `sharing`, `loss` and `timetable` forecast a `plan`, and `score`,
-`judge`, `search` and `coaching` improve it. `record` and `weights` follow the session, and `stage_rules`
-and `as_expected` are only for proofs. `story`, `comparison`, `running_order`, `call_list`, `axes` and
-`annotations` work out what to show. `desk` has the state, and the views begin at `app`.
+`judge`, `search` and `coaching` improve it. `record`, `weights` and `reinstating` follow the session, and
+`stage_rules`, `as_expected` and `put_right` are only for proofs. `story`, `comparison`, `running_order`,
+`call_list`, `axes` and `annotations` work out what to show. `desk` has the state, and the views begin
+at `app`.
 
 It uses Stet's look, icons, dialogs, tabs, toasts, tooltips, shortcuts, sortable board, data table and
 undo. The charts are plain SVG, since there's no part for them. The selects are the browser's own and
