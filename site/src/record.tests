@@ -151,7 +151,7 @@ test "any session goes as the model does, and only a move changes a platform" (s
   var model = Model { halves: openers.map(it => ModelHalf { openers: it }) }
   var compared = Comparison(first, first)
 
-  for _ in 0..150 {
+  for _ in 0..220 {
     (plan, lifter, now) = (compared.plan, generator.below(lifters), generator.below(86_400))
     index = model.current() else 1
     kilos = match generator.below(12) {
