@@ -122,53 +122,57 @@ checked against a real meet. Where the brief was silent:
 
 ## The rules, and how they're kept
 
+The proofs are about the page's estimated timetable, and not about what really happens in the room.
+The gaps that they all share, such as saving and drawing, are under "Where the proofs stop", below.
+
 | Rule | Proved | Only tested |
 |-|-|-|
-| Every lifter has exactly one platform. | A plan gives each lifter one of the room's platforms, and the timetable has them there once and nowhere else. Nobody is on a roster twice, in any capitals or with either apostrophe. | That the pasted text is read into the right lifters. |
-| One bar never serves two lifts at once. | No two lifts in a platform's running order overlap, within a half or across the break. There's time to move the plates that are listed, and to empty the bar between the halves. | Counting the plates. That the charts and tables draw that running order. |
+| Every lifter has exactly one platform. | A plan gives each lifter one of the room's platforms, and the timetable has them there once and nowhere else. Nobody is on the list twice, in any capitals or with either apostrophe. | That the pasted text is read into the right lifters. |
+| One bar never serves two lifts at once. | No two lifts in a platform's running order overlap, within a half or across the break. There's time to move the plates that are listed, and to empty the bar between the halves. | Counting the plates. |
 | Rematching leaves pinned lifters alone. | A rematch, or a change of room, moves no pinned lifter and changes no pin. After a new list and its rematch, whoever was pinned and is still listed, under the same name, is pinned to the same platform. | That the page warns of pinned lifters who are no longer listed. |
-| The order of the names never affects the result. | Any 1 to 40 different lifters make a roster, and the same one in any order. | That shuffled lines of text are read as the same lifters, and give the same page. |
+| The order of the names never affects the result. | Any 1 to 40 different lifters make the same list, in whatever order they're given. | That shuffled lines of text are read as the same lifters, and give the same page. |
 | Every lifter gets their whole warm-up. | In each half, their platform's running order has every step from their own opener, in order and under their name, and no other platform's has any. Each lift is a full rest before their next, and before their own call. A lifter who withdrew with no result in that half has no steps at all. | Picking each lifter's first and last attempt out of the stage's order, and the exact weight of each step. |
-| A change by hand moves nobody else. | Moving, pinning or swapping lifters, or changing an opener, leaves everyone else's platform, pin and openers as they were. Changing the timing or the bar moves nobody. None of those alters the record. | That a control passes on the lifter and the values that were chosen. |
+| A change by hand moves nobody else. | Moving, pinning or swapping lifters, or changing an opener, leaves everyone else's platform, pin and openers as they were. Changing the timing or the bar moves nobody. Moves, pins, swaps, the timing and a lifter's dialog don't alter the record. | That changing an opener on the Stage leaves the record alone. |
 | *Coaches first* splits a coach only for pins. | After any rematch with that choice, a coach who covers several platforms has a lifter pinned to each of them. | Which cells mean no coach. The page's count of split coaches, and its sentence about them. |
-| Within a half, the stage's bar never gets lighter, and nobody has more than three attempts. | No attempt, recorded or still to come, is lighter than the one before. Everyone has exactly three, except that a lifter who's withdrawn has none to come. | That the Stage draws that list, and the attempts out, there and in the warm-ups. |
+| Within a half, the stage's bar never gets lighter, and nobody has more than three attempts. | No attempt, recorded or still to come, is lighter than the one before. Everyone has exactly three, except that a lifter who's withdrawn has none to come. | Counting the attempts out, on the Stage and in the warm-ups. |
 | While there's a record, nobody changes platform except by the organizer's own hand. | A rematch, a new list, and a change to the number of platforms or whom to favor all do nothing then. A result, a change of weight, a withdrawal and clearing the record move nobody. | That those controls are disabled, and that the page says why. |
 | Recording just what was expected, when expected, changes no time and no loss. | If the first attempt to come is recorded as good, at the second that it was to end, every call, warm-up and loss is as it was, and at the same time of day. | Reading the device's clock. |
-| Neither *Take back* nor *Reinstate* changes anyone's platform or pin. | Each changes the record and nothing else, and the kept plan's platforms and pins stay too. | That *Reinstate* passes on the lifter beside it. |
-| Taking back a result that's just been recorded, or reinstating someone who's just been withdrawn, restores every attempt, time and loss. | Neither is refused then, and the plan and its whole timetable are just as they were. | That the page saves that plan and draws it. |
+| Neither *Take back* nor *Reinstate* changes anyone's platform or pin. | Each changes the record and nothing else, and the kept plan's platforms and pins stay too. | That *Reinstate* acts on the lifter beside it. |
+| Taking back a result that's just been recorded, or reinstating someone who's just been withdrawn, restores every attempt, time and loss. | Neither is refused then, and the current plan and its whole timetable are just as they were. The kept plan isn't restored: if that press was the record's first entry, it replaced the kept plan. | That it still works after a reload. |
 
 These are proved too:
 
-- Recorded attempts come first, as recorded. The rest go by weight, then attempt, then who lifted earlier,
-  then name. They're spaced by the pace, with a minute more for following oneself, and the latest result
-  ends at the second that it was recorded.
-- After a miss the same weight is expected, and otherwise 3% of the opener more. The first attempt that's
-  listed can always be recorded. That the others at its weight can be too is only tested.
-- The Stage takes a new weight just when the rules above allow it, and a first attempt that's been taken
-  is always at the opener. That a lifter's dialog refuses no more than it should, and the reasons that
-  are given, are only tested.
-- Someone is always left, and nobody else is refused a withdrawal. That they no longer split their
-  coach is only tested.
-- A result can be taken back whenever there's one. Only the latest goes, its lifter's next weight is the
-  one that was recorded, and everyone else's next weight and the withdrawals stay.
-- A withdrawn lifter can be reinstated just when the rules above allow it. The results and the other
-  withdrawals stay. That they count for their coach again, and the reasons for a refusal, are only tested.
-- The record's first entry keeps the plan. While there's a record, both plans have it and the same
-  openers, and going back to the kept plan alters neither. Clearing it leaves platforms, pins and openers.
-- Nobody warms up for the clean and jerk until three minutes after the estimated end of their last
-  snatch, and the break is never shorter than the usual one. That it stretches no further than is
-  needed is only tested.
-- A warm-up has seven steps for the snatch and five for the clean and jerk. None is lighter than the
-  one before, or more than the opener, unless the empty bar is.
-- The lifters to warn of are just those with an opener lighter than the empty bar. That includes anyone
-  whom a running order gives more than their opener, and on the 15 kg bar there are none. That the page
-  and the sheets show the warning is only tested.
-- With no record, when a plan is set against a kept one for the same lifters, by the same names, the kept
-  one's platforms, pins, coaches, openers and room stay as they were. For any other lifters it's replaced,
-  and the check behind the dialog's word about that is true just when a kept plan that differs would be.
-  That the dialog says so, and that its table has the lifters who are then shared out, is only tested.
-- Among the headings that could be one column, only the sole one or the sole plain one is taken.
-  Which headings could be it, which are plain, and joining names are only tested.
+- **The order.** Recorded attempts come first, as recorded. The rest go by weight, then attempt, then who
+  lifted earlier, then name. They're spaced by the pace, with a minute more for following oneself, and the
+  latest result ends at the second that it was recorded. That the Stage's rows have that order and those
+  times is only tested.
+- **Results.** After a miss the same weight is expected, and otherwise 3% of the opener more. The attempt
+  that's expected next can always be recorded. That the others at its weight can be too is only tested.
+- **Weights.** The Stage takes a new weight just when "Following the session" allows it, and that becomes
+  the lifter's next weight. A first attempt that's been taken is always at the opener. It's only tested
+  that the change leaves the rest of the record alone, and that a lifter's dialog refuses no more than
+  it should.
+- **Withdrawals.** Anyone can be withdrawn, except the last lifter left. That they then stop splitting
+  their coach is only tested.
+- **Take back** works whenever there's a result. Only the latest goes, and its lifter is to take that
+  weight again. Everyone else's next weight stays, and so do the withdrawals.
+- **Reinstate** works just when "Following the session" allows it. The results and the other withdrawals
+  stay. That the lifter counts for their coach again is only tested.
+- **The record.** Its first entry makes the current plan the kept one. While there's a record, both plans
+  share it and the openers, and going back to the kept plan alters neither. Clearing it leaves platforms,
+  pins and openers as they are.
+- **The break** is at least ten minutes. Nobody warms up for the clean and jerk until three minutes after
+  the estimated end of their last snatch. That the break stretches no further than is needed is only tested.
+- **A warm-up** has seven steps for the snatch and five for the clean and jerk. None is lighter than the
+  one before, or heavier than the opener, unless the empty bar is.
+- **The warning about the bar** is for just those with an opener that's lighter than the empty bar. That
+  covers everyone who'd warm up above their opener. On the 15 kg bar there's nobody.
+- **The kept plan** survives a new list that has the same lifters, with its platforms, pins, coaches,
+  openers and room. A list with other lifters replaces it. The dialog's warning is due just when that
+  would lose a kept plan that differs from the current one.
+- **Rival headings.** The step that chooses among them takes the only plain one, or refuses. It's only
+  tested which headings are rivals, which are plain, and that the list is then read by that choice.
+  The plain one isn't always the right one: see REVIEWS.md.
 
 These are checked on every call, and the proof is only that the check is made:
 
@@ -180,18 +184,25 @@ These are checked on every call, and the proof is only that the check is made:
 A saved plan is checked as it's loaded, and gives way to the sample if a lifter is on it twice or has
 no platform, or if its record has a fourth attempt, a bar that gets lighter or nobody left.
 
-**Where the proofs stop.** They're about calls that return, so they don't rule out a panic or an
-endless search. They trust Stet's `unicode.name_key` to even out capitals and accents, and they
-take from the code how long a lift and a rest last, and which opener goes with which half. They reach
-the plan that each of `desk`'s changes hands on to be saved, by Stet's experimental model of a page.
-That it hands one on at all, which of those a control calls, saving, undo, the platforms that going
-back to the kept plan restores and all that's drawn are only tested. So is tidying names, and that a name affects no loss
-unless openers are equal.
+**Where the proofs stop.**
 
-**The search isn't proved to find the best plan,** and sometimes misses it. Tests check that it
-matches an exhaustive search on the 14-lifter sample, and on 24 cases with nine lifters. Losses, the
-headline, the charts and the tables are tested by reading them back from the page. Random sessions
-of results, changes, withdrawals, *Take back* and *Reinstate* are compared with a plain model.
+- They don't rule out a panic or an endless search.
+- They show what a change may do to the plan, by Stet's experimental model of a page. That a control makes
+  its change at all, and with the lifter, result or weight that was chosen, is only tested.
+- Saving, Undo, the platforms that *Back to the kept plan* restores and the reasons for a refusal are only
+  tested. So is all that's drawn, including the Stage, the charts, the sheets, the warnings and the table
+  of lifters as read.
+- They trust Stet's `unicode.name_key` to even out capitals and accents. Tidying names is only tested.
+- They take from the code how long a lift, a rest and the usual break last, and which opener goes with
+  which half.
+
+**The search isn't proved to find the best plan,** and sometimes misses it. Tests check that it matches an
+exhaustive search on the 14-lifter sample with *Balanced*, and on 24 cases with nine lifters. In a large
+session, renaming the lifters can change which plan it finds. Once the platforms are given, a name affects
+no loss unless openers are equal, though that's only tested.
+
+Losses, the headline, the charts and the tables are tested by reading them back from the page. Random
+sessions of results, changes, withdrawals, *Take back* and *Reinstate* are compared with a plain model.
 
 ## The code
 
