@@ -75,3 +75,68 @@ Each of these was seen. They may be what you want, but could hurt.
    names handed round. With 14 lifters, all 16 always got the same score. With 24, seven of the eight
    didn't, and the score (the worst loss, plus 30 s for each split) varied by up to 30 seconds.
 8. **Should a spreadsheet's `#N/A` mean no coach?** It's read as one coach, whose lifters are kept together.
+
+## 2027-01-08, a second look, at d4f2789
+
+One new bug was seen, in the headline. The code hasn't changed since the review above, so its three stand.
+
+### What was tried
+
+All of this was on the built page in Chromium, except the search, which ran in a test that wasn't kept.
+
+- 520 random sessions of 4 to 16 lifters. Every plate count, wait and loss was worked out again from the
+  sheets' weights and times, and all agreed. The headlines were checked against the same figures.
+- Printing the sheets and the charts to A4, with long names, and the sheets in dark mode.
+- Dragging by mouse and by finger, Escape during a drag, and Undo or another tab's new list while a
+  lifter was held. Ctrl+Z after the button that was pressed had gone.
+- Eight time zone settings, four languages, results across midnight and across the change to summer
+  time, and blocked storage, which the page warns of.
+- 16 more odd lists, and right-to-left names. Phones 360 to 430 pixels wide. 40 lifters with the
+  processor slowed sixfold, where nothing took over 2.4 s.
+- The search with pins, against an exhaustive one: 14 lifters, five of them pinned, in 90 cases. It
+  found the best plan in 88, and was 2 and 6 seconds short in the others.
+
+No real phone, printer or other browser was tried.
+
+### The bug
+
+**The headline can blame the wrong lifter for the reloading.** Paste these, and choose *Coaches first*,
+which puts them on one platform.
+
+    Ana, Kim, 64, 81
+    Bea, Kim, 98, 114
+    Cleo, Kim, 74, 94
+
+- *Right:* the headline names Cleo, since SPEC.md has it say why a lifter has it hardest. Compare Bea's
+  sheet with the one that she has alone. She moves 18 more plates where she follows Cleo, and 4 fewer
+  where she follows Ana. Move Cleo to an empty platform, and Bea "loses no time".
+- *Seen:* "Bea has it hardest, reloading a bar shared with Ana", with a loss of 58s, and the sentence
+  below explains it by Ana's opener and call. An organizer who acts on that, and moves Ana away, raises
+  Bea's loss to 1m 14s.
+- It happens with the default settings too. Of 300 sessions of 14 lifters on four platforms, 78 had a
+  headline about reloading. In 15 of those, more of the extra plates in the half that it gave came after
+  another lifter than after the one that it named.
+
+### For the owner to decide
+
+Each of these was seen. The numbers go on from those above.
+
+9. **Should a name that's a bare number be refused?** Rows with a lot number and no headings, such as
+   `1, Ana, 70, 90` and `2, Bea, 74, 100` between tabs, give "Found 2 lifters and 2 coaches". The lifters
+   are called 1 and 2. A coach who is a number is refused.
+10. **Should a snatch that's heavier than the clean and jerk be warned of?** `Ana, Kim, 90, 70` is taken
+    without a word, though the two are almost surely swapped.
+11. **Should `Self` mean no coach, and `Kim & Lee` two coaches?** *Coaches first* puts two lifters who are
+    coached by `Self` on one platform, beside three empty ones. With `Kim & Lee` for Ana and `Kim` for Bea,
+    it parts them, and says "Every coach has all their lifters on one platform."
+12. **Should plates that are saved in one half count against those added in the other?** On two platforms,
+    paste `Ana, Pat, 95, 118`, `Bea, Lee, 116, 137`, `Cleo, Noa, 95, 127` and `Dina, Lee, 105, 122`. Bea moves
+    70 plates, and would move 68 alone, but is said to have 6 extra. The 4 that she saves in the clean
+    and jerk are left out, and neither README.md nor the page says so.
+13. **Should long names wrap on a phone's sheets?** At 390 pixels, `Sara Samir Elsayed Mohamed Ahmed`
+    pushes the Kg column and all after it out of sight, for everyone on her platform. The table scrolls
+    sideways. At 360, the Stage breaks even the sample's `Mensah` in two.
+14. **Should a sheet's second page name its platform?** Four lifters with long names overran an A4 page,
+    and the last two snatch warm-ups were printed alone, with no platform or half above them.
+15. **Should a lifter who's dropped outside the platforms stay put?** One who was dragged up to the
+    headline, and let go there, moved to platform 1. Escape cancels a drag.
