@@ -1,4 +1,4 @@
-import test_tabs { css, open_tab }
+import test_tabs { BrowserTab, css, open_tab }
 import ./helpers { lineup, open_five, paste_list }
 
 with test_tabs
@@ -49,4 +49,37 @@ test "an opener that's lighter than the bar is warned of, for as long as it is" 
   tab.type("Snatch opener", "20")
   tab.click("Save")
   expect tab.count(css(".bar-warning")) == 0
+}
+
+fn open_on_one_platform(text: Str) -> BrowserTab {
+  tab = open_tab("/")
+  paste_list(tab, text)
+  tab.click("Coaches first")
+  tab
+}
+
+test "the headline blames the lifter whose move would end the reloading" {
+  tab = open_on_one_platform("Ana, Kim, 64, 81\nBea, Kim, 98, 114\nCleo, Kim, 74, 94")
+  expect tab.texts(css("h1")) == ["Bea has it hardest, reloading a bar shared with Cleo"]
+  summary = tab.texts(css(".summary"))[0]
+  expect summary.starts_with("Bea loses 58s ")
+  expect summary.ends_with(
+    "The reloading is worst in the snatch, where the two open 24 kg apart and are called 5 min apart."
+  )
+}
+
+test "the headline blames the lifter whose move would shorten the waiting most" {
+  tab = open_on_one_platform("Ana, Kim, 73, 96\nBea, Kim, 69, 94\nCleo, Kim, 65, 87")
+  expect tab.texts(css("h1")) == ["Ana has it hardest, waiting on a bar shared with Cleo"]
+  summary = tab.texts(css(".summary"))[0]
+  expect summary.starts_with("Ana loses 2m 34s ")
+  expect summary.ends_with(
+    "in the snatch, where the two open 8 kg apart and are called 6 min apart."
+  )
+}
+
+test "of two whose moves would help as much, the headline blames the first by name" {
+  tab = open_on_one_platform("Ana, Kim, 67, 83\nBea, Kim, 72, 94\nCleo, Kim, 66, 83")
+  expect tab.has_text(css(".summary"), "Bea loses 2m 04s ")
+  expect tab.texts(css("h1")) == ["Bea has it hardest, waiting on a bar shared with Ana"]
 }
