@@ -1,4 +1,5 @@
-import ./helpers { five_lifters, plan_of, random_plan }
+import random
+import ./helpers { at, five_lifters, plan_of, random_plan }
 
 fn story_of(text: Str, platforms: [Int]) -> Story {
   Story(Timetable(plan_of(text, 4).with_platforms(platforms)))
@@ -32,6 +33,44 @@ test "nobody is blamed for their own loss" (seed: u16) {
   times = Timetable(random_plan(seed, 5, 2, :balanced).with_platforms([0, 1, 0, 1, 0]))
   name = times.plan.lifter(times.ranking()[0]).name
   expect not Story(times).headline.ends_with(name)
+}
+
+// Some lifters crowd onto two platforms, and the third is empty. The session may be under way, and
+// some may have withdrawn.
+fn crowded_session(seed: Int) -> Plan {
+  var generator = random.new(seed)
+  size = generator.between(3, 9)
+  var plan = random_plan(seed, size, 3, :balanced)
+    .with_platforms(List.filled_by(size, _ => generator.below(2)))
+  for _ in 0..generator.below(2) * generator.below(100) {
+    lifter = generator.below(size)
+    next = if generator.below(20) == 0 {
+      plan.with_withdrawal(lifter)
+    } else {
+      plan.with_result(lifter, generator.below(3) > 0, at("10:00"))
+    }
+
+    plan = next else continue
+  }
+
+  plan
+}
+
+test "no other platform-mate's move would help more than that of the lifter who's blamed" (
+  seed: u32,
+) {
+  plan = crowded_session(seed)
+  times = Timetable(plan)
+  worst_off = times.hardest_hit().first() else return
+  var outcomes = List<(Int, Text)>()
+  for mate, place in plan.places {
+    if mate == worst_off or place.platform != plan.places[worst_off].platform { continue }
+    var moved = copy plan
+    moved.move(mate, 2)
+    outcomes.push((Timetable(moved).loss(worst_off).seconds(), plan.lifter(mate).name))
+  }
+
+  expect Story(times).headline.ends_with("a bar shared with {outcomes.sorted()[0].1}")
 }
 
 test "the coaches who are split are named" {
