@@ -18,6 +18,9 @@ browser. It's written in Stet, whose pages are experimental. It has only been tr
   What you've typed lasts until you share it out, press *Cancel* or close the tab.
   Whenever the list can be read, a table under it shows every lifter as read, in order of name.
 - **Read** who has it hardest and why, and each platform's bar through both halves.
+  The headline blames the platform-mate whose move to an empty platform would leave that lifter the
+  smallest loss, over both halves, with ties going by name. That holds even if no single move helps, and
+  then it may be someone who's withdrawn. The sentence below only compares the two if both warm up in its half.
   A chart's notes leave out waits under 15 seconds. *Running order* has a sheet for each platform, to print.
 - **Change it.** Drag a lifter, swap two (each choice shows its effect first), or click a name to
   change an opener. None of those moves anyone else. *Rematch* shares out everyone who isn't pinned,
@@ -133,6 +136,7 @@ The gaps that they all share, such as saving and drawing, are under "Where the p
 | The order of the names never affects the result. | Any 1 to 40 different lifters make the same list, in whatever order they're given. | That shuffled lines of text are read as the same lifters, and give the same page. |
 | Every lifter gets their whole warm-up. | In each half, their platform's running order has every step from their own opener, in order and under their name, and no other platform's has any. Each lift is a full rest before their next, and before their own call. A lifter who withdrew with no result in that half has no steps at all. | Picking each lifter's first and last attempt out of the stage's order, and the exact weight of each step. |
 | A change by hand moves nobody else. | Moving, pinning or swapping lifters, or changing an opener, leaves everyone else's platform, pin and openers as they were. Changing the timing or the bar moves nobody. Moves, pins, swaps, the timing and a lifter's dialog don't alter the record. | That changing an opener on the Stage leaves the record alone. |
+| Moving away the lifter whom the headline blames helps at least as much as moving any other platform-mate. | The step that chooses takes a platform-mate whose leaving gives the smallest loss, and the first by name in a tie. The loss that it foretells is the one that the timetable has after that move. | That the headline is about the hardest-hit lifter, and names the one who was chosen. Its cause, its half and its sentence. |
 | *Coaches first* splits a coach only for pins. | After any rematch with that choice, a coach who covers several platforms has a lifter pinned to each of them. | Which cells mean no coach. The page's count of split coaches, and its sentence about them. |
 | Within a half, the stage's bar never gets lighter, and nobody has more than three attempts. | No attempt, recorded or still to come, is lighter than the one before. Everyone has exactly three, except that a lifter who's withdrawn has none to come. | Counting the attempts out, on the Stage and in the warm-ups. |
 | While there's a record, nobody changes platform except by the organizer's own hand. | A rematch, a new list, and a change to the number of platforms or whom to favor all do nothing then. A result, a change of weight, a withdrawal and clearing the record move nobody. | That those controls are disabled, and that the page says why. |
@@ -209,7 +213,7 @@ sessions of results, changes, withdrawals, *Take back* and *Reinstate* are compa
 It's all in site/src. The rules have no vars or views: `start_list`, `headings` and `roster` read the
 lifters, `stage`, `warm_up`, `plates`, `sharing`, `loss` and `timetable` forecast a `plan`, and `score`,
 `judge`, `search` and `coaching` improve it. `record`, `weights` and `reinstating` follow the session, and
-`stage_rules`, `as_expected` and `put_right` are only for proofs. `story`, `comparison`, `running_order`,
+`stage_rules`, `as_expected` and `put_right` are only for proofs. `story`, `blame`, `comparison`, `running_order`,
 `call_list`, `axes` and `annotations` work out what to show. `desk` has the state, and the views begin
 at `app`.
 

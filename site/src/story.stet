@@ -1,9 +1,9 @@
 // Says who has it hardest, and why.
+import ./blame { most_to_blame }
 import ./loss { Loss }
 import ./plan { Plan }
 import ./roster { Half }
 import ./score { platforms_of }
-import ./sharing { plates_before }
 import ./timetable { Timetable, usual_break_seconds }
 import ./warm_up { plate_seconds }
 import ./wording { duration, listed, time_of_day }
@@ -28,12 +28,12 @@ pub fn Story.new(times: Timetable) -> Story {
   (name, lost) = (times.plan.lifter(lifter).name, times.loss(lifter))
   cause = if 2 * lost.waiting >= lost.seconds() { Cause.waiting } else { Cause.plates }
   half = worse_half(times, lifter, cause)
-  rival = most_to_blame(times, lifter, cause, half)
+  rival = most_to_blame(times, lifter) else panic("nobody loses time on a platform of their own")
   rival_name = times.plan.lifter(rival).name
   Story {
     headline: "{name} has it hardest, {cause.phrase} a bar shared with {rival_name}",
     summary: "{loss_sentence(times, lifter)} "
-      + "The {cause.noun} is worst in the {half.label}, where the two {gap(times, lifter, rival, half)}."
+      + "The {cause.noun} is worst in the {half.label}{gap(times, lifter, rival, half)}."
       + ties(times),
   }
 }
@@ -55,29 +55,12 @@ fn worse_half(times: Timetable, lifter: Int, cause: Cause) -> Half {
   if in_snatch >= cause.seconds(platform.jerk.losses[seat]) { :snatch } else { :jerk }
 }
 
-// A wait is blamed on whoever needs the bar next, and a reload on whoever had it last.
-fn most_to_blame(times: Timetable, lifter: Int, cause: Cause, half: Half) -> Int {
-  platform = times.platform_of(lifter)
-  (lifts, seat) = (platform.run(half).lifts, times.seat_of(lifter))
-  var blame = List.filled(platform.members.size, 0)
-  for i in 1..lifts.size {
-    (earlier, later) = (lifts[i - 1], lifts[i])
-    if earlier.seat == later.seat { continue }
-    if cause == :waiting and earlier.seat == seat { blame[later.seat] += earlier.wait }
-    if cause == :plates and later.seat == seat {
-      blame[earlier.seat] += plates_before(lifts, i, times.plan.room.bar)
-    }
-  }
-
-  platform.members[blame.find(blame.max() else 0) else panic("the platform has a lifter")]
-}
-
+// Ends the sentence about a half. There's nothing to add if either lifter has no part in it.
 fn gap(times: Timetable, a: Int, b: Int, half: Half) -> Text {
+  (some(first), some(second)) = (times.call(a, half), times.call(b, half)) else return ""
   kilos = (times.plan.lifter(a).opener(half) - times.plan.lifter(b).opener(half)).abs()
   opening = if kilos == 0 { "at the same weight" } else { "{kilos} kg apart" }
-  (some(first), some(second)) =
-    (times.call(a, half), times.call(b, half)) else panic("both warm up in this half")
-  "open {opening} and are called {duration((first - second).abs())} apart"
+  ", where the two open {opening} and are called {duration((first - second).abs())} apart"
 }
 
 fn ties(times: Timetable) -> Text {

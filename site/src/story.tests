@@ -1,23 +1,44 @@
 import random
-import ./helpers { at, five_lifters, plan_of, random_plan }
+import ./helpers { at, five_lifters, plan_of, random_plan, roster_of }
+import ./plan { Room }
+import ./plates { Bar }
 
 fn story_of(text: Str, platforms: [Int]) -> Story {
   Story(Timetable(plan_of(text, 4).with_platforms(platforms)))
 }
 
-test "a wait is blamed on the lifter who needs the bar next" {
+// Dina would lose 1m 10s without Ana, or 1m 20s without Bea.
+test "a wait is explained by the half in which it's worst" {
   expect story_of(five_lifters, [0, 0, 1, 0, 1]) == Story {
-    headline: "Dina has it hardest, waiting on a bar shared with Bea",
+    headline: "Dina has it hardest, waiting on a bar shared with Ana",
     summary: "Dina loses 3m 08s by sharing platform 1, with 2m 36s of waiting and 8 extra plates to move. "
-      + "The waiting is worst in the clean and jerk, where the two open 4 kg apart and are called 3 min apart.",
+      + "The waiting is worst in the clean and jerk, where the two open 14 kg apart and are called 9 min apart.",
   }
 }
 
-test "a reload is blamed on the lifter who had the bar last" {
+test "a reload is explained by the half in which it's worst" {
   expect story_of(five_lifters, [0, 1, 3, 2, 3]) == Story {
     headline: "Eve has it hardest, reloading a bar shared with Cleo",
     summary: "Eve loses 1m 14s by sharing platform 4, with 10s of waiting and 16 extra plates to move. "
       + "The reloading is worst in the snatch, where the two open 17 kg apart and are called 10 min apart.",
+  }
+}
+
+// With the first three on one platform, Bea loses 28s. That would be 36s without Ana, or 32s
+// without Cleo.
+const no_move_helps = "Ana, 84, 102\nBea, 119, 136\nCleo, 95, 122\nDina, 77, 100"
+
+test "if no single move helps, the one that does least harm is named" {
+  expect story_of(no_move_helps, [0, 0, 0, 1]).headline
+    == "Bea has it hardest, reloading a bar shared with Cleo"
+}
+
+test "the sentence ends after the half, if the two don't both warm up in it" {
+  plan = plan_of(no_move_helps, 2).with_withdrawal(3) else panic("she can withdraw")
+  expect Story(Timetable(plan)) == Story {
+    headline: "Bea has it hardest, reloading a bar shared with Dina",
+    summary: "Bea loses 28s by sharing platform 1, with 12s of waiting and 4 extra plates to move. "
+      + "The reloading is worst in the snatch.",
   }
 }
 
@@ -26,7 +47,12 @@ test "lifters who are just as badly off are named too" {
   expect story_of(text, [0, 1, 2, 0, 1, 2]).summary.ends_with("It’s just as hard for E and F.")
 }
 
-expect story_of("Al,100,120", [0]).headline == "Nobody has it hard in this warm-up room"
+test "a lifter who's alone has nobody to blame, whatever their opener and the bar" {
+  kilos = each(15..=300)
+  alone = Plan(roster_of("Al,{kilos},{kilos}"), Room { bar: each(Bar.all) })
+  expect Story(Timetable(alone)).headline == "Nobody has it hard in this warm-up room"
+}
+
 expect loss_sentence(Timetable(plan_of("Al,100,120", 1)), 0) == "Al loses no time on platform 1."
 
 test "nobody is blamed for their own loss" (seed: u16) {

@@ -121,6 +121,9 @@ pub type Timetable {
     platform.members.all_distinct(lifter => lifter)
       and every lifter in platform.members { 0 <= lifter < @plan.places.size }
   }
+  // What happens on a platform follows from who is on it.
+  claim every platform in @platforms { platform.members.strictly_sorted((a, b) => a < b) }
+  claim every platform in @platforms { platform == Platform(platform.members, @snatch, @jerk) }
   // Every lifter gets all of their own warm-ups, in both halves.
   claim is_demand_of(@snatch, @plan, :snatch) and is_demand_of(@jerk, @plan, :jerk)
   claim every platform in @platforms {
@@ -175,6 +178,7 @@ fn since_midnight(time: TimeOfDay) -> Int { time.ms_since_midnight() / 1000 }
 
 fn members_of(plan: Plan, platform: Int) -> List<Int> {
   claim result.all_distinct(lifter => lifter)
+  claim result.strictly_sorted((a, b) => a < b)
   claim every lifter in result { 0 <= lifter < plan.places.size }
   claim every lifter in 0..plan.places.size {
     result.count_of(lifter) == if plan.places[lifter].platform == platform { 1 } else { 0 }

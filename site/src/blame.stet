@@ -1,0 +1,96 @@
+// Finds the platform-mate whose leaving would help a lifter most.
+import ./plan
+import ./roster { Half }
+import ./timetable { Platform, Timetable }
+
+fn members_without(times: Timetable, lifter: Int, mate: Int) -> List<Int> {
+  times.platform_of(lifter).members.filter(it => it != mate)
+}
+
+// What the lifter would lose over both halves, in seconds, if the mate were on another platform.
+fn loss_without(times: Timetable, lifter: Int, mate: Int) -> Int {
+  staying = members_without(times, lifter, mate)
+  seat = staying.find(lifter) else panic("the lifter stays")
+  Platform(staying, times.snatch, times.jerk).loss(seat).seconds()
+}
+
+spec fn are_mates(times: Timetable, a: Int, b: Int) -> Bool {
+  places = times.plan.places
+  a != b and 0 <= b < places.size and places[a].platform == places[b].platform
+}
+
+// Returns none for a lifter who has a platform to themselves.
+pub fn most_to_blame(times: Timetable, lifter: Int) -> Int? {
+  require 0 <= lifter < times.plan.places.size
+  claim if result is some(blamed) { are_mates(times, lifter, blamed) }
+  claim every mate in 0..times.plan.places.size {
+    if are_mates(times, lifter, mate) {
+      result is some(blamed)
+        and loss_without(times, lifter, blamed) <= loss_without(times, lifter, mate)
+        and if loss_without(times, lifter, blamed) == loss_without(times, lifter, mate) {
+          times.plan.lifter(blamed).name <= times.plan.lifter(mate).name
+        }
+    }
+  }
+
+  mates = members_without(times, lifter, lifter)
+  mates.min_by(mate => (loss_without(times, lifter, mate), times.plan.lifter(mate).name[..]))
+}
+
+spec fn is_seated(times: Timetable, lifter: Int, other: Int) -> Bool {
+  other == lifter or are_mates(times, lifter, other)
+}
+
+proof fn seats_follow_places(times: Timetable, lifter: Int, other: Int) {
+  require 0 <= lifter < times.plan.places.size
+  claim times.platform_of(lifter).members.has(other) == is_seated(times, lifter, other)
+}
+
+// `after` is the timetable once the mate has been moved to any other platform.
+pub proof fn a_move_leaves_that_loss(before: Timetable, after: Timetable, lifter: Int, mate: Int) {
+  require Timetable(before.plan) == before, Timetable(after.plan) == after
+  require 0 <= lifter < before.plan.places.size, are_mates(before, lifter, mate)
+  require plan.changes_only(before.plan, after.plan, mate)
+  require after.plan.roster == before.plan.roster, after.plan.record == before.plan.record
+  require not are_mates(after, lifter, mate)
+  claim if loss_without(before, lifter, mate) returns foretold and after.loss(lifter) returns lost {
+    lost.seconds() == foretold
+  }
+
+  spec (was, now) = (before.plan, after.plan)
+  prove every half: Half { now.progress(half) == was.progress(half) }
+  prove after.snatch.calls == before.snatch.calls
+  prove after.jerk.calls == before.jerk.calls
+  prove every i in 0..was.places.size { after.snatch.warm_ups[i] == before.snatch.warm_ups[i] }
+  prove every i in 0..was.places.size { after.jerk.warm_ups[i] == before.jerk.warm_ups[i] }
+  prove after.snatch == before.snatch
+  prove after.jerk == before.jerk
+  spec (left, staying) = (after.platform_of(lifter).members, members_without(before, lifter, mate))
+  spec all = before.platform_of(lifter).members
+  prove every j in 0..all.size {
+    every i in 0..j { all[i] < all[j] }
+  }
+
+  prove every j in 0..staying.size {
+    every i in 0..j { staying[i] < staying[j] }
+  }
+
+  prove every it in left { is_seated(after, lifter, it) } by {
+    seats_follow_places(after, lifter, it)
+  }
+
+  prove every it in left { all.has(it) and it != mate } by {
+    seats_follow_places(before, lifter, it)
+  }
+
+  prove every it in left { staying.has(it) }
+  prove every it in staying { all.has(it) and it != mate }
+  prove every it in staying { left.has(it) } by {
+    seats_follow_places(before, lifter, it)
+    seats_follow_places(after, lifter, it)
+  }
+
+  same_members_sorted(left, staying, (a, b) => a < b)
+  prove left == staying
+  prove after.platform_of(lifter) == Platform(left, after.snatch, after.jerk)
+}
