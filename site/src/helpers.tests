@@ -59,6 +59,17 @@ pub fn paste_list(tab: BrowserTab, text: Str) {
   tab.click("Share out the platforms")
 }
 
+// Platforms count from 1 here, as they do on the page.
+pub fn platform_of(tab: BrowserTab, name: Str) -> Int {
+  [1, 2, 3, 4].first_where(it => lineup(tab, it).has(name)) else panic("everyone has a platform")
+}
+
+pub fn move_to(tab: BrowserTab, name: Str, platform: Int) {
+  tab.click(name)
+  tab.type(css("dialog select"), "Platform {platform}")
+  tab.click("Save")
+}
+
 pub const three_lifters = """
   Ana, Kim, 70, 90
   Bea, Kim, 70, 100

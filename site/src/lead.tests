@@ -1,5 +1,5 @@
 import test_tabs { BrowserTab, css, open_tab }
-import ./helpers { lineup, open_five, paste_list }
+import ./helpers { open_five, paste_list, platform_of }
 
 with test_tabs
 
@@ -31,7 +31,7 @@ test "an opener that's lighter than the bar is warned of, for as long as it is" 
   tab.reload()
   expect tab.texts(css(".lead .bar-warning")) == [warning]
 
-  platform = [1, 2, 3, 4].first_where(it => lineup(tab, it).has("Ana")) else panic("she has one")
+  platform = platform_of(tab, "Ana")
   tab.click("Running order")
   tab.set_printing(true)
   expect tab.texts(css("#sheet-{platform} .bar-warning")) == [warning]

@@ -1,5 +1,7 @@
-import test_tabs { BrowserTab, css }
-import ./helpers { five_lifters, lineup, open_five, paste_list }
+import test_tabs { BrowserTab, css, open_blank_tab, open_tab }
+import ./helpers {
+  five_lifters, lineup, move_to, open_five, paste_list, platform_of, three_lifters,
+}
 
 with test_tabs
 
@@ -41,4 +43,101 @@ test "a name in other capitals doesn't lose the kept plan" {
   tab.click("Back to the kept plan")
   expect figures(tab) == ["1m 58s", "2m 56s", "32", "1"]
   expect lineup(tab, 1) == ["Bea", "Dina"] and lineup(tab, 2) == ["ana", "Cleo", "Eve"]
+}
+
+fn open_with_ana_beside_bea() -> BrowserTab {
+  tab = open_tab("/")
+  paste_list(tab, three_lifters)
+  move_to(tab, "Ana", platform_of(tab, "Bea"))
+  tab
+}
+
+const afternoon: List<Text> = ["14:00", "70", "women"]
+
+fn save_the_afternoon(tab: BrowserTab) {
+  tab.click("Timing and bar")
+  tab.type("First snatch is called at", "14:00")
+  tab.type("Seconds for each attempt (30 to 180)", "70")
+  tab.type(css("dialog select"), "15 kg (women’s)")
+  tab.click("Save")
+}
+
+fn settings(tab: BrowserTab) -> List<Text> {
+  tab.click("Timing and bar")
+  shown: List<Text> = [
+    tab.value("First snatch is called at"),
+    tab.value("Seconds for each attempt (30 to 180)"),
+    tab.value(css("dialog select")),
+  ]
+  tab.click("Cancel")
+  shown
+}
+
+fn is_kept(tab: BrowserTab) -> Bool { tab.has_text(css(".scoreboard"), "This plan is kept.") }
+
+test "going back leaves the first call, the pace and the bar alone" {
+  set_time_limit(120s)
+  tab = open_with_ana_beside_bea()
+  save_the_afternoon(tab)
+  expect figures(tab)[0] == "16s ▲ from 0s"
+  tab.click("Back to the kept plan")
+  for _ in 0..2 {
+    expect [1, 2, 3, 4].map(it => lineup(tab, it).size).sorted() == [0, 1, 1, 1]
+    expect tab.has_text(css("#timing"), "starts at 14:00, and the clean and jerk at about 14:26")
+    expect settings(tab) == afternoon
+    tab.reload()
+  }
+}
+
+test "new settings are no difference between the plans, with or without a record" {
+  set_time_limit(120s)
+  tab = open_with_ana_beside_bea()
+  tab.click("Keep this plan")
+  expect figures(tab)[0] == "1m 10s"
+  save_the_afternoon(tab)
+  expect figures(tab)[0] == "16s" and is_kept(tab)
+  tab.click("Undo")
+  expect figures(tab)[0] == "1m 10s" and is_kept(tab)
+  expect settings(tab) == ["10:00", "60", "men"]
+
+  tab.click("Stage")
+  tab.click("No lift for Bea")
+  tab.click("Timing and bar")
+  tab.type("Seconds for each attempt (30 to 180)", "70")
+  tab.click("Save")
+  expect is_kept(tab)
+  tab.click("Charts")
+  empty = [1, 2, 3, 4].first_where(it => lineup(tab, it).is_empty()) else panic("two are empty")
+  move_to(tab, "Ana", empty)
+  tab.click("Back to the kept plan")
+  expect platform_of(tab, "Ana") == platform_of(tab, "Bea")
+  expect settings(tab) == ["10:00", "70", "men"]
+  tab.click("Stage")
+  expect tab.has_text(css("#latest"), "no lift for Bea at 70 kg")
+}
+
+test "going back still restores the number of platforms and whom to favor" {
+  set_time_limit(120s)
+  tab = open_five()
+  tab.click("One platform more")
+  save_the_afternoon(tab)
+  tab.click("Coaches first")
+  tab.click("Back to the kept plan")
+  expect tab.count(css(".platform")) == 2 and tab.attribute("Balanced", "aria-pressed") == "true"
+  expect settings(tab) == afternoon
+}
+
+test "where an older save has two sets of settings, the current plan's applies" {
+  set_time_limit(120s)
+  plan = `{"roster":{"lifters":[{"name":"Ana","coach":"Kim","snatch":70,"jerk":90}]},`
+    + `"room":{"platforms":4,"priority":"balanced",SETTINGS},"places":[{"platform":2}]}`
+  current = plan.replace("SETTINGS", `"bar":"women","pace":70,"first_call":"14:00:00"`)
+  kept = plan.replace("SETTINGS", `"bar":"men","pace":60,"first_call":"10:00:00"`)
+  tab = open_blank_tab()
+  tab.store(:local, "warm-up-room", `{"plan":` + current + `,"kept":` + kept + `}`)
+  tab.visit("/")
+  expect lineup(tab, 3) == ["Ana"] and is_kept(tab)
+  move_to(tab, "Ana", 1)
+  tab.click("Back to the kept plan")
+  expect lineup(tab, 3) == ["Ana"] and settings(tab) == afternoon
 }
