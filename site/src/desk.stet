@@ -6,7 +6,7 @@ import extra/undo as undoing
 import widgets/toasts
 import ./coaching { splits_only_for_pins }
 import ./comparison { Comparison }
-import ./plan { Plan, Room, carries_pins, changes_only, keeps_pins }
+import ./plan { Plan, Room, carries_pins, changes_only, have_same_settings, keeps_pins }
 import ./roster { Opener, Roster }
 import ./sample
 import ./search
@@ -58,6 +58,7 @@ pub fn keep() { step_to(@compared.with_plan_kept()) }
 pub fn go_back() {
   claim before change_to(next) { next.record == @plan.record }
   claim before change_to(next) { @plan.record.is_empty() or next.roster == @plan.roster }
+  claim before change_to(next) { have_same_settings(next.room, @plan.room) }
 
   change_to(@compared.kept)
 }

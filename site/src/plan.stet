@@ -30,6 +30,11 @@ pub data Room {
   first_call: TimeOfDay = TimeOfDay { hour: 10, minute: 0, second: 0, ms: 0 },
 }
 
+// These belong to the session, and not to any one plan for it.
+pub spec fn have_same_settings(a: Room, b: Room) -> Bool {
+  a.first_call == b.first_call and a.pace == b.pace and a.bar == b.bar
+}
+
 pub data Place { platform: Int, is_pinned: Bool = false }
 
 pub type Plan {
