@@ -28,6 +28,9 @@ browser. It's written in Stet, whose pages are experimental. It has only been tr
 - **Compare.** The figures and charts are set against the plan that you last kept. A list that adds,
   drops or renames a lifter starts a new comparison. If that would replace a kept plan that differs,
   the list's dialog says so first. Undo lasts until a reload, or a change in another tab.
+  The first call, the pace and the bar belong to the session, so both plans always share them.
+  *Back to the kept plan* leaves them alone, though Undo undoes them. It does restore the number of
+  platforms and whom to favor. Where an older save has two sets of settings, the current plan's applies.
 - **Follow the session** on the *Stage* tab, which lists the attempts that remain in the current half.
 
 ### Following the session
@@ -138,6 +141,7 @@ The gaps that they all share, such as saving and drawing, are under "Where the p
 | A change by hand moves nobody else. | Moving, pinning or swapping lifters, or changing an opener, leaves everyone else's platform, pin and openers as they were. Changing the timing or the bar moves nobody. Moves, pins, swaps, the timing and a lifter's dialog don't alter the record. | That changing an opener on the Stage leaves the record alone. |
 | Moving away the lifter whom the headline blames helps at least as much as moving any other platform-mate. | The step that chooses takes a platform-mate whose leaving gives the smallest loss, and the first by name in a tie. The loss that it foretells is the one that the timetable has after that move. | That the headline is about the hardest-hit lifter, and names the one who was chosen. Its cause, its half and its sentence. |
 | *Coaches first* splits a coach only for pins. | After any rematch with that choice, a coach who covers several platforms has a lifter pinned to each of them. | Which cells mean no coach. The page's count of split coaches, and its sentence about them. |
+| Going back to the kept plan never changes the first call, the pace or the bar. | Both plans always have the same three, even when they come from an older save. Going back makes the kept plan the current one, and leaves those three as they are. | That an older save opens with its current plan's settings. |
 | Within a half, the stage's bar never gets lighter, and nobody has more than three attempts. | No attempt, recorded or still to come, is lighter than the one before. Everyone has exactly three, except that a lifter who's withdrawn has none to come. | Counting the attempts out, on the Stage and in the warm-ups. |
 | While there's a record, nobody changes platform except by the organizer's own hand. | A rematch, a new list, and a change to the number of platforms or whom to favor all do nothing then. A result, a change of weight, a withdrawal and clearing the record move nobody. | That those controls are disabled, and that the page says why. |
 | Recording just what was expected, when expected, changes no time and no loss. | If the first attempt to come is recorded as good, at the second that it was to end, every call, warm-up and loss is as it was, and at the same time of day. | Reading the device's clock. |
@@ -172,7 +176,7 @@ These are proved too:
 - **The warning about the bar** is for just those with an opener that's lighter than the empty bar. That
   covers everyone who'd warm up above their opener. On the 15 kg bar there's nobody.
 - **The kept plan** survives a new list that has the same lifters, with its platforms, pins, coaches,
-  openers and room. A list with other lifters replaces it. The dialog's warning is due just when that
+  openers, number of platforms and whom to favor. A list with other lifters replaces it. The dialog's warning is due just when that
   would lose a kept plan that differs from the current one.
 - **Rival headings.** The step that chooses among them takes the only plain one, or refuses. It's only
   tested which headings are rivals, which are plain, and that the list is then read by that choice.
@@ -193,7 +197,7 @@ no platform, or if its record has a fourth attempt, a bar that gets lighter or n
 - They don't rule out a panic or an endless search.
 - They show what a change may do to the plan, by Stet's experimental model of a page. That a control makes
   its change at all, and with the lifter, result or weight that was chosen, is only tested.
-- Saving, Undo, the platforms that *Back to the kept plan* restores and the reasons for a refusal are only
+- Saving, Undo and the reasons for a refusal are only
   tested. So is all that's drawn, including the Stage, the charts, the sheets, the warnings and the table
   of lifters as read.
 - They trust Stet's `unicode.name_key` to even out capitals and accents. Tidying names is only tested.

@@ -1,6 +1,6 @@
 // The plan that's being tried, and the one that it's measured against.
 import json { Json }
-import ./plan { Plan, Room }
+import ./plan { Plan, have_same_settings }
 import ./roster { Lifter, Roster, are_same_person, have_same_people }
 import ./score { platforms_of }
 import ./timetable { Timetable }
@@ -12,8 +12,24 @@ pub type Comparison { pub readonly plan: Plan, pub readonly kept: Plan }
   // Both have the same record, and while there is one, the same openers.
   claim @plan.record == @kept.record
   claim @plan.record.is_empty() or @plan.roster == @kept.roster
+  // Both have the session's first call, pace and bar.
+  claim have_same_settings(@plan.room, @kept.room)
 
-pub Comparison is Json
+pub Comparison is Json {
+  is_saved = true
+  version = 2
+  fn upgrade(take old: ComparisonV1) -> Comparison {
+    Comparison { plan: old.plan, kept: old.kept.with_settings_of(old.plan.room) }
+  }
+}
+
+// In an older save, each plan has its own first call, pace and bar.
+type ComparisonV1 { plan: Plan, kept: Plan }
+  claim @plan.names() == @kept.names()
+  claim @plan.record == @kept.record
+  claim @plan.record.is_empty() or @plan.roster == @kept.roster
+
+pub ComparisonV1 is Json
 
 // A plan for other lifters is nothing to measure against, so then the new plan is the kept one.
 pub fn Comparison.new(plan: Plan, kept: Plan) -> Comparison {
@@ -21,9 +37,9 @@ pub fn Comparison.new(plan: Plan, kept: Plan) -> Comparison {
   claim result.plan == plan
   claim have_same_people(kept.roster, plan.roster) or result.kept == plan
 
-  // While the lifters are the same, only the spelling of their names can change in the kept plan.
+  // While the lifters are the same, the kept plan only takes the settings and the names' spelling.
   claim if have_same_people(kept.roster, plan.roster) {
-    result.kept.room == kept.room and every now in 0..plan.places.size {
+    result.kept.room == kept.with_settings_of(plan.room).room and every now in 0..plan.places.size {
       every was in 0..kept.places.size {
         if are_same_person(kept.roster.lifters[was], plan.roster.lifters[now]) {
           result.kept.places[now] == kept.places[was]
@@ -35,7 +51,7 @@ pub fn Comparison.new(plan: Plan, kept: Plan) -> Comparison {
   }
 
   respelled = kept.roster.respelled_as(plan.roster) else return Comparison { plan, kept: plan }
-  Comparison { plan, kept: kept.with_roster(respelled) }
+  Comparison { plan, kept: kept.with_roster(respelled).with_settings_of(plan.room) }
 }
 
 pub fn Comparison.with_plan_kept(self) -> Comparison { Comparison { plan: @plan, kept: @plan } }
@@ -47,7 +63,7 @@ pub fn Comparison.with_plan(self, plan: Plan) -> Comparison {
   claim result.plan == plan
   claim if not @plan.record.is_empty() {
     result.kept.places == @kept.places
-      and result.kept.room == @kept.room
+      and result.kept.room == @kept.with_settings_of(plan.room).room
       and result.kept.roster == plan.roster
   } else if not plan.record.is_empty() {
     result.kept == plan
@@ -73,12 +89,6 @@ pub fn Comparison.with_real_coaches(self) -> Comparison {
   claim result.plan.places == @plan.places and result.kept.places == @kept.places
 
   Comparison { plan: @plan.with_real_coaches(), kept: @kept.with_real_coaches() }
-}
-
-// If the session is put off, the kept plan goes with it, so that their charts still line up.
-pub fn Comparison.kept_times(self) -> Timetable {
-  room = Room { ..@kept.room, first_call: @plan.room.first_call }
-  Timetable(@kept.with_room(room) else panic("the room has the same platforms"))
 }
 
 // For each of these, less is better.

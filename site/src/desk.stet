@@ -34,7 +34,7 @@ pub var reweighing: Int? = none
 
 pub live plan = @compared.plan
 pub live times = Timetable(@plan)
-pub live kept_times = @compared.kept_times()
+pub live kept_times = Timetable(@compared.kept)
 pub live is_changed = @plan != @compared.kept
 pub live hardest_hit = @times.hardest_hit()
 pub live is_sample = @plan.roster == sample.roster()
@@ -59,6 +59,7 @@ pub fn go_back() {
   claim before change_to(next) { next.record == @plan.record }
   claim before change_to(next) { @plan.record.is_empty() or next.roster == @plan.roster }
   claim before change_to(next) { have_same_settings(next.room, @plan.room) }
+  claim before change_to(next) { next == @compared.kept }
 
   change_to(@compared.kept)
 }
@@ -143,8 +144,7 @@ pub fn retime(timing: Room) {
   claim before change_to(next) { next.record == @plan.record }
   claim before change_to(next) { next.roster == @plan.roster and next.places == @plan.places }
 
-  room = Room { ..timing, platforms: @plan.room.platforms, priority: @plan.room.priority }
-  change_to(@plan.with_room(room) else panic("the room has the same platforms"))
+  change_to(@plan.with_settings_of(timing))
 }
 
 pub fn toggle_pin(lifter: Int) {

@@ -200,6 +200,14 @@ pub fn Plan.with_room(self, room: Room) -> Plan? {
   Plan { ..self, room, places }
 }
 
+// Takes the other room's first call, pace and bar.
+pub fn Plan.with_settings_of(self, other: Room) -> Plan {
+  claim result == Plan { ..self, room: result.room } and have_same_settings(result.room, other)
+  claim result.room.platforms == @room.platforms and result.room.priority == @room.priority
+
+  Plan { ..self, room: Room { ..other, platforms: @room.platforms, priority: @room.priority } }
+}
+
 // Whoever was pinned, and is still listed, is pinned to the same platform.
 pub spec fn carries_pins(before: Plan, after: Plan) -> Bool {
   opaque
@@ -407,9 +415,9 @@ pub fn Plan.without_withdrawal(self, lifter: Int) -> Plan {
 
 pub fn Plan.without_record(self) -> Plan { Plan { ..self, record: Record {} } }
 
-// This plan's room, platforms and pins, with the other's openers and record.
+// This plan's platforms, pins and priority, with the other's settings, openers and record.
 pub fn Plan.following(self, other: Plan) -> Plan {
   require other.places.size == @places.size
 
-  Plan { ..self, roster: other.roster, record: other.record }
+  Plan { ..@with_settings_of(other.room), roster: other.roster, record: other.record }
 }

@@ -205,7 +205,7 @@ test "any session goes as the model does, and only a move changes a platform" (s
     expect json.try_decode<Comparison>(json.encode(compared)) == compared
     times = Timetable(compared.plan)
     expect_agreement(model, times)
-    if not compared.plan.record.is_empty() { expect_agreement(model, compared.kept_times()) }
+    if not compared.plan.record.is_empty() { expect_agreement(model, Timetable(compared.kept)) }
     expect not Story(times).headline.is_empty()
   }
 }

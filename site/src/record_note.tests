@@ -92,6 +92,20 @@ test "a plan that was saved before there were records opens with none" {
   expect attempts(tab) == ["Ana 1 at 70 (14:00)", "Ana 2 at 72 (14:02)", "Ana 3 at 74 (14:04)"]
 }
 
+test "an older save whose two plans have different lifters gives way to the sample" {
+  plan = `{"roster":{"lifters":[{"name":"Ana","coach":"Kim","snatch":70,"jerk":90}]},`
+    + `"room":{},"places":[{"platform":2}]}`
+  (name, count) = each(("Ana", 1), ("Bea", 14))
+  tab = open_blank_tab()
+  tab.store(
+    :local,
+    "warm-up-room",
+    `{"plan":` + plan + `,"kept":` + plan.replace("Ana", name) + `}`,
+  )
+  tab.visit("/")
+  expect tab.count(css(".ranking li")) == count
+}
+
 test "a saved record that couldn't have happened gives way to the sample" {
   tab = open_three()
   tab.click("Good lift for Ana")
