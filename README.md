@@ -5,10 +5,11 @@ their openers it estimates when each is called, counts their warm-ups back from 
 the arrangement that costs the worst-off lifter least. It has no server, and keeps the plan in the
 browser. It's written in Stet, whose pages are experimental. It has only been tried in Chromium.
 
-    stet run --watch    # serves the page
-    stet test           # needs Node 22.15 or later, and Chromium
+    stet run --watch     # serves the page
+    stet test            # needs Node 22.15 or later, and Chromium
+    stet test --scripts  # also kills a real browser, which needs Python 3.10 or later
     stet prove
-    stet release        # writes the site to site/dist
+    stet release         # writes the site to site/dist
 
 ## Using it
 
@@ -75,6 +76,19 @@ it works them all out afresh, with their losses, after each change.
 - **Either press** is one step of Undo, is saved, and applies to the kept plan too. Neither changes a
   platform or a pin. One that leaves the record empty is the same as clearing it, so it doesn't bring
   back the kept plan that the first entry replaced.
+
+### If the browser is killed
+
+Any change to the plan or the record that has been on the screen for two seconds survives. That's tested
+by killing Chromium on Linux, and hasn't been tried on a phone. These limits remain:
+
+- A change from the last two seconds may be lost, and so may a list that hasn't been shared out, and Undo.
+- The page may reopen on an earlier plan, or the sample, until the latest comes back. That took a tenth
+  of a second here. A change that's made in that moment may take the latest one's place.
+- The browser has to allow the page IndexedDB. Private browsing, clearing the site's data or a browser
+  that frees space can erase everything. A power cut may lose more than a kill does.
+- What an earlier version of the page saved still opens, until the first change is made in this one. From
+  then on, neither sees the other's changes, so reload any tab that still has the earlier version.
 
 ### Line breaks and semicolons
 

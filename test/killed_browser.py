@@ -17,14 +17,13 @@ import threading
 import time
 
 CHROMIUM = os.environ.get("CHROME_PATH") or shutil.which("chromium")
-ADDRESS = f"http://127.0.0.1:{os.environ['PORT']}/"
 THE_THREE = "Ana, Kim, 70, 90\nBea, Kim, 70, 100\nCleo, Lee, 73, 95"
 
 
 class Browser:
     """Chromium with the page open. It's driven over a pipe, and always ends by SIGKILL."""
 
-    def __init__(self, profile):
+    def __init__(self, profile, address):
         (theirs_in, ours_out), (ours_in, theirs_out) = os.pipe(), os.pipe()
 
         def hand_over_the_pipes():
@@ -40,10 +39,10 @@ class Browser:
         os.close(theirs_in)
         os.close(theirs_out)
         self.commands, self.replies = open(ours_out, "wb", 0), open(ours_in, "rb")
-        self.sent, self.session = 0, {}
+        self.address, self.sent, self.session = address, 0, {}
 
     def __enter__(self):
-        target = self.call("Target.createTarget", url=ADDRESS)
+        target = self.call("Target.createTarget", url=self.address)
         self.session = self.call("Target.attachToTarget", flatten=True, **target)
         return self
 
@@ -93,8 +92,8 @@ def paste_the_three(browser):
     browser.wait_for_text("3 lifters, 4 platforms")
 
 
-def results_and_a_withdrawal_survive(profile):
-    with Browser(profile) as browser:
+def results_and_a_withdrawal_survive(open_page):
+    with open_page() as browser:
         paste_the_three(browser)
 
         # Chromium writes a site's first texts after five seconds, and then waits up to a minute.
@@ -106,11 +105,40 @@ def results_and_a_withdrawal_survive(profile):
         assert latest.startswith("Latest: good lift for Ana at 70 kg, recorded at "), latest
         time.sleep(2)
 
-    with Browser(profile) as browser:
+    with open_page() as browser:
         browser.click("Stage")
         browser.wait_for(text_of("#latest"), latest)
         browser.wait_for(text_of(".up-next li div"), "BeaAttempt 2 at 70 kg")
         browser.wait_for_text("Cleowithdrawn")
+
+        # What was brought back can be changed, and that survives a second kill.
+        browser.click("Take back")
+        browser.wait_for_text("Latest: no lift for Bea")
+        time.sleep(2)
+
+    with open_page() as browser:
+        browser.click("Stage")
+        browser.wait_for_text("Latest: no lift for Bea")
+
+
+def a_change_to_an_older_save_survives(open_page):
+    plan = {
+        "roster": {"lifters": [{"name": "Ana", "coach": "Kim", "snatch": 70, "jerk": 90}]},
+        "room": {},
+        "places": [{"platform": 0}],
+    }
+    older = json.dumps({"plan": plan, "kept": plan})
+    with open_page() as browser:
+        browser.wait_for_text("A made-up session")
+        browser.run(f'localStorage.setItem("warm-up-room", {json.dumps(older)}), location.reload()')
+        browser.wait_for_text("1 lifter, 4 platforms")
+        time.sleep(7)
+        browser.click("One platform more")
+        browser.wait_for_text("1 lifter, 5 platforms")
+        time.sleep(2)
+
+    with open_page() as browser:
+        browser.wait_for_text("1 lifter, 5 platforms")
 
 
 class QuietHandler(http.server.SimpleHTTPRequestHandler):
@@ -123,11 +151,11 @@ def main():
     signal.signal(signal.SIGALRM, lambda *_: sys.exit("Chromium stopped answering"))
     signal.alarm(180)
     handler = functools.partial(QuietHandler, directory=os.environ["SITE"])
-    server = http.server.ThreadingHTTPServer(("127.0.0.1", int(os.environ["PORT"])), handler)
+    server = http.server.ThreadingHTTPServer(("127.0.0.1", 0), handler)
     threading.Thread(target=server.serve_forever, daemon=True).start()
-    for check in [results_and_a_withdrawal_survive]:
+    for check in [results_and_a_withdrawal_survive, a_change_to_an_older_save_survives]:
         with tempfile.TemporaryDirectory(ignore_cleanup_errors=True) as profile:
-            check(profile)
+            check(lambda: Browser(profile, f"http://127.0.0.1:{server.server_port}/"))
 
 
 if __name__ == "__main__":

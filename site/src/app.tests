@@ -48,9 +48,9 @@ test "no form that was left open undoes another tab's work" {
   other.type("Seconds for each attempt (30 to 180)", "90")
   other.type(css("dialog select"), "15 kg (women’s)")
   other.click("Save")
-  theirs = other.stored(:local, "warm-up-room")
+  theirs = other.stored(:unsent, "warm-up-room")
   if tab.count(css("dialog")) > 0 { tab.click(css("dialog .primary")) }
-  expect other.stored(:local, "warm-up-room") == theirs
+  expect other.stored(:unsent, "warm-up-room") == theirs
 }
 
 test "whatever is clicked or typed, every lifter is on exactly one platform" {

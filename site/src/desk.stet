@@ -13,13 +13,24 @@ import ./search
 import ./timetable { Timetable }
 import ./wording { listed }
 
+// Only this area outlasts a killed browser. What the kill took comes back as an outside change.
 live saved = storage.slot(
   "warm-up-room",
   Comparison(sample.plan(), sample.plan()),
+  area: :unsent,
   on.outside_change: follow_other_tab(),
 )
 
-live compared = @saved.value.with_real_coaches()
+// Earlier versions of the page saved here. It isn't copied over as the page opens, since that could
+// overwrite a later plan that's about to come back.
+live older_save = storage.slot(
+  "warm-up-room",
+  Comparison(sample.plan(), sample.plan()),
+  on.outside_change: if not @has_saved { follow_other_tab() },
+)
+
+live has_saved = @saved.found is not none or @saved.is_unreadable
+live compared = (if @has_saved { @saved.value } else { @older_save.value }).with_real_coaches()
 
 var history = undoing.History<Comparison>.new(max_steps: 200)
 

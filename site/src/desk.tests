@@ -1,5 +1,5 @@
-import test_tabs { BrowserTab, css, wait }
-import ./helpers { change_weight, five_lifters, move_to, open_five, paste_list }
+import test_tabs { BrowserTab, css, open_blank_tab, wait }
+import ./helpers { change_weight, five_lifters, lineup, move_to, open_five, paste_list }
 
 with test_tabs
 
@@ -67,4 +67,51 @@ test "every kind of change to the record survives a killed browser, and so does 
   })
 
   expect_to_survive(tab, "Stage", () => tab.click("Clear the record"))
+}
+
+// As the page saved it before it used `:unsent`. Bea has missed her opener, and Cleo has withdrawn.
+fn open_older_save() -> BrowserTab {
+  text = `{"roster":{"lifters":[{"name":"Ana","coach":"Kim","snatch":70,"jerk":90},`
+    + `{"name":"Bea","coach":"Kim","snatch":70,"jerk":100},`
+    + `{"name":"Cleo","coach":"Lee","snatch":73,"jerk":95}]},`
+    + `"room":{"platforms":4,"priority":"balanced","bar":"men","pace":60,"first_call":"10:00:00"},`
+    + `"places":[{"platform":0,"is_pinned":true},{"platform":1,"is_pinned":false},`
+    + `{"platform":2,"is_pinned":false}],`
+    + `"record":{"snatch":[{"lifter":1,"kilos":70,"is_good":false,"next_kilos":70,`
+    + `"time":"10:06:00"}],"jerk":[],"withdrawn":[2]}}`
+  tab = open_blank_tab()
+  tab.store(:local, "warm-up-room", `{"plan":` + text + `,"kept":` + text + `}`)
+  tab.visit("/")
+  tab
+}
+
+test "an older save opens with its record, and what's done next takes its place" {
+  set_time_limit(120s)
+  tab = open_older_save()
+  tab.reload()
+  tab.click("Stage")
+  expect tab.is_visible("Latest: no lift for Bea at 70 kg, recorded at 10:06:00.")
+  expect tab.is_visible("Reinstate Cleo")
+  tab.click("Good lift for Ana")
+  tab.reload()
+  tab.click("Stage")
+  expect tab.has_text(css("#latest"), "good lift for Ana")
+  expect tab.browser_messages().is_empty()
+}
+
+test "an older save doesn't come back in place of a later one that can't be read" {
+  set_time_limit(120s)
+  tab = open_older_save()
+  tab.store(:unsent, "warm-up-room", `{"plan":`)
+  tab.reload()
+  expect tab.count(css(".ranking li")) == 14
+}
+
+test "a change that can't be saved is still shown, with a warning" {
+  set_time_limit(120s)
+  tab = open_older_save()
+  tab.set_storage_full(true)
+  move_to(tab, "Ana", 4)
+  expect lineup(tab, 4) == ["Ana"]
+  expect tab.is_visible("Your changes couldn't be saved on this device.")
 }

@@ -42,6 +42,7 @@ pub fn open_five() -> BrowserTab {
   open_plan(plan_of(five_lifters, 2).with_platforms([1, 0, 1, 0, 1]))
 }
 
+// The plan goes where older saves are, since a test can only reach `:unsent` once the page is open.
 pub fn open_plan(saved: Plan) -> BrowserTab {
   tab = open_blank_tab()
   tab.store(:local, "warm-up-room", json.encode(Comparison(saved, saved)))
@@ -144,7 +145,7 @@ pub fn reload_stage(tab: BrowserTab) {
 }
 
 pub fn saved(tab: BrowserTab) -> Text {
-  tab.stored(:local, "warm-up-room") else panic("it's saved")
+  tab.stored(:unsent, "warm-up-room") else panic("it's saved")
 }
 
 pub fn change_weight(tab: BrowserTab, name: Str, kilos: Str) {

@@ -111,10 +111,10 @@ test "a saved record that couldn't have happened gives way to the sample" {
   tab.click("Good lift for Ana")
   sound = saved(tab)
   for (was, now) in [(`"lifter":0`, `"lifter":3`), (`"next_kilos":72`, `"next_kilos":60`)] {
-    tab.store(:local, "warm-up-room", sound)
+    tab.store(:unsent, "warm-up-room", sound)
     tab.reload()
     expect tab.count(css(".ranking li")) == 3
-    tab.store(:local, "warm-up-room", sound.replace(was, now))
+    tab.store(:unsent, "warm-up-room", sound.replace(was, now))
     tab.reload()
     expect tab.count(css(".ranking li")) == 14
   }

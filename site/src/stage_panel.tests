@@ -198,7 +198,7 @@ test "an attempt comes again at the weight that was recorded, whatever a saved r
   tab = open_under_way()
   record_at(tab, "10:09:00", "Good lift for Bea")
   expect saved(tab).contains(`"next_kilos":70`)
-  tab.store(:local, "warm-up-room", saved(tab).replace(`"next_kilos":70`, `"next_kilos":60`))
+  tab.store(:unsent, "warm-up-room", saved(tab).replace(`"next_kilos":70`, `"next_kilos":60`))
   tab.click("Take back")
   expect attempts(tab)[0] == "Bea 2 at 70 (10:07:30)"
 }
