@@ -64,6 +64,23 @@ test "headings that leave a column open are refused" {
     == :refused(["Line 1: {rivals}. Rename the ones that aren’t to “Other”."])
 }
 
+test "a heading that says it's the opener isn't passed over for a plainer one" {
+  opener = each("Snatch opener (kgs)", "Planned snatch opener", "Snatch opening wt")
+  text = "Name, Snatch, C&J, {opener}, C&J opener (kgs)\nAna, 80, 100, 70, 90"
+  expect parse(text.replace(", ", each(", ", "\t"))) == :refused([
+    "Line 1: “Snatch” and “{opener}” could each be the snatch opener. "
+      + "Rename the ones that aren’t to “Other”.",
+  ])
+}
+
+test "personal bests and later attempts are no rivals to an opener" {
+  text = each(
+    "Name, Snatch PB, Snatch opener (kgs), C&J PB, C&J opener (kgs)\nAna, 80, 70, 100, 90",
+    "Name, Snatch 1, Snatch 2, Snatch 3, C&J 1, C&J 2, C&J 3\nAna, 70, 72, 74, 90, 93, 96",
+  )
+  expect lifters_in(text) == [Lifter { ..ana, coach: "" }]
+}
+
 test "a column of something else isn't used, even for lack of a better one" {
   expect parse("Name, Snatch PB, C&J PB\nAna, 75, 95")
     == :refused(["Line 1: no heading gives the snatch opener."])
