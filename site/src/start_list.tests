@@ -81,6 +81,36 @@ test "personal bests and later attempts are no rivals to an opener" {
   expect lifters_in(text) == [Lifter { ..ana, coach: "" }]
 }
 
+test "however the opener's heading is worded, a bare one is only read if there's no such rival" (
+  seed: u32,
+) {
+  var generator = random.new(seed)
+  says_so = [
+    "opener", "Openers", "opening", "First", "1st", "1", "start", "STARTING", "declared",
+    "declaration",
+  ]
+  does_not = [
+    "2", "2nd", "goal", "2021", "U21", "21st", "11", "1RM", "restart", "PB 1", "best start",
+  ]
+  (lift, other) = if seed % 2 == 0 { ("Snatch", "C&J") } else { ("Jerk", "Snatch") }
+  is_opener = generator.below(2) == 0
+  word = if is_opener { says_so[generator.below(10)] } else { does_not[generator.below(11)] }
+  gap = [" ", "_", " - ", ""][generator.below(if is_opener { 4 } else { 3 })]
+  core = if generator.below(2) == 0 { "{lift}{gap}{word}" } else { "{word}{gap}{lift}" }
+  rival = ["", "Planned ", "Today’s "][generator.below(3)]
+    + core
+    + ["", " (kgs)", " wt", " in lb", " attempt"][generator.below(5)]
+  var columns: List<(Str, Str)> = [("Name", "Ana"), (lift, "80"), (other, "80"), (rival, "70")]
+  generator.shuffle(edit columns)
+  if is_opener {
+    expect parse(sheet(columns)) is :refused([problem])
+      and problem.contains("“{lift}”")
+      and problem.contains("“{rival}”")
+  } else {
+    expect lifters_in(sheet(columns)) == [Lifter { name: "Ana", coach: "", snatch: 80, jerk: 80 }]
+  }
+}
+
 test "a column of something else isn't used, even for lack of a better one" {
   expect parse("Name, Snatch PB, C&J PB\nAna, 75, 95")
     == :refused(["Line 1: no heading gives the snatch opener."])
