@@ -29,7 +29,10 @@ live older_save = storage.slot(
   on.outside_change: if not @has_saved { follow_other_tab() },
 )
 
-live has_saved = @saved.found is not none or @saved.is_unreadable
+// This is a var because the prover can't follow a live value that reads `is_unreadable`.
+var was_unreadable = @saved.is_unreadable
+
+live has_saved = @saved.found is not none or @was_unreadable
 live compared = (if @has_saved { @saved.value } else { @older_save.value }).with_real_coaches()
 
 var history = undoing.History<Comparison>.new(max_steps: 200)
