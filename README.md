@@ -103,8 +103,12 @@ If several do, it takes the only plain one, such as `Coach`, `Snatch (kg)` or `C
 it refuses the list and names them, as with `Snatch` beside `Snatch opener`, or `Name` beside
 `Surname`. The order of the columns never decides.
 
+- **A heading that says it's the opener is never passed over for one that doesn't,** however plain that
+  is. So `Snatch` beside `Snatch opener (kgs)` is refused too. The words that say so are opener, openers,
+  opening, first, 1st, 1, start, starting, declared and declaration. A heading that names no lift only
+  counts if it has the word opener, as `Opener` and `SN opener` do and `Start time` doesn't.
 - A heading for a personal best, a record, a total, a phone, an e-mail, an ID or a club's name is
-  never used, even if there's no other.
+  never used, even if there's no other, and is nobody's rival.
 - `First Name` and `Last Name` are joined, in that order. A column of middle names is left out.
 - It only knows the English words in site/src/headings.stet, and won't use a heading that has any
   other. So it asks for a lone `Snatch goal` or `Snatch (lb)` to be renamed.
@@ -194,12 +198,13 @@ These are proved too:
   would lose a kept plan that differs from the current one.
 - **Rival headings.** The step that chooses among them takes the only plain one, or refuses. It's only
   tested which headings are rivals, which are plain, and that the list is then read by that choice.
-  The plain one isn't always the right one: see REVIEWS.md.
 
 These are checked on every call, and the proof is only that the check is made:
 
 - A rematch never returns a plan that scores worse. The score's losses, and the 30 seconds of
   *Balanced*, are only tested.
+- A column that's headed as the opener is never passed over for one that isn't. Telling which headings
+  say so is only tested.
 - No column is read as two things, or used if its heading has a word that the page doesn't know for
   it. The lists of words are only tested.
 

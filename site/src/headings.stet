@@ -26,8 +26,14 @@ data Heading { column: Int, typed: Text, words: List<Text> }
 fn Heading.new(column: Int, typed: Str) -> Heading {
   spelled = typed.lower_ascii().replace(" & ", "&").replace("c&j", "cj").replace("#", " no ")
 
-  // "FirstName" and "Snatch1" are two words each.
-  spaced = spelled.replace("name", " name").replace("1", " 1")
+  // "FirstName" and "Snatch1" are two words each, but "2021" is one.
+  var spaced = "", is_in_number = false
+  for letter in spelled.replace("name", " name").chars {
+    if letter == '1' and not is_in_number { spaced.push(' ') }
+    spaced.push_char(letter)
+    is_in_number = letter.is_digit()
+  }
+
   parts =
     unicode.split_where(spaced, letter => not (unicode.is_letter(letter) or letter.is_digit()))
   Heading { column, typed, words: parts.filter(part => part != "").map(part => Text(part)) }
@@ -73,7 +79,28 @@ table sense(field: Field, word: Str) -> Sense {
 }
 
 fn Heading.could_be(self, field: Field) -> Bool {
-  @mentions(field) and not @words.any(word => sense(field, word) == :foreign)
+  @mentions(field) and not @is_foreign(field)
+}
+
+fn Heading.is_foreign(self, field: Field) -> Bool {
+  @words.any(word => sense(field, word) == :foreign)
+}
+
+const words_for_opener: List<Text> = [
+  "opener", "openers", "opening", "first", "1st", "1", "start", "starting", "declared",
+  "declaration",
+]
+
+// Whether it's headed as this lift's opener, even among words that the page doesn't know.
+fn Heading.is_opener(self, lift: Field) -> Bool {
+  if @is_foreign(lift) { return false }
+
+  // "Opener" and "SN opener" could be either lift's, whereas "Start time" is neither's.
+  if not @mentions(:snatch) and not @mentions(:jerk) { return @contains("opener") }
+
+  // The word may be run together with the lift's, as in "FirstSnatch".
+  rest = @words.join(" ").replace("snatch", " ").replace("clean", " ").replace("jerk", " ")
+  @mentions(lift) and (@contains("opener") or rest.words().list().any(it => words_for_opener.has(it)))
 }
 
 fn Heading.is_plain(self, field: Field) -> Bool { @words.all(word => sense(field, word) == :plain) }
@@ -107,7 +134,18 @@ spec fn is_headed(cells: [Text], column: Int, field: Field) -> Bool {
   }
 }
 
+spec fn passes_over_opener(cells: [Text], column: Int, lift: Field) -> Bool {
+  row = headings_in(cells)
+  not row[column].is_opener(lift) and any it in row { it.is_opener(lift) }
+}
+
 pub fn columns_of(cells: [Text]) -> Columns {
+  // A column that's headed as the opener is never passed over for one that isn't.
+  claim if succeeds {
+    not passes_over_opener(cells, result.snatch, :snatch)
+      and not passes_over_opener(cells, result.jerk, :jerk)
+  }
+
   // A column is only read as what its heading says, and only if every word there is understood.
   claim if succeeds {
     is_headed(cells, result.snatch, :snatch)
@@ -130,8 +168,8 @@ pub fn columns_of(cells: [Text]) -> Columns {
   coaches = row.filter(it => it.could_be(:coach))
   name = name_columns(row.filter(it => it.could_be(:name)))
   coach = if coaches.is_empty() { none } else { some(settle(coaches, :coach)) }
-  snatch = settle(row.filter(it => it.could_be(:snatch)), :snatch)
-  jerk = settle(row.filter(it => it.could_be(:jerk)), :jerk)
+  snatch = opener_column(row, :snatch)
+  jerk = opener_column(row, :jerk)
   if snatch == jerk
       or coach == snatch
       or coach == jerk
@@ -163,6 +201,12 @@ fn name_columns(candidates: [Heading]) -> List<Int> {
   // Beside "Surname", "Name" may be the whole name or its other half.
   if firsts.size + lasts.size > 0 and candidates.size > 1 { fail rivalry(candidates, :name) }
   [settle(candidates, :name)]
+}
+
+fn opener_column(row: [Heading], lift: Field) -> Int {
+  column = settle(row.filter(it => it.could_be(lift)), lift)
+  if row[column].is_opener(lift) or not row.any(it => it.is_opener(lift)) { return column }
+  fail rivalry(row.filter(it => it.could_be(lift) or it.is_opener(lift)), lift)
 }
 
 // Takes the only candidate, or else the only plain one.

@@ -73,6 +73,17 @@ test "a heading that says it's the opener isn't passed over for a plainer one" {
   ])
 }
 
+test "an opener whose lift isn't named is a rival, but a start time or a first name isn't" {
+  opener = each("Opener", "SN opener", "Openers (kg)")
+  expect parse("Name, Snatch, {opener}, C&J\nAna, 80, 70, 90") is :refused([problem])
+    and problem.starts_with("Line 1: “Snatch” and “{opener}” could each be the snatch opener.")
+  text = each(
+    "First name, Start time, Session 1, Opener total, Snatch, C&J\nAna, 10:00, A, 160, 70, 90",
+    "Name, Snatch 1, C&J 1, Opener notes\nAna, 70, 90",
+  )
+  expect lifters_in(text) == [Lifter { ..ana, coach: "" }]
+}
+
 test "personal bests and later attempts are no rivals to an opener" {
   text = each(
     "Name, Snatch PB, Snatch opener (kgs), C&J PB, C&J opener (kgs)\nAna, 80, 70, 100, 90",
