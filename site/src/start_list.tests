@@ -368,6 +368,23 @@ test "a number that could be misread is refused" {
   expect parse(line) is :refused(_)
 }
 
+test "a coach or a name that's a number is refused, and the message says which" {
+  (line, reason) = each(
+    ("Ana, 63.5, 70, 90", "Ana’s coach is a number."),
+    ("Ana, 70.0, 90, 160", "Ana’s coach is a number."),
+    ("Ana\t63,5\t70\t90", "Ana’s coach is a number."),
+    ("1, Ana, 70, 90", "the lifter’s name is a number."),
+  )
+  expect parse(line) == :refused(["Line 1: {reason}"])
+}
+
+test "a name may have a number in it, and a sheet may have columns of numbers" {
+  expect lifters_in("Lifter 1, Team 64, 70, 90")
+    == [Lifter { ..ana, name: "Lifter 1", coach: "Team 64" }]
+  expect lifters_in("Lot, Name, Bodyweight, Snatch, C&J\n1, Ana, 63.5, 70, 90")
+    == [Lifter { ..ana, coach: "" }]
+}
+
 expect parse(" \n") == :refused(["A session has 1 to 40 lifters, and this has 0."])
 expect parse("Name,Snatch,CJ\nName,CJ,Snatch\nAna,70,90") is :refused(_)
 
