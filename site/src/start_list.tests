@@ -378,6 +378,30 @@ test "a coach or a name that's a number is refused, and the message says which" 
   expect parse(line) == :refused(["Line 1: {reason}"])
 }
 
+test "no way of writing a number makes it a person, but one more letter does" (seed: u32) {
+  var generator = random.new(seed)
+  digits = ["0", "7", "63", "007", "9".repeat(30), "٦٣", "６３"][generator.below(7)]
+  point = if generator.below(2) == 0 { "." } else { "," }
+  number = ["", "+", "-", "−", "+ "][generator.below(5)]
+    + [digits, "{digits}{point}5", "{digits}{point}", "{point}{digits}"][generator.below(4)]
+    + ["", "kg", " kg", " KG"][generator.below(4)]
+  (heads, line) = each(
+    ("", "NAME\tCOACH\t70\t90"),
+    ("", "NAME;COACH;70;90"),
+    ("", `"NAME", "COACH", 70, 90`),
+    ("Snatch\tC&J\tCoach\tName", "70\t90\tCOACH\tNAME"),
+  )
+  text = "{heads}\n{line}"
+  expect parse(text.replace("NAME", number).replace("COACH", "Kim"))
+    == :refused(["Line 2: the lifter’s name is a number."])
+  expect parse(text.replace("NAME", "Ana").replace("COACH", number))
+    == :refused(["Line 2: Ana’s coach is a number."])
+
+  person = if seed % 2 == 0 { "{number}b" } else { "B {number}" }
+  expect lifters_in(text.replace("NAME", person).replace("COACH", person))
+    == [Lifter { ..ana, name: person, coach: person }]
+}
+
 test "a name may have a number in it, and a sheet may have columns of numbers" {
   expect lifters_in("Lifter 1, Team 64, 70, 90")
     == [Lifter { ..ana, name: "Lifter 1", coach: "Team 64" }]
