@@ -133,8 +133,11 @@ checked against a real meet. Where the brief was silent:
   typed. That goes for lifters and for coaches. Odd spaces and invisible formatting marks are tidied as
   a list is read. The Turkish ı and İ aren't paired with I and i.
 - A cell means **no coach** if it has no letter or digit, or if all of it is `n/a`, `none`, `no coach`,
-  `unattached`, `tba`, `tbc` or `tbd`, in any capitals. Anything else is a name, including `Na`, though
-  a bare number is refused. A plan that was saved with such a coach opens without them, and nobody moves.
+  `unattached`, `tba`, `tbc` or `tbd`, in any capitals. A plan that was saved with such a coach opens without
+  them, and nobody moves. Anything else is a name, including `Na`, unless it's a number.
+- A name or a coach that's **only a number** is refused, with or without a sign, a decimal point or
+  comma, or "kg". `Lifter 1` and `Team 64` are names. A plan that was saved with such a name or coach
+  opens as it was, but its list can't be shared out again until that's corrected.
 - A **pin** holds against rematching, and not against the organizer: if she moves a pinned lifter,
   the pin goes along. A platform can't be removed while someone is pinned to it. A pin follows its
   lifter's name into a new list, and if that name is gone or respelled, the page says so.

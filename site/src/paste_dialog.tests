@@ -228,6 +228,23 @@ test "a plan that was saved with such coaches opens without them, and nobody mov
   expect lineup(tab, 3) == ["Ana", "Bea", "Cleo"] and tab.is_disabled("Undo")
 }
 
+test "a plan that was saved with a number for a name or a coach opens as it was" {
+  set_time_limit(120s)
+  plan = `{"roster":{"lifters":[{"name":"1","coach":"Ana","snatch":70,"jerk":90},`
+    + `{"name":"Bea","coach":"63.5","snatch":74,"jerk":100}]},`
+    + `"room":{},"places":[{"platform":2},{"platform":2}]}`
+  tab = open_blank_tab()
+  tab.store(:local, "warm-up-room", `{"plan":` + plan + `,"kept":` + plan + `}`)
+  tab.visit("/")
+  tab.click("Pin Bea")
+  tab.reload()
+  expect lineup(tab, 3) == ["1", "Bea"] and pinned_on(tab, 3) == ["Bea"]
+  expect tab.texts(css("#platform-3 .lifter small")) == ["70 / 90 kg · Ana", "74 / 100 kg · 63.5"]
+  tab.click("Edit the lifters")
+  expect tab.texts(css("#reading p"))
+    == ["Line 1: the lifter’s name is a number.", "Line 2: Bea’s coach is a number."]
+}
+
 fn shown_as_read(tab: BrowserTab) -> List<Text> {
   tab.texts(css(".roster-table td")).chunks(4).map(row => row.join(" | "))
 }
@@ -237,9 +254,9 @@ test "the dialog shows each lifter as read, and follows the typing" {
   tab = open_tab("/")
   tab.click("Paste your lifters")
   expect tab.count(css(".roster-table")) == 0
-  tab.type(css("textarea"), "4, Ana, 70, 90")
+  tab.type(css("textarea"), "A4, Ana, 70, 90")
   expect tab.texts(css(".roster-table th")) == ["Name", "Coach", "Snatch", "C&J"]
-  expect shown_as_read(tab) == ["4 | Ana | 70 | 90"]
+  expect shown_as_read(tab) == ["A4 | Ana | 70 | 90"]
   tab.type(css("textarea"), "Name, Trainer, Snatch, C&J\nAna, Kim, 70, 90")
   expect shown_as_read(tab) == ["Ana | no coach | 70 | 90"]
   tab.type(css("textarea"), "Eve, Na, 70, 90\nAna, —, 71, 91\nCleo, N/A, 72 kg, 92")

@@ -156,7 +156,7 @@ fn is_heading_row(cells: [Text]) -> Bool {
 }
 
 fn as_lifter(cells: [Text], layout: Columns?) -> Lifter {
-  has_no_coach = cells.size == 3 and kilos_in(cells[1]) is not none
+  has_no_coach = cells.size == 3 and is_number(cells[1])
   columns = layout else if has_no_coach { without_coach } else { Columns {} }
   if cells.size > columns.count or cells.size <= columns.snatch {
     fail BadLine { reason: "it should have a name, a coach and two openers." }
@@ -165,10 +165,11 @@ fn as_lifter(cells: [Text], layout: Columns?) -> Lifter {
   parts = columns.name.map(column => Text(cells.get(column) else ""))
   name = parts.filter(part => part != "").join(" ")
   if name.is_empty() { fail BadLine { reason: "the lifter has no name." } }
+  if is_number(name) { fail BadLine { reason: "the lifter’s name is a number." } }
   coach = if columns.coach is some(column) { coach_in(cells.get(column) else "") } else { "" }
 
   // In "Ana, 70, 90, 160", the total would otherwise be taken for an opener.
-  if kilos_in(coach) is not none { fail BadLine { reason: "{name}’s coach is a number." } }
+  if is_number(coach) { fail BadLine { reason: "{name}’s coach is a number." } }
   Lifter {
     name,
     coach,
@@ -196,7 +197,17 @@ fn is_opener(cell: Text) -> Bool {
   kilos_in(cell) is some(kilos) and Opener.of(kilos) is not none
 }
 
-fn kilos_in(cell: Str) -> Int? {
+fn kilos_in(cell: Str) -> Int? { without_kg(cell).to_int() }
+
+// Any number counts, such as a lot or a body weight, whether or not it could be an opener.
+fn is_number(cell: Str) -> Bool {
+  signed = without_kg(cell).replace("−", "-").replace(",", ".")
+  (whole, fraction) = (signed.strip_prefix("-") else signed.strip_prefix("+") else signed).cut('.')
+  digits = "{whole.trim()}{fraction else ""}"
+  not digits.is_empty() and digits.chars.all(it => unicode.is_digit(it))
+}
+
+fn without_kg(cell: Str) -> Text {
   lower = cell.lower_ascii()
-  (lower.strip_suffix("kg") else lower).trim().to_int()
+  (lower.strip_suffix("kg") else lower).trim()
 }

@@ -374,9 +374,13 @@ test "a coach or a name that's a number is refused, and the message says which" 
     ("Ana, 70.0, 90, 160", "Ana’s coach is a number."),
     ("Ana\t63,5\t70\t90", "Ana’s coach is a number."),
     ("1, Ana, 70, 90", "the lifter’s name is a number."),
+    ("1, 70, 90", "the lifter’s name is a number."),
   )
   expect parse(line) == :refused(["Line 1: {reason}"])
 }
+
+expect parse("Ana, 70.5, 90")
+  == :refused(["Line 1: Ana’s snatch should be whole kilos from 15 to 300, not “70.5”."])
 
 test "no way of writing a number makes it a person, but one more letter does" (seed: u32) {
   var generator = random.new(seed)
