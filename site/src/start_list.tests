@@ -133,6 +133,15 @@ test "a column of something else isn't used, even for lack of a better one" {
     == [Lifter { ..ana, coach: "" }]
 }
 
+test "a row that lacks one heading is refused for that, and isn't taken for a lifter" {
+  (row, missing, name) = each(
+    ("Name, Coach, Snatch, C+J", "the clean and jerk opener", "C&J"),
+    ("Name, Coach, SN, CJ", "the snatch opener", "Snatch"),
+  )
+  expect parse("{row}\nAna, Kim, 70, 90")
+    == :refused(["Line 1: no heading gives {missing}. It can be called “{name}”."])
+}
+
 test "a lone heading that may mean something else is refused" {
   (row, doubtful) = each(
     ("Name, Snatch goal, C&J", "Snatch goal"),
