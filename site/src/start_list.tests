@@ -142,6 +142,26 @@ test "a row that lacks one heading is refused for that, and isn't taken for a li
     == :refused(["Line 1: no heading gives {missing}. It can be called “{name}”."])
 }
 
+test "whichever heading is missing, the refusal names it, and its advice works" (seed: u32) {
+  var generator = random.new(seed)
+  var columns: List<(Str, Str)> = [
+    ("Athlete", "Ana"), ("Snatch (kg)", "70"), ("Clean and jerk", "90"), ("Coach", "Kim"),
+    ("Lot", "4"),
+  ]
+  (column, label, advice) = [
+    (0, "the lifter’s name", "Name"),
+    (1, "the snatch opener", "Snatch"),
+    (2, "the clean and jerk opener", "C&J"),
+  ][generator.below(3)]
+  columns[column].0 = "Odd"
+  generator.shuffle(edit columns)
+  blanks = generator.below(3)
+  text = "\n".repeat(blanks) + sheet(columns).replace("\t", ["\t", ";", ", "][generator.below(3)])
+  expect parse(text.replace("Odd", ["SN", "C+J", "Who", "Reißen", ""][generator.below(5)]))
+    == :refused(["Line {blanks + 1}: no heading gives {label}. It can be called “{advice}”."])
+  expect lifters_in(text.replace("Odd", advice)) == [ana]
+}
+
 test "a lone heading that may mean something else is refused" {
   (row, doubtful) = each(
     ("Name, Snatch goal, C&J", "Snatch goal"),
