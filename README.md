@@ -109,6 +109,8 @@ it refuses the list and names them, as with `Snatch` beside `Snatch opener`, or 
   counts if it has the word opener, as `Opener` and `SN opener` do and `Start time` doesn't.
 - A heading for a personal best, a record, a total, a phone, an e-mail, an ID or a club's name is
   never used, even if there's no other, and is nobody's rival.
+- A line that has no weights, and just two of the three headings for the name, the snatch and the clean
+  and jerk, is refused. The page says which is missing, and what to call it.
 - `First Name` and `Last Name` are joined, in that order. A column of middle names is left out.
 - It only knows the English words in site/src/headings.stet, and won't use a heading that has any
   other. So it asks for a lone `Snatch goal` or `Snatch (lb)` to be renamed.

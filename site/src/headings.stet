@@ -123,9 +123,17 @@ fn headings_in(cells: [Text]) -> List<Heading> {
   List.filled_by(cells.size, column => Heading(column, cells[column]))
 }
 
+const required: List<Field> = [:name, :snatch, :jerk]
+
 pub fn are_headings(cells: [Text]) -> Bool {
   row = headings_in(cells)
-  [Field.name, :snatch, :jerk].all(field => row.any(heading => heading.mentions(field)))
+  required.all(field => row.any(heading => heading.mentions(field)))
+}
+
+// The two have to be in different cells, unlike those in a title such as "Snatch and jerk".
+pub fn have_two_headings(cells: [Text]) -> Bool {
+  row = headings_in(cells).filter(heading => required.any(field => heading.mentions(field)))
+  row.size >= 2 and required.count(field => row.any(heading => heading.mentions(field))) == 2
 }
 
 spec fn is_headed(cells: [Text], column: Int, field: Field) -> Bool {
@@ -165,6 +173,12 @@ pub fn columns_of(cells: [Text]) -> Columns {
   }
 
   row = headings_in(cells)
+  if required.filter(field => not row.any(it => it.could_be(field))) is [missing] {
+    fail Unclear {
+      reason: "no heading gives {missing.label}. It can be called “{missing.heading}”.",
+    }
+  }
+
   coaches = row.filter(it => it.could_be(:coach))
   name = name_columns(row.filter(it => it.could_be(:name)))
   coach = if coaches.is_empty() { none } else { some(settle(coaches, :coach)) }

@@ -1,7 +1,7 @@
 // Reads and writes the text that an organizer pastes.
 import csv
 import unicode
-import ./headings { Columns, are_headings, columns_of }
+import ./headings { Columns, are_headings, columns_of, have_two_headings }
 import ./roster {
   Half, Lifter, Opener, Roster, coach_in, heaviest_opener, lightest_opener, max_lifters,
 }
@@ -151,7 +151,9 @@ fn as_seen(cell: Str) -> Text {
   unicode.words(parts.join("")).join(" ")
 }
 
+// A row that lacks one heading counts too, so that it's refused for that and not as a lifter.
 fn is_heading_row(cells: [Text]) -> Bool {
+  if not cells.any(cell => is_number(cell)) and have_two_headings(cells) { return true }
   cells.all(cell => kilos_in(cell) is none) and are_headings(cells)
 }
 

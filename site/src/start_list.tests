@@ -126,7 +126,7 @@ test "a column of something else isn't used, even for lack of a better one" {
   expect parse("Name, Snatch PB, C&J PB\nAna, 75, 95")
     == :refused(["Line 1: no heading gives the snatch opener."])
   expect parse("Club name, Snatch, C&J\nNorth, 70, 90")
-    == :refused(["Line 1: no heading gives the lifter’s name."])
+    == :refused(["Line 1: no heading gives the lifter’s name. It can be called “Name”."])
   expect parse("Name, Snatch / C&J\nAna, 160")
     == :refused(["Line 1: the name, the coach and each opener need columns of their own."])
   expect lifters_in("Name, Coach e-mail, Snatch, C&J\nAna, kim@club, 70, 90")
@@ -140,6 +140,14 @@ test "a row that lacks one heading is refused for that, and isn't taken for a li
   )
   expect parse("{row}\nAna, Kim, 70, 90")
     == :refused(["Line 1: no heading gives {missing}. It can be called “{name}”."])
+}
+
+test "a title, or a lifter whose line happens to have two headings' words, isn't such a row" {
+  expect parse("Snatch and jerk\nAna, 70, 90")
+    == :refused(["Line 1: it should have a name, a coach and two openers."])
+  expect lifters_in("Lifter 1, CJ, 70, 90") == [Lifter { ..ana, name: "Lifter 1", coach: "CJ" }]
+  expect parse("Lifter 1, CJ, 70.5, 90.5")
+    == :refused(["Line 1: Lifter 1’s snatch should be whole kilos from 15 to 300, not “70.5”."])
 }
 
 test "whichever heading is missing, the refusal names it, and its advice works" (seed: u32) {
