@@ -126,7 +126,8 @@ checked against a real meet. Where the brief was silent:
 
 - A lifter's **loss** is their waiting, plus the time to move the plates that they wouldn't move on a
   platform of their own. When two want a bar at once, one lifts early and then waits. In a tie,
-  that's the one who is called later.
+  that's the one who is called later. The extra plates are counted in each half by itself, so plates that
+  are saved in one half don't offset those added in the other.
 - Keeping a coach's lifters together **"where possible"** is the organizer's choice. *Balanced*, the
   default, lets the worst loss grow by up to 30 seconds for each platform that a coach is spared.
   *Lifters first* allows nothing, and *Coaches first* splits a coach only for pins. These apply

@@ -140,3 +140,13 @@ Each of these was seen. The numbers go on from those above.
     and the last two snatch warm-ups were printed alone, with no platform or half above them.
 15. **Should a lifter who's dropped outside the platforms stay put?** One who was dragged up to the
     headline, and let go there, moved to platform 1. Escape cancels a drag.
+
+## 2027-01-08, the owner's answers
+
+All four bugs above are fixed. Of the questions:
+
+- **2.** *Reinstate* should never raise a weight, so its refusal stands.
+- **3.** *Back to the kept plan* now leaves the timing and the bar alone.
+- **9.** A name that's only a number is now refused.
+- **12.** Plates that are saved in one half don't offset those added in the other, and README.md says so.
+- For all the others, the page stays as it is.

@@ -1,5 +1,6 @@
 import random
 import ./helpers { plan_of, roster_of }
+import ./running_order { entries }
 import ./sample
 import ./plan { Room }
 
@@ -51,4 +52,16 @@ test "openers and platforms settle every loss, whoever has which name" (seed: u3
   }
 
   expect outcomes[0] == outcomes[1]
+}
+
+test "plates that are saved in one half don't offset those added in the other" {
+  plan = plan_of("Ana, 95, 118\nBea, 116, 137\nCleo, 95, 127\nDina, 105, 122", 2)
+  times = Timetable(plan.with_platforms([1, 0, 0, 1]))
+
+  // Bea moves 68 plates either way, but 6 more of them in the snatch.
+  shared =
+    Half.all.map(half => entries(times, 0, half).filter(it => it.lifter == 1).sum(it => it.plates))
+  expect shared == [42, 26]
+  expect Half.all.map(half => times.demand(half).warm_ups[1].plates_alone(:men)) == [36, 32]
+  expect times.loss(1).plates == 6
 }
