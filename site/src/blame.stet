@@ -1,6 +1,5 @@
 // Finds the platform-mate whose leaving would help a lifter most.
-import ./plan
-import ./roster { Half }
+import ./plan { changes_only }
 import ./timetable { Platform, Timetable }
 
 fn members_without(times: Timetable, lifter: Int, mate: Int) -> List<Int> {
@@ -33,7 +32,7 @@ pub fn most_to_blame(times: Timetable, lifter: Int) -> Int? {
     }
   }
 
-  mates = members_without(times, lifter, lifter)
+  mates = times.platform_of(lifter).members.filter(mate => mate != lifter)
   mates.min_by(mate => (loss_without(times, lifter, mate), times.plan.lifter(mate).name[..]))
 }
 
@@ -50,21 +49,19 @@ proof fn seats_follow_places(times: Timetable, lifter: Int, other: Int) {
 pub proof fn a_move_leaves_that_loss(before: Timetable, after: Timetable, lifter: Int, mate: Int) {
   require Timetable(before.plan) == before, Timetable(after.plan) == after
   require 0 <= lifter < before.plan.places.size, are_mates(before, lifter, mate)
-  require plan.changes_only(before.plan, after.plan, mate)
+  require changes_only(before.plan, after.plan, mate)
   require after.plan.roster == before.plan.roster, after.plan.record == before.plan.record
   require not are_mates(after, lifter, mate)
   claim if loss_without(before, lifter, mate) returns foretold and after.loss(lifter) returns lost {
     lost.seconds() == foretold
   }
 
-  spec (was, now) = (before.plan, after.plan)
-  prove every half: Half { now.progress(half) == was.progress(half) }
-  prove after.snatch.calls == before.snatch.calls
+  // The stage asks the same of everyone, wherever they warm up.
   prove after.jerk.calls == before.jerk.calls
-  prove every i in 0..was.places.size { after.snatch.warm_ups[i] == before.snatch.warm_ups[i] }
-  prove every i in 0..was.places.size { after.jerk.warm_ups[i] == before.jerk.warm_ups[i] }
   prove after.snatch == before.snatch
   prove after.jerk == before.jerk
+
+  // Those who are left on the platform are the same, and in the same order.
   spec (left, staying) = (after.platform_of(lifter).members, members_without(before, lifter, mate))
   spec all = before.platform_of(lifter).members
   prove every j in 0..all.size {
@@ -79,18 +76,13 @@ pub proof fn a_move_leaves_that_loss(before: Timetable, after: Timetable, lifter
     seats_follow_places(after, lifter, it)
   }
 
-  prove every it in left { all.has(it) and it != mate } by {
-    seats_follow_places(before, lifter, it)
-  }
-
+  prove every it in left { all.has(it) and it != mate }
   prove every it in left { staying.has(it) }
-  prove every it in staying { all.has(it) and it != mate }
   prove every it in staying { left.has(it) } by {
     seats_follow_places(before, lifter, it)
     seats_follow_places(after, lifter, it)
   }
 
   same_members_sorted(left, staying, (a, b) => a < b)
-  prove left == staying
   prove after.platform_of(lifter) == Platform(left, after.snatch, after.jerk)
 }

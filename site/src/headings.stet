@@ -78,9 +78,7 @@ table sense(field: Field, word: Str) -> Sense {
   _                | _                                    => :unknown
 }
 
-fn Heading.could_be(self, field: Field) -> Bool {
-  @mentions(field) and not @is_foreign(field)
-}
+fn Heading.could_be(self, field: Field) -> Bool { @mentions(field) and not @is_foreign(field) }
 
 fn Heading.is_foreign(self, field: Field) -> Bool {
   @words.any(word => sense(field, word) == :foreign)
@@ -100,7 +98,8 @@ fn Heading.is_opener(self, lift: Field) -> Bool {
 
   // The word may be run together with the lift's, as in "FirstSnatch".
   rest = @words.join(" ").replace("snatch", " ").replace("clean", " ").replace("jerk", " ")
-  @mentions(lift) and (@contains("opener") or rest.words().list().any(it => words_for_opener.has(it)))
+  @mentions(lift)
+    and (@contains("opener") or rest.words().list().any(it => words_for_opener.has(it)))
 }
 
 fn Heading.is_plain(self, field: Field) -> Bool { @words.all(word => sense(field, word) == :plain) }
