@@ -33,6 +33,10 @@ pub fn most_to_blame(times: Timetable, lifter: Int) -> Int? {
   }
 
   mates = times.platform_of(lifter).members.filter(mate => mate != lifter)
+  prove every mate in 0..times.plan.places.size {
+    mates.has(mate) == are_mates(times, lifter, mate)
+  }
+
   mates.min_by(mate => (loss_without(times, lifter, mate), times.plan.lifter(mate).name[..]))
 }
 
