@@ -4,12 +4,23 @@ import test_tabs { BrowserTab, css, open_blank_tab, open_tab, wait }
 import time { TimeOfDay }
 import ./comparison { Comparison }
 import ./plan { Plan, PlatformCount, Priority, Room }
-import ./roster { Half, Roster }
+import ./roster { Half, Lifter, Roster }
 import ./start_list
 
 pub fn roster_of(text: Str) -> Roster {
-  :read(lifters) = start_list.parse(text) else panic("the list is valid")
-  lifters
+  match start_list.parse(text) {
+    :read(roster) => roster
+    :refused(problems) => panic("refused: {problems[0]}")
+  }
+}
+
+pub fn lifters_in(text: Str) -> List<Lifter> { roster_of(text).lifters }
+
+pub const ana = Lifter { name: "Ana", coach: "Kim", snatch: 70, jerk: 90 }
+
+// Each column is a heading and its cell.
+pub fn sheet(columns: [(Str, Str)]) -> Text {
+  columns.map(it => it.0).join("\t") + "\n" + columns.map(it => it.1).join("\t")
 }
 
 pub fn plan_of(text: Str, platforms: PlatformCount) -> Plan {
