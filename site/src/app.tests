@@ -1,5 +1,5 @@
 import test_tabs { css, open_tab }
-import ./helpers { open_five, open_under_way, paste_list }
+import ./helpers { change_settings, open_five, open_under_way, paste_list, saved }
 
 with test_tabs
 
@@ -43,14 +43,10 @@ test "no form that was left open undoes another tab's work" {
   other.type("Snatch opener", "80")
   other.type(css("dialog select"), "Platform 1")
   other.click("Save")
-  other.click("Timing and bar")
-  other.type("First snatch is called at", "14:00")
-  other.type("Seconds for each attempt (30 to 180)", "90")
-  other.type(css("dialog select"), "15 kg (women’s)")
-  other.click("Save")
-  theirs = other.stored(:unsent, "warm-up-room")
+  change_settings(other, first_call: "14:00", pace: "90", bar: "15 kg (women’s)")
+  theirs = saved(other)
   if tab.count(css("dialog")) > 0 { tab.click(css("dialog .primary")) }
-  expect other.stored(:unsent, "warm-up-room") == theirs
+  expect saved(other) == theirs
 }
 
 test "whatever is clicked or typed, every lifter is on exactly one platform" {

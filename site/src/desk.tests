@@ -1,5 +1,8 @@
 import test_tabs { BrowserTab, css, open_blank_tab, wait }
-import ./helpers { change_weight, five_lifters, lineup, move_to, open_five, paste_list }
+import ./helpers {
+  change_settings, change_weight, five_lifters, lineup, move_to, open_five, overwrite_save,
+  paste_list,
+}
 
 with test_tabs
 
@@ -45,11 +48,7 @@ test "every kind of change to the plan survives a killed browser" {
     expect_to_survive(tab, "Charts", () => tab.click(label))
   }
 
-  expect_to_survive(tab, "Charts", () => {
-    tab.click("Timing and bar")
-    tab.type("First snatch is called at", "14:00")
-    tab.click("Save")
-  })
+  expect_to_survive(tab, "Charts", () => change_settings(tab, first_call: "14:00"))
 }
 
 test "every kind of change to the record survives a killed browser, and so does Undo" {
@@ -102,7 +101,7 @@ test "an older save opens with its record, and what's done next takes its place"
 test "an older save doesn't come back in place of a later one that can't be read" {
   set_time_limit(120s)
   tab = open_older_save()
-  tab.store(:unsent, "warm-up-room", `{"plan":`)
+  overwrite_save(tab, `{"plan":`)
   tab.reload()
   expect tab.count(css(".ranking li")) == 14
 }

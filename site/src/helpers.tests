@@ -144,6 +144,7 @@ pub fn open_at_the_break() -> BrowserTab {
   tab = open_three()
   names = ["Ana", "Bea", "Ana", "Bea", "Cleo", "Ana", "Bea", "Cleo", "Cleo"]
   for i, minute in [1, 2, 3, 4, 5, 6, 7, 8, 10] {
+    expect tab.texts(css(".stage h2")) == ["Snatch"]
     record_at(tab, "10:{minute.zero_pad(2)}:00", "Good lift for {names[i]}")
   }
 
@@ -159,8 +160,50 @@ pub fn saved(tab: BrowserTab) -> Text {
   tab.stored(:unsent, "warm-up-room") else panic("it's saved")
 }
 
+// The page hears this as another tab's change.
+pub fn overwrite_save(tab: BrowserTab, text: Str) { tab.store(:unsent, "warm-up-room", text) }
+
 pub fn change_weight(tab: BrowserTab, name: Str, kilos: Str) {
   tab.click("Change {name}’s next weight")
   tab.type(css("dialog input"), kilos)
   tab.click("Save")
+}
+
+// The labels of the fields under "Timing and bar".
+const first_call_field = "First snatch is called at"
+const pace_field = "Seconds for each attempt (30 to 180)"
+
+// Types in the open dialog, and leaves alone any field that isn't given.
+pub fn type_settings(
+  tab: BrowserTab,
+  first_call: Str? = none,
+  pace: Str? = none,
+  bar: Str? = none,
+) {
+  if first_call is some(typed) { tab.type(first_call_field, typed) }
+  if pace is some(typed) { tab.type(pace_field, typed) }
+  if bar is some(choice) { tab.type(css("dialog select"), choice) }
+}
+
+pub fn change_settings(
+  tab: BrowserTab,
+  first_call: Str? = none,
+  pace: Str? = none,
+  bar: Str? = none,
+) {
+  tab.click("Timing and bar")
+  type_settings(tab, first_call: first_call, pace: pace, bar: bar)
+  tab.click("Save")
+}
+
+// The first call, the pace and the bar, as the dialog has them.
+pub fn settings(tab: BrowserTab) -> List<Text> {
+  tab.click("Timing and bar")
+  shown: List<Text> = [
+    tab.value(first_call_field),
+    tab.value(pace_field),
+    tab.value(css("dialog select")),
+  ]
+  tab.click("Cancel")
+  shown
 }

@@ -1,5 +1,7 @@
 import test_tabs { BrowserTab, css, open_blank_tab, open_tab }
-import ./helpers { five_lifters, lineup, open_five, open_plan, paste_list, plan_of }
+import ./helpers {
+  five_lifters, lineup, open_five, open_plan, overwrite_save, paste_list, plan_of, saved,
+}
 
 with test_tabs
 
@@ -121,9 +123,9 @@ test "sending the same list again keeps the moves that were made by hand" {
 test "a saved plan that breaks the rules gives way to the sample" {
   tab = open_tab("/")
   paste_list(tab, five_lifters)
-  saved = tab.stored(:unsent, "warm-up-room") else panic("it was saved")
+  text = saved(tab)
   (sound, broken) = each((`"platform":`, `"platform":9`), ("Bea", "Ana "))
-  tab.store(:unsent, "warm-up-room", saved.replace(sound, broken))
+  overwrite_save(tab, text.replace(sound, broken))
   tab.reload()
   expect tab.count(css(".ranking li")) == 14
 }
@@ -132,11 +134,11 @@ test "a saved plan with both apostrophes opens, unless they put someone on it tw
   set_time_limit(120s)
   tab = open_five()
   tab.click("Pin Eve")
-  saved = tab.stored(:unsent, "warm-up-room") else panic("it was saved")
-  tab.store(:unsent, "warm-up-room", saved.replace("Dina", "O'Neil").replace("Eve", "O’Shea"))
+  text = saved(tab)
+  overwrite_save(tab, text.replace("Dina", "O'Neil").replace("Eve", "O’Shea"))
   tab.reload()
   expect lineup(tab, 1) == ["Bea", "O'Neil"] and pinned_on(tab, 2) == ["O’Shea"]
-  tab.store(:unsent, "warm-up-room", saved.replace("Dina", "O'Neil").replace("Eve", "O’Neil"))
+  overwrite_save(tab, text.replace("Dina", "O'Neil").replace("Eve", "O’Neil"))
   tab.reload()
   expect tab.count(css(".ranking li")) == 14
 }
@@ -321,7 +323,7 @@ test "the dialog says when a list would replace the kept plan, and undo brings t
   tab.click("Cancel")
 
   tab.click("Pin Ana")
-  before = tab.stored(:unsent, "warm-up-room")
+  before = saved(tab)
   tab.click("Edit the lifters")
   for same in [three.replace("74", "75"), three.replace("Ana", "ANA").replace("Lee", "Kim")] {
     tab.type(css("textarea"), same)
@@ -336,5 +338,5 @@ test "the dialog says when a list would replace the kept plan, and undo brings t
   tab.click("Share out the platforms")
   expect tab.count(css("dialog")) == 0 and not tab.is_visible("Back to the kept plan")
   tab.click("Undo")
-  expect tab.stored(:unsent, "warm-up-room") == before and tab.is_visible("Back to the kept plan")
+  expect saved(tab) == before and tab.is_visible("Back to the kept plan")
 }

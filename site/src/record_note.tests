@@ -1,5 +1,7 @@
 import test_tabs { css, open_blank_tab, open_tab }
-import ./helpers { attempts, five_lifters, lineup, open_five, open_three, record_at, saved }
+import ./helpers {
+  attempts, five_lifters, lineup, open_five, open_three, overwrite_save, record_at, saved,
+}
 
 with test_tabs
 
@@ -111,10 +113,10 @@ test "a saved record that couldn't have happened gives way to the sample" {
   tab.click("Good lift for Ana")
   sound = saved(tab)
   for (was, now) in [(`"lifter":0`, `"lifter":3`), (`"next_kilos":72`, `"next_kilos":60`)] {
-    tab.store(:unsent, "warm-up-room", sound)
+    overwrite_save(tab, sound)
     tab.reload()
     expect tab.count(css(".ranking li")) == 3
-    tab.store(:unsent, "warm-up-room", sound.replace(was, now))
+    overwrite_save(tab, sound.replace(was, now))
     tab.reload()
     expect tab.count(css(".ranking li")) == 14
   }

@@ -1,6 +1,7 @@
 import test_tabs { BrowserTab, css, open_blank_tab, open_tab }
 import ./helpers {
-  five_lifters, lineup, move_to, open_five, paste_list, platform_of, three_lifters,
+  change_settings, five_lifters, lineup, move_to, open_five, paste_list, platform_of, settings,
+  three_lifters,
 }
 
 with test_tabs
@@ -55,22 +56,7 @@ fn open_with_ana_beside_bea() -> BrowserTab {
 const afternoon: List<Text> = ["14:00", "70", "women"]
 
 fn save_the_afternoon(tab: BrowserTab) {
-  tab.click("Timing and bar")
-  tab.type("First snatch is called at", "14:00")
-  tab.type("Seconds for each attempt (30 to 180)", "70")
-  tab.type(css("dialog select"), "15 kg (women’s)")
-  tab.click("Save")
-}
-
-fn settings(tab: BrowserTab) -> List<Text> {
-  tab.click("Timing and bar")
-  shown: List<Text> = [
-    tab.value("First snatch is called at"),
-    tab.value("Seconds for each attempt (30 to 180)"),
-    tab.value(css("dialog select")),
-  ]
-  tab.click("Cancel")
-  shown
+  change_settings(tab, first_call: "14:00", pace: "70", bar: "15 kg (women’s)")
 }
 
 fn is_kept(tab: BrowserTab) -> Bool { tab.has_text(css(".scoreboard"), "This plan is kept.") }
@@ -102,9 +88,7 @@ test "new settings are no difference between the plans, with or without a record
 
   tab.click("Stage")
   tab.click("No lift for Bea")
-  tab.click("Timing and bar")
-  tab.type("Seconds for each attempt (30 to 180)", "70")
-  tab.click("Save")
+  change_settings(tab, pace: "70")
   expect is_kept(tab)
   tab.click("Charts")
   empty = [1, 2, 3, 4].first_where(it => lineup(tab, it).is_empty()) else panic("two are empty")

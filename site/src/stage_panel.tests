@@ -1,7 +1,8 @@
 import test_tabs { css, open_blank_tab, open_tab, wait }
 import ./helpers {
   after_the_miss, attempts, change_weight, lineup, open_at_the_break, open_five, open_three,
-  open_under_way, outs, paste_list, record_at, reload_stage, saved, three_lifters, warm_ups,
+  open_under_way, outs, overwrite_save, paste_list, record_at, reload_stage, saved, three_lifters,
+  type_settings, warm_ups,
 }
 import ./wording { time_of_day }
 
@@ -42,13 +43,7 @@ test "a miss is repeated, and everything slides to when it was recorded" {
 }
 
 test "the clean and jerk follows the last snatch" {
-  tab = open_three()
-  names = ["Ana", "Bea", "Ana", "Bea", "Cleo", "Ana", "Bea", "Cleo", "Cleo"]
-  for i, minute in [1, 2, 3, 4, 5, 6, 7, 8, 10] {
-    expect tab.texts(css(".stage h2")) == ["Snatch"]
-    record_at(tab, "10:{minute.zero_pad(2)}:00", "Good lift for {names[i]}")
-  }
-
+  tab = open_at_the_break()
   expect tab.texts(css(".stage h2")) == ["Clean and jerk"]
   expect attempts(tab)[0] == "Ana 1 at 90 (10:25)" and outs(tab) == ["Ana 0", "Cleo 2", "Bea 5"]
   record_at(tab, "10:21:00", "Good lift for Ana")
@@ -86,8 +81,7 @@ test "a result is timed in the device's zone, and overrides the first call's set
   expect attempts(tab)[0] == "Bea 1 at 70 (14:31:07)"
   tab.click("Timing and bar")
   expect tab.has_text(css("dialog"), "the time of the latest one overrides this")
-  tab.type("First snatch is called at", "18:00")
-  tab.type("Seconds for each attempt (30 to 180)", "70")
+  type_settings(tab, first_call: "18:00", pace: "70")
   tab.click("Save")
   expect attempts(tab)[..2] == ["Bea 1 at 70 (14:31:07)", "Ana 2 at 72 (14:32:17)"]
 }
@@ -198,7 +192,7 @@ test "an attempt comes again at the weight that was recorded, whatever a saved r
   tab = open_under_way()
   record_at(tab, "10:09:00", "Good lift for Bea")
   expect saved(tab).contains(`"next_kilos":70`)
-  tab.store(:unsent, "warm-up-room", saved(tab).replace(`"next_kilos":70`, `"next_kilos":60`))
+  overwrite_save(tab, saved(tab).replace(`"next_kilos":70`, `"next_kilos":60`))
   tab.click("Take back")
   expect attempts(tab)[0] == "Bea 2 at 70 (10:07:30)"
 }

@@ -1,16 +1,14 @@
 import test_tabs { css, open_tab }
-import ./helpers { open_five }
+import ./helpers { change_settings, open_five, type_settings }
 
 with test_tabs
 
 test "the start, the pace and the bar change the forecast" {
   tab = open_five()
   tab.click("Timing and bar")
-  tab.type("First snatch is called at", "23:50")
-  tab.type("Seconds for each attempt (30 to 180)", "5")
+  type_settings(tab, first_call: "23:50", pace: "5")
   expect tab.is_disabled("Save")
-  tab.type("Seconds for each attempt (30 to 180)", "90")
-  tab.type(css("dialog select"), "15 kg (women’s)")
+  type_settings(tab, pace: "90", bar: "15 kg (women’s)")
   tab.click("Save")
   expect tab.texts(css("#platform-1 .snatch .lane-name"))
     == ["Bea, 74 kg at 23:54", "Dina, 85 kg at 00:05"]
@@ -19,9 +17,7 @@ test "the start, the pace and the bar change the forecast" {
 
 test "putting the session off changes no comparison" {
   tab = open_five()
-  tab.click("Timing and bar")
-  tab.type("First snatch is called at", "14:00")
-  tab.click("Save")
+  change_settings(tab, first_call: "14:00")
   expect tab.has_text(css("#timing"), "starts at 14:00, and the clean and jerk at about 14:31")
   expect tab.count(css(".chart .kept, .better, .worse")) == 0
 }
@@ -31,10 +27,8 @@ test "a new pace doesn't put back a start that another tab has changed" {
   tab = open_five()
   other = open_tab("/")
   tab.click("Timing and bar")
-  other.click("Timing and bar")
-  other.type("First snatch is called at", "14:00")
-  other.click("Save")
-  tab.type("Seconds for each attempt (30 to 180)", "90")
+  change_settings(other, first_call: "14:00")
+  type_settings(tab, pace: "90")
   tab.click("Save")
   expect tab.has_text(css("#timing"), "starts at 14:00")
   expect tab.has_text(css(".method"), "at 90 seconds an attempt")

@@ -1,23 +1,12 @@
 import test_tabs { BrowserTab, css }
 import ./helpers {
-  after_the_miss, attempts, change_weight, lineup, open_at_the_break, open_three, open_under_way,
-  outs, record_at, reload_stage, saved, warm_ups,
+  after_the_miss, attempts, change_weight, lineup, move_to, open_at_the_break, open_three,
+  open_under_way, outs, platform_of, record_at, reload_stage, saved, warm_ups,
 }
 
 with test_tabs
 
 fn lineups(tab: BrowserTab) -> List<List<Text>> { [1, 2, 3, 4].map(it => lineup(tab, it).sorted()) }
-
-fn platform_of(tab: BrowserTab, name: Str) -> Int {
-  [1, 2, 3, 4].first_where(it => lineup(tab, it).has(name)) else panic("they have one")
-}
-
-fn join(tab: BrowserTab, name: Str, other: Str) {
-  platform = platform_of(tab, other)
-  tab.click(name)
-  tab.type(css("dialog select"), "Platform {platform}")
-  tab.click("Save")
-}
 
 fn loss_of(tab: BrowserTab, name: Str) -> Text {
   row = tab.texts(css(".ranking .name")).find(name) else panic("they're ranked")
@@ -62,7 +51,7 @@ test "a lifter who's withdrawn after a result keeps that half's warm-ups, and no
 test "a withdrawal before any result moves nobody, and both plans share it" {
   tab = open_three()
   tab.click("Charts")
-  join(tab, "Ana", "Bea")
+  move_to(tab, "Ana", platform_of(tab, "Bea"))
   expect loss_of(tab, "Bea") == "1m 10s"
   placed = lineups(tab)
 
@@ -84,7 +73,7 @@ test "a withdrawal before any result moves nobody, and both plans share it" {
   expect tab.count(css("dialog td")) == 0
   tab.click("Cancel")
 
-  join(tab, "Cleo", "Bea")
+  move_to(tab, "Cleo", platform_of(tab, "Bea"))
   tab.click("Cleo")
   tab.type("Clean and jerk opener", "97")
   tab.click("Save")
@@ -117,7 +106,7 @@ test "the clean and jerk follows when the last snatches are withdrawn" {
 test "a lifter is reinstated after a reload, on their platform and with their pin" {
   tab = open_three()
   tab.click("Charts")
-  join(tab, "Ana", "Bea")
+  move_to(tab, "Ana", platform_of(tab, "Bea"))
   tab.click("Pin Ana")
   placed = lineups(tab)
   tab.click("Stage")
@@ -185,7 +174,7 @@ test "a lifter who was moved while withdrawn warms up there, and in the kept pla
   tab.click("Withdraw Ana")
   tab.click("Charts")
   placed = lineups(tab)
-  join(tab, "Ana", "Bea")
+  move_to(tab, "Ana", platform_of(tab, "Bea"))
   moved = lineups(tab)
   tab.click("Stage")
   tab.click("Reinstate Ana")
