@@ -207,3 +207,9 @@ pub fn settings(tab: BrowserTab) -> List<Text> {
   tab.click("Cancel")
   shown
 }
+
+pub fn pinned_on(tab: BrowserTab, platform: Int) -> List<Text> {
+  lineup(tab, platform).filter(name => tab.attribute("Pin {name}", "aria-pressed") == "true")
+}
+
+pub fn is_kept(tab: BrowserTab) -> Bool { tab.has_text(css(".scoreboard"), "This plan is kept.") }

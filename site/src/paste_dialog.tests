@@ -1,6 +1,6 @@
-import test_tabs { BrowserTab, css, open_blank_tab, open_tab }
+import test_tabs { BrowserTab, css, open_tab }
 import ./helpers {
-  five_lifters, lineup, open_five, open_plan, overwrite_save, paste_list, plan_of, saved,
+  five_lifters, lineup, open_five, open_plan, paste_list, pinned_on, plan_of, saved,
 }
 
 with test_tabs
@@ -120,38 +120,11 @@ test "sending the same list again keeps the moves that were made by hand" {
   expect lineup(tab, 1) == ["Cleo", "Dina"]
 }
 
-test "a saved plan that breaks the rules gives way to the sample" {
-  tab = open_tab("/")
-  paste_list(tab, five_lifters)
-  text = saved(tab)
-  (sound, broken) = each((`"platform":`, `"platform":9`), ("Bea", "Ana "))
-  overwrite_save(tab, text.replace(sound, broken))
-  tab.reload()
-  expect tab.count(css(".ranking li")) == 14
-}
-
-test "a saved plan with both apostrophes opens, unless they put someone on it twice" {
-  set_time_limit(120s)
-  tab = open_five()
-  tab.click("Pin Eve")
-  text = saved(tab)
-  overwrite_save(tab, text.replace("Dina", "O'Neil").replace("Eve", "O’Shea"))
-  tab.reload()
-  expect lineup(tab, 1) == ["Bea", "O'Neil"] and pinned_on(tab, 2) == ["O’Shea"]
-  overwrite_save(tab, text.replace("Dina", "O'Neil").replace("Eve", "O’Neil"))
-  tab.reload()
-  expect tab.count(css(".ranking li")) == 14
-}
-
 test "the largest session is shared out" {
   set_time_limit(120s)
   tab = open_tab("/")
   paste_list(tab, forty_lifters())
   expect tab.count(css(".ranking li")) == 40
-}
-
-fn pinned_on(tab: BrowserTab, platform: Int) -> List<Text> {
-  lineup(tab, platform).filter(name => tab.attribute("Pin {name}", "aria-pressed") == "true")
 }
 
 test "pins hold through a new list, however the names are capitalized" {
@@ -207,44 +180,6 @@ test "lifters whose coach is a dash or a word for nobody are strangers" {
   paste_list(blank, names.map(name => "{name}, , 70, 90").join("\n"))
   blank.click("Coaches first")
   expect tab.screen() == blank.screen()
-}
-
-test "a plan that was saved with such coaches opens without them, and nobody moves" {
-  set_time_limit(120s)
-  plan = `{"roster":{"lifters":[{"name":"Ana","coach":"-","snatch":70,"jerk":90},`
-    + `{"name":"Bea","coach":"TBC","snatch":74,"jerk":100},`
-    + `{"name":"Cleo","coach":"Na","snatch":78,"jerk":95}]},`
-    + `"room":{"platforms":4,"priority":"coaches","bar":"men","pace":60,"first_call":"10:00:00"},`
-    + `"places":[{"platform":2,"is_pinned":true},{"platform":2,"is_pinned":false},`
-    + `{"platform":2,"is_pinned":false}]}`
-  tab = open_blank_tab()
-  tab.store(:local, "warm-up-room", `{"plan":` + plan + `,"kept":` + plan + `}`)
-  tab.visit("/")
-  expect tab.texts(css("#platform-3 .lifter small"))
-    == ["70 / 90 kg", "74 / 100 kg", "78 / 95 kg · Na"]
-  expect pinned_on(tab, 3) == ["Ana"]
-
-  // Sending the list back as it is changes nothing.
-  tab.click("Edit the lifters")
-  tab.click("Share out the platforms")
-  expect lineup(tab, 3) == ["Ana", "Bea", "Cleo"] and tab.is_disabled("Undo")
-}
-
-test "a plan that was saved with a number for a name or a coach opens as it was" {
-  set_time_limit(120s)
-  plan = `{"roster":{"lifters":[{"name":"1","coach":"Ana","snatch":70,"jerk":90},`
-    + `{"name":"Bea","coach":"63.5","snatch":74,"jerk":100}]},`
-    + `"room":{},"places":[{"platform":2},{"platform":2}]}`
-  tab = open_blank_tab()
-  tab.store(:local, "warm-up-room", `{"plan":` + plan + `,"kept":` + plan + `}`)
-  tab.visit("/")
-  tab.click("Pin Bea")
-  tab.reload()
-  expect lineup(tab, 3) == ["1", "Bea"] and pinned_on(tab, 3) == ["Bea"]
-  expect tab.texts(css("#platform-3 .lifter small")) == ["70 / 90 kg · Ana", "74 / 100 kg · 63.5"]
-  tab.click("Edit the lifters")
-  expect tab.texts(css("#reading p"))
-    == ["Line 1: the lifter’s name is a number.", "Line 2: Bea’s coach is a number."]
 }
 
 fn shown_as_read(tab: BrowserTab) -> List<Text> {

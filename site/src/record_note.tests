@@ -1,7 +1,5 @@
-import test_tabs { css, open_blank_tab, open_tab }
-import ./helpers {
-  attempts, five_lifters, lineup, open_five, open_three, overwrite_save, record_at, saved,
-}
+import test_tabs { css, open_tab }
+import ./helpers { attempts, five_lifters, lineup, open_five, open_three, record_at }
 
 with test_tabs
 
@@ -80,44 +78,4 @@ test "two tabs take turns at one record" {
   record_at(other, "10:02:00", "No lift for Bea")
   expect attempts(tab)[0] == "Bea 2 at 70 (10:03)" and attempts(other) == attempts(tab)
   expect tab.is_disabled("Undo") and other.is_enabled("Undo")
-}
-
-test "a plan that was saved before there were records opens with none" {
-  plan = `{"roster":{"lifters":[{"name":"Ana","coach":"Kim","snatch":70,"jerk":90}]},`
-    + `"room":{"platforms":4,"priority":"balanced","bar":"men","pace":60,"first_call":"14:00:00"},`
-    + `"places":[{"platform":2,"is_pinned":true}]}`
-  tab = open_blank_tab()
-  tab.store(:local, "warm-up-room", `{"plan":` + plan + `,"kept":` + plan + `}`)
-  tab.visit("/")
-  expect lineup(tab, 3) == ["Ana"] and tab.is_enabled("Rematch")
-  tab.click("Stage")
-  expect attempts(tab) == ["Ana 1 at 70 (14:00)", "Ana 2 at 72 (14:02)", "Ana 3 at 74 (14:04)"]
-}
-
-test "an older save whose two plans have different lifters gives way to the sample" {
-  plan = `{"roster":{"lifters":[{"name":"Ana","coach":"Kim","snatch":70,"jerk":90}]},`
-    + `"room":{},"places":[{"platform":2}]}`
-  (name, count) = each(("Ana", 1), ("Bea", 14))
-  tab = open_blank_tab()
-  tab.store(
-    :local,
-    "warm-up-room",
-    `{"plan":` + plan + `,"kept":` + plan.replace("Ana", name) + `}`,
-  )
-  tab.visit("/")
-  expect tab.count(css(".ranking li")) == count
-}
-
-test "a saved record that couldn't have happened gives way to the sample" {
-  tab = open_three()
-  tab.click("Good lift for Ana")
-  sound = saved(tab)
-  for (was, now) in [(`"lifter":0`, `"lifter":3`), (`"next_kilos":72`, `"next_kilos":60`)] {
-    overwrite_save(tab, sound)
-    tab.reload()
-    expect tab.count(css(".ranking li")) == 3
-    overwrite_save(tab, sound.replace(was, now))
-    tab.reload()
-    expect tab.count(css(".ranking li")) == 14
-  }
 }

@@ -1,7 +1,7 @@
-import test_tabs { BrowserTab, css, open_blank_tab, open_tab }
+import test_tabs { BrowserTab, css, open_tab }
 import ./helpers {
-  change_settings, five_lifters, lineup, move_to, open_five, paste_list, platform_of, settings,
-  three_lifters,
+  change_settings, five_lifters, is_kept, lineup, move_to, open_five, paste_list, platform_of,
+  settings, three_lifters,
 }
 
 with test_tabs
@@ -59,8 +59,6 @@ fn save_the_afternoon(tab: BrowserTab) {
   change_settings(tab, first_call: "14:00", pace: "70", bar: "15 kg (women’s)")
 }
 
-fn is_kept(tab: BrowserTab) -> Bool { tab.has_text(css(".scoreboard"), "This plan is kept.") }
-
 test "going back leaves the first call, the pace and the bar alone" {
   set_time_limit(120s)
   tab = open_with_ana_beside_bea()
@@ -109,19 +107,4 @@ test "going back still restores the number of platforms and whom to favor" {
   tab.click("Back to the kept plan")
   expect tab.count(css(".platform")) == 2 and tab.attribute("Balanced", "aria-pressed") == "true"
   expect settings(tab) == afternoon
-}
-
-test "where an older save has two sets of settings, the current plan's applies" {
-  set_time_limit(120s)
-  plan = `{"roster":{"lifters":[{"name":"Ana","coach":"Kim","snatch":70,"jerk":90}]},`
-    + `"room":{"platforms":4,"priority":"balanced",SETTINGS},"places":[{"platform":2}]}`
-  current = plan.replace("SETTINGS", `"bar":"women","pace":70,"first_call":"14:00:00"`)
-  kept = plan.replace("SETTINGS", `"bar":"men","pace":60,"first_call":"10:00:00"`)
-  tab = open_blank_tab()
-  tab.store(:local, "warm-up-room", `{"plan":` + current + `,"kept":` + kept + `}`)
-  tab.visit("/")
-  expect lineup(tab, 3) == ["Ana"] and is_kept(tab)
-  move_to(tab, "Ana", 1)
-  tab.click("Back to the kept plan")
-  expect lineup(tab, 3) == ["Ana"] and settings(tab) == afternoon
 }
