@@ -1,4 +1,6 @@
-// Compares the page's rules with a plain model of a session, which is written from the ticket.
+// Compares the page with a plain model of a whole session, which is written from the rules under
+// "Following the session" in README.md. The model calls none of the page's code, even for the 3%
+// jump, so that one slip can't be in both.
 import json
 import random
 import time { TimeOfDay }
@@ -6,6 +8,7 @@ import ./call_list { attempts_out, remaining }
 import ./comparison { Comparison }
 import ./helpers { roster_of }
 import ./plan { Plan, Room }
+import ./roster { Half }
 import ./running_order { entries }
 import ./story { Story }
 import ./timetable { Timetable }
