@@ -1,5 +1,5 @@
-import test_tabs { css, open_tab, wait }
-import ./helpers { lineup, open_five, paste_list }
+import test_tabs { BrowserTab, css, open_tab, wait }
+import ./helpers { lineup, move_to, open_five, paste_list, platform_of, three_lifters }
 
 with test_tabs
 
@@ -15,6 +15,26 @@ test "a swap shows what each choice would do, and then does it" {
 
   // Bea has gone from under the pointer, so she's no longer picked out.
   expect tab.count(css("#platform-2 .dimmed")) == 0
+}
+
+fn preview_for(tab: BrowserTab, name: Str) -> Text {
+  card = css("#platform-{platform_of(tab, name)} .lifter :is(.name, .preview)")
+  shown = tab.texts(card).chunks(2).first_where(it => it[0] == name) else panic("they have a card")
+  shown[1]
+}
+
+test "a swap's choices say when the worst loss would stay or fall" {
+  set_time_limit(120s)
+  tab = open_tab("/")
+  paste_list(tab, three_lifters)
+  tab.click("Swap Cleo")
+  for name in ["Ana", "Bea"] { expect preview_for(tab, name) == "Worst loss stays 0s" }
+  tab.click("Cancel the swap")
+  move_to(tab, "Ana", platform_of(tab, "Bea"))
+  expect tab.texts(css(".ranking .hardest :is(.name, .amount)")) == ["Bea", "1m 10s"]
+  tab.click("Swap Cleo")
+  expect preview_for(tab, "Ana") == "Worst loss falls to 1m 02s"
+  expect preview_for(tab, "Bea") == "Worst loss falls to 46s"
 }
 
 test "a swap that's interrupted is called off" {

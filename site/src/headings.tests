@@ -16,6 +16,20 @@ test "a heading that only resembles the right one isn't taken for it" {
   expect lifters_in(text) == [ana]
 }
 
+test "a declaration gives way to a first attempt, but a declared weight rivals it" {
+  text = "Name, Snatch declaration, Snatch 1, C&J\nAna, 68, 70, 90"
+  expect lifters_in(text) == [Lifter { ..ana, coach: "" }]
+  expect parse(text.replace("declaration", "declared")) == :refused([
+    "Line 1: “Snatch declared” and “Snatch 1” could each be the snatch opener. "
+      + "Rename the ones that aren’t to “Other”.",
+  ])
+}
+
+test "a middle name is left out" {
+  expect lifters_in("First Name, Middle Name, Last Name, Snatch, C&J\nAna, Maria, Costa, 70, 90")
+    == [Lifter { ..ana, name: "Ana Costa", coach: "" }]
+}
+
 test "a first and a last name are joined" {
   halves =
     each("Last Name, First Name", "Surname, Forename", "family_name, GivenName", "Last, First")
@@ -101,6 +115,8 @@ test "however the opener's heading is worded, a bare one is only read if there's
 test "a column of something else isn't used, even for lack of a better one" {
   expect parse("Name, Snatch PB, C&J PB\nAna, 75, 95")
     == :refused(["Line 1: no heading gives the snatch opener."])
+  expect parse("Name, Snatch PB, C&J\nAna, 75, 95")
+    == :refused(["Line 1: no heading gives the snatch opener. It can be called “Snatch”."])
   expect parse("Club name, Snatch, C&J\nNorth, 70, 90")
     == :refused(["Line 1: no heading gives the lifter’s name. It can be called “Name”."])
   expect parse("Name, Snatch / C&J\nAna, 160")
@@ -116,6 +132,17 @@ test "a row that lacks one heading is refused for that, and isn't taken for a li
   )
   expect parse("{row}\nAna, Kim, 70, 90")
     == :refused(["Line 1: no heading gives {missing}. It can be called “{name}”."])
+}
+
+test "one missing heading is reported before rival names are, and two after" {
+  expect parse("Name, Surname, Snatch PB, C&J")
+    == :refused(["Line 1: no heading gives the snatch opener. It can be called “Snatch”."])
+  expect parse("Name, Surname, Snatch PB, C&J PB") is :refused([problem])
+    and problem.starts_with("Line 1: “Name” and “Surname” could each be")
+}
+
+test "CJ is only recognized as a word by itself" {
+  expect lifters_in("Name, FirstCJ, Snatch, C&J\nAna, 85, 70, 90") == [Lifter { ..ana, coach: "" }]
 }
 
 test "a title, or a lifter whose line happens to have two headings' words, isn't such a row" {

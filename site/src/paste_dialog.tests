@@ -102,6 +102,16 @@ test "a spreadsheet's unclear heading is pointed out, and can be put right" {
   expect tab.value(css("textarea")) == "Amy Chen, Lee, 74, 100\nRuby Chen, Kim, 70, 90"
 }
 
+test "a row of headings may come again, unless it disagrees with the first" {
+  tab = open_tab("/")
+  first = "Name, Coach, Snatch, C&J\nAna, Kim, 70, 90"
+  tab.click("Paste your lifters")
+  tab.type(css("textarea"), "{first}\nName, Coach, Snatch, C&J\nBea, Kim, 74, 100")
+  expect tab.texts(css("#reading p")) == ["Found 2 lifters and 1 coach."]
+  tab.type(css("textarea"), "{first}\nName, Coach, C&J, Snatch\nBea, Kim, 100, 74")
+  expect tab.texts(css("#reading p")) == ["Two rows of headings disagree."]
+}
+
 test "the order of the names changes nothing on the page, even where openers tie" {
   set_time_limit(120s)
   lines = List.filled_by(7, i => "Lifter {i}, Coach {i % 3}, {80 + i % 2}, 100")

@@ -68,6 +68,29 @@ test "every kind of change to the record survives a killed browser, and so does 
   expect_to_survive(tab, "Stage", () => tab.click("Clear the record"))
 }
 
+const as_saved_today = `
+  {"stet_version":2,"plan":{
+    "roster":{"lifters":[{"name":"Ana","coach":"Kim","snatch":70,"jerk":90}]},
+    "room":{"platforms":4,"priority":"balanced","bar":"women","pace":70,"first_call":"14:00:00"},
+    "places":[{"platform":0,"is_pinned":true}],
+    "record":{"snatch":[],"jerk":[],"withdrawn":[]}
+  },
+  "kept":{
+    "roster":{"lifters":[{"name":"Ana","coach":"Kim","snatch":70,"jerk":90}]},
+    "room":{"platforms":4,"priority":"balanced","bar":"women","pace":70,"first_call":"14:00:00"},
+    "places":[{"platform":0,"is_pinned":false}],
+    "record":{"snatch":[],"jerk":[],"withdrawn":[]}
+  }}
+  `
+
+test "what's saved keeps its form" {
+  tab = open_tab("/")
+  paste_list(tab, "Ana, Kim, 70, 90")
+  tab.click("Pin Ana")
+  change_settings(tab, first_call: "14:00", pace: "70", bar: "15 kg (women’s)")
+  expect saved(tab) == as_saved_today.words().list().join("")
+}
+
 test "a saved plan that breaks the rules gives way to the sample" {
   tab = open_tab("/")
   paste_list(tab, five_lifters)
@@ -191,6 +214,19 @@ test "a plan that was saved before there were records opens with none" {
   expect attempts(tab) == ["Ana 1 at 70 (14:00)", "Ana 2 at 72 (14:02)", "Ana 3 at 74 (14:04)"]
 }
 
+test "a tab with an earlier version is followed, until the first change in this one" {
+  set_time_limit(120s)
+  tab = open_older_save(before_records)
+  expect lineup(tab, 3) == ["Ana"]
+  tab.store(:local, "warm-up-room", before_records.replace("Ana", "Bea").replace("true", "false"))
+  expect lineup(tab, 3) == ["Bea"]
+  tab.click("Pin Bea")
+  tab.store(:local, "warm-up-room", before_records.replace("Ana", "Cleo"))
+  expect pinned_on(tab, 3) == ["Bea"] and tab.is_enabled("Undo")
+  tab.reload()
+  expect pinned_on(tab, 3) == ["Bea"]
+}
+
 const with_two_settings = `
   {"plan":{
     "roster":{"lifters":[{"name":"Ana","coach":"Kim","snatch":70,"jerk":90}]},
@@ -245,6 +281,33 @@ test "a saved coach who's a dash or a word for nobody is dropped, and nobody mov
   tab.click("Edit the lifters")
   tab.click("Share out the platforms")
   expect lineup(tab, 3) == ["Ana", "Bea", "Cleo"] and tab.is_disabled("Undo")
+}
+
+const with_a_placeholder_and_two_settings = `
+  {"plan":{
+    "roster":{"lifters":[{"name":"Ana","coach":"TBC","snatch":70,"jerk":90}]},
+    "room":{"platforms":4,"priority":"balanced","bar":"women","pace":70,"first_call":"14:00:00"},
+    "places":[{"platform":2,"is_pinned":true}]
+  },
+  "kept":{
+    "roster":{"lifters":[{"name":"Ana","coach":"TBC","snatch":70,"jerk":90}]},
+    "room":{"platforms":4,"priority":"balanced","bar":"men","pace":60,"first_call":"10:00:00"},
+    "places":[{"platform":2,"is_pinned":true}]
+  }}
+  `
+
+test "an older save's kept plan is brought up to date too, and stays so" {
+  set_time_limit(120s)
+  tab = open_older_save(with_a_placeholder_and_two_settings)
+  for _ in 0..2 {
+    expect pinned_on(tab, 3) == ["Ana"] and is_kept(tab)
+    expect tab.texts(css(".lifter small")) == ["70 / 90 kg"]
+    expect tab.has_text(css("#timing"), "starts at 14:00, and the clean and jerk at about 14:23")
+    tab.click("Pin Ana")
+    tab.reload()
+    expect pinned_on(tab, 3) == []
+    tab.click("Back to the kept plan")
+  }
 }
 
 const with_numbers_for_names = `

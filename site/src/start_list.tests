@@ -122,6 +122,17 @@ test "every bad line is reported" {
   ])
 }
 
+test "a list that's too long is refused for that, once its lines are all good" {
+  text = List.filled_by(41, i => "Lifter {i + 1}, 70, 90").join("\n")
+  expect parse(text) == :refused(["A session has 1 to 40 lifters, and this has 41."])
+  expect parse("{text}\nZoe, Kim, 70") == :refused(["Line 42: Zoe has no clean and jerk opener."])
+}
+
+test "while the headings are unclear, no other line is reported" {
+  expect parse("Bo\nName, Snatch PB, C&J PB\nCy")
+    == :refused(["Line 2: no heading gives the snatch opener."])
+}
+
 test "a semicolon among commas is named as the reason" {
   line = each(
     "Ana, Kim; Lee, 70, 90",

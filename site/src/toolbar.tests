@@ -1,5 +1,5 @@
 import test_tabs { css, open_tab }
-import ./helpers { lineup, open_five }
+import ./helpers { lineup, open_five, paste_list, three_lifters }
 
 with test_tabs
 
@@ -51,6 +51,18 @@ test "a platform can go only if nobody is pinned to it" {
   expect tab.is_disabled("One platform fewer")
   tab.click("One platform more")
   expect tab.texts(css(".ranking .hardest .amount")) == ["1m 40s"]
+}
+
+test "there can be ten platforms, and the keys undo and redo the last" {
+  set_time_limit(120s)
+  tab = open_tab("/")
+  paste_list(tab, three_lifters)
+  for _ in 0..6 { tab.click("One platform more") }
+  expect tab.is_visible("3 lifters, 10 platforms") and tab.is_disabled("One platform more")
+  tab.press("ctrl+z")
+  expect tab.is_visible("3 lifters, 9 platforms")
+  tab.press("ctrl+shift+z")
+  expect tab.is_visible("3 lifters, 10 platforms")
 }
 
 test "two tabs share one plan, and neither can undo the other's work" {
