@@ -1,4 +1,5 @@
 import random
+import unicode
 import ./helpers { ana, lifters_in, sheet }
 import ./sample
 
