@@ -1,6 +1,7 @@
 // Works out from a spreadsheet's headings which column holds what. A column's position never
 // settles that, so headings that leave it open are refused.
 import unicode
+import ./numbers { is_number, kilos_in }
 import ./wording { listed }
 
 // Which cell holds what, and how many cells a line may have. A name may be in two cells.
@@ -52,30 +53,40 @@ fn Heading.mentions(self, field: Field) -> Bool {
 fn Heading.contains(self, part: Str) -> Bool { @words.any(word => word.contains(part)) }
 
 // A plain word leaves no doubt, a likely one will do if there's no plain heading, and a foreign one
-// shows that the column holds something else.
-type Sense = plain | likely | foreign | unknown
+// shows that the column holds something else. Some words also say that a lift is the opener.
+table Sense     | is_plain: Bool | is_understood: Bool | says_opener: Bool {
+  plain         | true           | true                | false
+  plain_opener  | true           | true                | true
+  likely        | false          | true                | false
+  likely_opener | false          | true                | true
+  foreign       | false          | false               | false
+  unknown       | false          | false               | false
+}
 
+// "Declared" only describes a weight, as "starting" does. But a score sheet has a declaration as a
+// column of its own, which the lifter may still change, so that gives way to "Snatch 1".
 table sense(field: Field, word: Str) -> Sense {
-  :name or :coach  | "name" or "names" or "full"          => :plain
+  :name or :coach  | "name" or "names" or "full"        => :plain
   :name            | "lifter" or "lifters" or "athlete" or "athletes" => :plain
-  :coach           | "coach" or "coaches"                 => :plain
-  :snatch          | "snatch"                             => :plain
-  :jerk            | "clean" or "and" or "jerk" or "cj"   => :plain
-  :snatch or :jerk | "opener" or "opening" or "first" or "1st" or "1" => :plain
-  :snatch or :jerk | "openers" or "declared" or "start" or "starting" => :plain
-  :snatch or :jerk | "attempt" or "weight" or "kg"        => :plain
-  :snatch or :jerk | "planned" or "declaration" or "lift" => :likely
-  :snatch or :jerk | "in" or "kgs" or "kilos"             => :likely
-  :name or :coach  | "first" or "given" or "fore"         => :likely
-  :name or :coach  | "last" or "family" or "sur"          => :likely
-  :name or :coach  | "s" or "of" or "the" or "and"        => :likely
+  :coach           | "coach" or "coaches"               => :plain
+  :snatch          | "snatch"                           => :plain
+  :jerk            | "clean" or "and" or "jerk" or "cj" => :plain
+  :snatch or :jerk | "opener" or "opening" or "first" or "1st" or "1" => :plain_opener
+  :snatch or :jerk | "openers" or "declared" or "start" or "starting" => :plain_opener
+  :snatch or :jerk | "attempt" or "weight" or "kg"      => :plain
+  :snatch or :jerk | "declaration"                      => :likely_opener
+  :snatch or :jerk | "planned" or "lift"                => :likely
+  :snatch or :jerk | "in" or "kgs" or "kilos"           => :likely
+  :name or :coach  | "first" or "given" or "fore"       => :likely
+  :name or :coach  | "last" or "family" or "sur"        => :likely
+  :name or :coach  | "s" or "of" or "the" or "and"      => :likely
   :name            | "competitor" or "participant" or "entrant" => :likely
-  :coach           | "head" or "personal"                 => :likely
+  :coach           | "head" or "personal"               => :likely
   :snatch or :jerk | "pb" or "pr" or "best" or "record" or "total" => :foreign
   :name or :coach  | "phone" or "mobile" or "tel" or "email" or "mail" => :foreign
-  :name or :coach  | "id" or "number" or "no"             => :foreign
-  :name            | "club" or "team"                     => :foreign
-  _                | _                                    => :unknown
+  :name or :coach  | "id" or "number" or "no"           => :foreign
+  :name            | "club" or "team"                   => :foreign
+  _                | _                                  => :unknown
 }
 
 fn Heading.could_be(self, field: Field) -> Bool { @mentions(field) and not @is_foreign(field) }
@@ -83,11 +94,6 @@ fn Heading.could_be(self, field: Field) -> Bool { @mentions(field) and not @is_f
 fn Heading.is_foreign(self, field: Field) -> Bool {
   @words.any(word => sense(field, word) == :foreign)
 }
-
-const words_for_opener: List<Text> = [
-  "opener", "openers", "opening", "first", "1st", "1", "start", "starting", "declared",
-  "declaration",
-]
 
 // Whether it's headed as this lift's opener, even among words that the page doesn't know.
 fn Heading.is_opener(self, lift: Field) -> Bool {
@@ -99,15 +105,15 @@ fn Heading.is_opener(self, lift: Field) -> Bool {
   // The word may be run together with the lift's, as in "FirstSnatch".
   rest = @words.join(" ").replace("snatch", " ").replace("clean", " ").replace("jerk", " ")
   @mentions(lift)
-    and (@contains("opener") or rest.words().list().any(it => words_for_opener.has(it)))
+    and (@contains("opener") or rest.words().list().any(it => sense(lift, it).says_opener))
 }
 
-fn Heading.is_plain(self, field: Field) -> Bool { @words.all(word => sense(field, word) == :plain) }
+fn Heading.is_plain(self, field: Field) -> Bool { @words.all(word => sense(field, word).is_plain) }
 
 fn Heading.is_understood(self, field: Field) -> Bool {
   // The order matters here, since a coach's club isn't a coach.
   if field == :coach and @words is ["club" | "team", "coach"] { return true }
-  @words.all(word => sense(field, word) is :plain | :likely)
+  @words.all(word => sense(field, word).is_understood)
 }
 
 type NamePart = first | last | whole
@@ -124,15 +130,19 @@ fn headings_in(cells: [Text]) -> List<Heading> {
 
 const required: List<Field> = [:name, :snatch, :jerk]
 
-pub fn are_headings(cells: [Text]) -> Bool {
+// A row that lacks one heading counts too, so that it's refused for that and not as a lifter.
+pub fn is_heading_row(cells: [Text]) -> Bool {
+  // A line with whole kilos may be a lifter's, whatever its words.
+  if cells.any(cell => kilos_in(cell) is not none) { return false }
   row = headings_in(cells)
-  required.all(field => row.any(heading => heading.mentions(field)))
-}
+  mentioned = required.count(field => row.any(heading => heading.mentions(field)))
+  if mentioned != 2 { return mentioned == required.size }
 
-// The two have to be in different cells, unlike those in a title such as "Snatch and jerk".
-pub fn have_two_headings(cells: [Text]) -> Bool {
-  row = headings_in(cells).filter(heading => required.any(field => heading.mentions(field)))
-  row.size >= 2 and required.count(field => row.any(heading => heading.mentions(field))) == 2
+  // Two headings' words can turn up by chance, so they need more proof than three. Any number
+  // counts against them, since "Lifter 1, CJ, 70.5, 90.5" is a lifter with mistyped weights. And
+  // they have to be in different cells, unlike those in a title such as "Snatch and jerk".
+  not cells.any(cell => is_number(cell))
+    and row.count(heading => required.any(field => heading.mentions(field))) >= 2
 }
 
 spec fn is_headed(cells: [Text], column: Int, field: Field) -> Bool {
@@ -172,15 +182,9 @@ pub fn columns_of(cells: [Text]) -> Columns {
   }
 
   row = headings_in(cells)
-  if required.filter(field => not row.any(it => it.could_be(field))) is [missing] {
-    fail Unclear {
-      reason: "no heading gives {missing.label}. It can be called “{missing.heading}”.",
-    }
-  }
-
-  coaches = row.filter(it => it.could_be(:coach))
-  name = name_columns(row.filter(it => it.could_be(:name)))
-  coach = if coaches.is_empty() { none } else { some(settle(coaches, :coach)) }
+  check_none_missing(row)
+  name = name_columns(row)
+  coach = coach_column(row)
   snatch = opener_column(row, :snatch)
   jerk = opener_column(row, :jerk)
   if snatch == jerk
@@ -197,6 +201,18 @@ pub fn columns_of(cells: [Text]) -> Columns {
   Columns { name, coach, snatch, jerk, count: cells.size }
 }
 
+fn check_none_missing(row: [Heading]) {
+  missing = required.filter(field => not row.any(it => it.could_be(field)))
+  first = missing.first() else return
+
+  // If both openers are missing, rivals for the name or the coach are reported first.
+  if missing == [:snatch, :jerk] { _ = (name_columns(row), coach_column(row)) }
+
+  // The advice is only given if it's the one heading that the row lacks.
+  advice = if missing.size == 1 { " It can be called “{first.heading}”." } else { "" }
+  fail Unclear { reason: "no heading gives {first.label}.{advice}" }
+}
+
 // Having no rival isn't enough, since the sheet may not have the right column at all.
 fn check_understood(heading: Heading, field: Field) {
   if heading.mentions(field) and heading.is_understood(field) { return }
@@ -206,7 +222,8 @@ fn check_understood(heading: Heading, field: Field) {
   }
 }
 
-fn name_columns(candidates: [Heading]) -> List<Int> {
+fn name_columns(row: [Heading]) -> List<Int> {
+  candidates = row.filter(it => it.could_be(:name))
   firsts = candidates.filter(it => it.name_part() == :first)
   lasts = candidates.filter(it => it.name_part() == :last)
   if firsts is [first] and lasts is [last] { return [first.column, last.column] }
@@ -214,6 +231,12 @@ fn name_columns(candidates: [Heading]) -> List<Int> {
   // Beside "Surname", "Name" may be the whole name or its other half.
   if firsts.size + lasts.size > 0 and candidates.size > 1 { fail rivalry(candidates, :name) }
   [settle(candidates, :name)]
+}
+
+fn coach_column(row: [Heading]) -> Int? {
+  candidates = row.filter(it => it.could_be(:coach))
+  if candidates.is_empty() { return none }
+  settle(candidates, :coach)
 }
 
 fn opener_column(row: [Heading], lift: Field) -> Int {
@@ -231,7 +254,6 @@ fn settle(candidates: [Heading], field: Field) -> Int {
     }
   }
 
-  if candidates.is_empty() { fail Unclear { reason: "no heading gives {field.label}." } }
   if candidates is [only] { return only.column }
   plain = candidates.filter(it => it.is_plain(field))
   if plain is [plainest] { return plainest.column }

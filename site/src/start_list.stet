@@ -1,6 +1,6 @@
 // Reads lifters from the text that an organizer pastes, and writes them back as text.
 import ./cells { Line, cells_of, lines_of, quoted }
-import ./headings { Columns, are_headings, columns_of, have_two_headings }
+import ./headings { Columns, columns_of, is_heading_row }
 import ./numbers { is_number, kilos_in }
 import ./roster {
   Half, Lifter, Opener, Roster, coach_in, heaviest_opener, lightest_opener, max_lifters,
@@ -54,12 +54,6 @@ fn role_of(cells: [Text]) -> Role {
   if cells.is_empty() { return :blank }
   if not is_heading_row(cells) { return :lifter }
   :headings(columns_of(cells) catch unclear { return :unclear_headings(unclear.reason) })
-}
-
-// A row that lacks one heading counts too, so that it's refused for that and not as a lifter.
-fn is_heading_row(cells: [Text]) -> Bool {
-  if not cells.any(cell => is_number(cell)) and have_two_headings(cells) { return true }
-  cells.all(cell => kilos_in(cell) is none) and are_headings(cells)
 }
 
 fn layout_of(rows: [Row]) -> Layout {
