@@ -2,7 +2,7 @@ import ./desk
 import ./plates { Bar }
 import ./wording { listed }
 
-// Names the lifters who open under the bar, if there are any.
+// Names the lifters who open lighter than the empty bar, if there are any.
 pub view BarWarning(lifters: List<Int>) {
   if lifters.is_empty() { return }
 

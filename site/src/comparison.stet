@@ -71,7 +71,10 @@ pub fn Comparison.with_plan(self, plan: Plan) -> Comparison {
     result == Comparison(plan, @kept)
   }
 
-  if not @plan.record.is_empty() { return Comparison { plan, kept: @kept.following(plan) } }
+  if not @plan.record.is_empty() {
+    return Comparison { plan, kept: @kept.with_session_of(plan) }
+  }
+
   if not plan.record.is_empty() { return Comparison { plan, kept: plan } }
   Comparison(plan, @kept)
 }

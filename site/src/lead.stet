@@ -15,7 +15,7 @@ pub view Lead() {
         {desk.plan.room.platforms.with_noun("platform", "platforms")}
       </p>
       <h1>{@told.headline}</h1>
-      <BarWarning lifters={desk.plan.under_the_bar()}/>
+      <BarWarning lifters={desk.plan.lighter_than_empty_bar()}/>
       <p class="summary">{@told.summary}</p>
       <p class="aside">{coaches_note(desk.plan)}</p>
       <p class="aside" id="timing">{timing_note(desk.times)}</p>

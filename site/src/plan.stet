@@ -73,7 +73,7 @@ pub fn Plan.count_moved(self, platforms: [Int]) -> Int {
 }
 
 // The lifters who have an opener that's lighter than the empty bar.
-pub fn Plan.under_the_bar(self) -> List<Int> {
+pub fn Plan.lighter_than_empty_bar(self) -> List<Int> {
   claim every lifter in 0..@places.size {
     result.has(lifter) == any half: Half { @roster.lifters[lifter].opener(half) < @room.bar.kilos }
   }
@@ -416,7 +416,7 @@ pub fn Plan.without_withdrawal(self, lifter: Int) -> Plan {
 pub fn Plan.without_record(self) -> Plan { Plan { ..self, record: Record {} } }
 
 // This plan's platforms, pins and priority, with the other's settings, openers and record.
-pub fn Plan.following(self, other: Plan) -> Plan {
+pub fn Plan.with_session_of(self, other: Plan) -> Plan {
   require other.places.size == @places.size
 
   Plan { ..@with_settings_of(other.room), roster: other.roster, record: other.record }

@@ -5,7 +5,7 @@ import ./roster { Half, Roster }
 pub type Refusal =
   | not_withdrawn
   | snatch_is_over
-  | bar_has_passed(half: Half, kilos: Int, bar: Int, is_opener: Bool)
+  | bar_has_passed(half: Half, kilos: Int, last_kilos: Int, is_opener: Bool)
 
 // In each half, they've either had all three attempts, or the stage hasn't gone past their next.
 pub spec fn is_allowed(record: Record, roster: Roster, lifter: Int) -> Bool {
@@ -32,9 +32,9 @@ pub fn refusal(record: Record, roster: Roster, lifter: Int) -> Refusal? {
 
   half = record.latest_half()
   progress = returned.progress(roster, half)
-  (kilos, bar) = (progress.next_kilos(lifter), progress.bar())
-  if progress.left(lifter) <= 0 or bar <= kilos { return none }
-  :bar_has_passed(half, kilos, bar, progress.taken(lifter) == 0)
+  (kilos, last_kilos) = (progress.next_kilos(lifter), progress.last_kilos())
+  if progress.left(lifter) <= 0 or last_kilos <= kilos { return none }
+  :bar_has_passed(half, kilos, last_kilos, progress.taken(lifter) == 0)
 }
 
 pub fn Refusal.reason(self, name: Str) -> Text {
@@ -43,10 +43,10 @@ pub fn Refusal.reason(self, name: Str) -> Text {
     :snatch_is_over =>
       "{name} can’t be reinstated with a snatch left, since the clean and jerk has begun. "
         + "Take back its results first."
-    :bar_has_passed(half, kilos, bar, is_opener) => {
+    :bar_has_passed(half, kilos, last_kilos, is_opener) => {
       cure = if is_opener { "Raise their opener, or take" } else { "Take" }
-      "{name} can’t be reinstated at {kilos} kg. The last {half.label} was at {bar} kg, and the "
-        + "bar can’t get lighter. {cure} back the heavier results first."
+      "{name} can’t be reinstated at {kilos} kg. The last {half.label} was at {last_kilos} kg, "
+        + "and the bar can’t get lighter. {cure} back the heavier results first."
     }
   }
 }

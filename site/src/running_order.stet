@@ -128,7 +128,7 @@ pub proof fn everyone_rests_after_the_snatch(times: Timetable, platform: Size) {
 pub proof fn heavy_warm_ups_are_warned_of(times: Timetable, platform: Size, half: Half) {
   claim every entry in entries(times, platform, half) {
     if entry.kilos > times.plan.roster.lifters[entry.lifter].opener(half) {
-      times.plan.under_the_bar().has(entry.lifter)
+      times.plan.lighter_than_empty_bar().has(entry.lifter)
     }
   }
 }

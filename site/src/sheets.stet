@@ -19,7 +19,9 @@ pub view Sheets() {
     if lineup.is_empty() { continue }
     <section class="running-order" id="sheet-{platform + 1}">
       <h2>"Platform {platform + 1}"</h2>
-      <BarWarning lifters={desk.plan.under_the_bar().filter(lifter => lineup.has(lifter))}/>
+      <BarWarning
+        lifters={desk.plan.lighter_than_empty_bar().filter(lifter => lineup.has(lifter))}
+      />
       for lifter in lineup.filter(it => desk.plan.is_withdrawn(it)) {
         <p class="withdrawn">"{desk.plan.lifter(lifter).name} has withdrawn."</p>
       }

@@ -43,7 +43,7 @@ pub fn Progress.next_kilos(self, lifter: Int) -> Int {
 }
 
 // The weight of the half's last recorded attempt, which is 0 before the first.
-pub fn Progress.bar(self) -> Int { @results.last()?.kilos else 0 }
+pub fn Progress.last_kilos(self) -> Int { @results.last()?.kilos else 0 }
 
 // Each lifter began at their opener and has had no more than three attempts. The bar hasn't got any
 // lighter, and won't have to for anyone who's waiting.
@@ -53,7 +53,7 @@ pub fn Progress.is_sound(self) -> Bool {
     and every lifter in 0..@openers.size {
       @first_kilos(lifter) == @openers[lifter]
         and @taken(lifter) <= attempts_each
-        and (@left(lifter) <= 0 or @bar() <= @next_kilos(lifter))
+        and (@left(lifter) <= 0 or @last_kilos() <= @next_kilos(lifter))
     }
 }
 
@@ -82,7 +82,7 @@ pub proof fn a_result_is_sound(before: Progress, after: Progress, added: Result)
   require after.results == before.results + [added]
   claim after.is_sound()
 
-  prove after.bar() == added.kilos
+  prove after.last_kilos() == added.kilos
   prove every lifter in 0..before.openers.size {
     after.taken(lifter) == before.taken(lifter) + (if lifter == added.lifter { 1 } else { 0 })
   }
@@ -118,7 +118,7 @@ pub proof fn a_reinstatement_is_sound(before: Progress, after: Progress, lifter:
   require after.openers == before.openers, after.results == before.results
   require after.withdrawn == before.withdrawn.filter(it => it != lifter)
   require before.is_sound(), 0 <= lifter < before.openers.size
-  require before.taken(lifter) >= attempts_each or before.bar() <= before.next_kilos(lifter)
+  require before.taken(lifter) >= attempts_each or before.last_kilos() <= before.next_kilos(lifter)
   claim after.is_sound()
   claim if before.is_over() and before.taken(lifter) >= attempts_each { after.is_over() }
 }

@@ -9,7 +9,7 @@ pub type Refusal =
   | opener_taken
   | not_an_opener
   | not_an_attempt
-  | under_the_bar(kilos: Int)
+  | lighter_than_last(kilos: Int)
   | already_made(kilos: Int)
 
 // Leaving an opener as it is is always allowed.
@@ -17,7 +17,7 @@ pub fn opener_refusal(progress: Progress, lifter: Int, kilos: Int) -> Refusal? {
   if kilos == progress.openers[lifter] { return none }
   if progress.taken(lifter) > 0 { return :opener_taken }
   if not (lightest_opener <= kilos <= heaviest_opener) { return :not_an_opener }
-  if kilos < progress.bar() { return :under_the_bar(progress.bar()) }
+  if kilos < progress.last_kilos() { return :lighter_than_last(progress.last_kilos()) }
   none
 }
 
@@ -42,7 +42,7 @@ pub fn next_refusal(progress: Progress, lifter: Int, kilos: Int) -> Refusal? {
   if progress.left(lifter) <= 0 { return :no_attempt_left }
   if progress.taken(lifter) == 0 { return opener_refusal(progress, lifter, kilos) }
   if kilos > heaviest_attempt { return :not_an_attempt }
-  if kilos < progress.bar() { return :under_the_bar(progress.bar()) }
+  if kilos < progress.last_kilos() { return :lighter_than_last(progress.last_kilos()) }
   made = progress.results.last_where(it => it.lifter == lifter and it.is_good and it.kilos >= kilos)
   made.map(it => Refusal.already_made(it.kilos))
 }
@@ -54,7 +54,7 @@ pub fn Refusal.reason(self, half: Half) -> Text {
     :not_an_opener =>
       "This is the opener, so give whole kilos from {lightest_opener} to {heaviest_opener}."
     :not_an_attempt => "Give whole kilos, up to {heaviest_attempt}."
-    :under_the_bar(kilos) =>
+    :lighter_than_last(kilos) =>
       "The last {half.label} was at {kilos} kg, and the bar can’t get lighter."
     :already_made(kilos) => "This lifter has already made {kilos} kg, so give more than that."
   }
