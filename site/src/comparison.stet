@@ -19,7 +19,7 @@ pub Comparison is Json {
   is_saved = true
   version = 2
   fn upgrade(take old: ComparisonV1) -> Comparison {
-    Comparison { plan: old.plan, kept: old.kept.with_settings_of(old.plan.room) }
+    Comparison { plan: old.plan, kept: old.kept.with_settings(old.plan.room.settings()) }
   }
 }
 
@@ -39,19 +39,20 @@ pub fn Comparison.new(plan: Plan, kept: Plan) -> Comparison {
 
   // While the lifters are the same, the kept plan only takes the settings and the names' spelling.
   claim if have_same_people(kept.roster, plan.roster) {
-    result.kept.room == kept.with_settings_of(plan.room).room and every now in 0..plan.places.size {
-      every was in 0..kept.places.size {
-        if are_same_person(kept.roster.lifters[was], plan.roster.lifters[now]) {
-          result.kept.places[now] == kept.places[was]
-            and result.kept.roster.lifters[now]
-              == Lifter { ..kept.roster.lifters[was], name: plan.roster.lifters[now].name }
+    result.kept.room == kept.with_settings(plan.room.settings()).room
+      and every now in 0..plan.places.size {
+        every was in 0..kept.places.size {
+          if are_same_person(kept.roster.lifters[was], plan.roster.lifters[now]) {
+            result.kept.places[now] == kept.places[was]
+              and result.kept.roster.lifters[now]
+                == Lifter { ..kept.roster.lifters[was], name: plan.roster.lifters[now].name }
+          }
         }
       }
-    }
   }
 
   respelled = kept.roster.respelled_as(plan.roster) else return Comparison { plan, kept: plan }
-  Comparison { plan, kept: kept.with_roster(respelled).with_settings_of(plan.room) }
+  Comparison { plan, kept: kept.with_roster(respelled).with_settings(plan.room.settings()) }
 }
 
 pub fn Comparison.with_plan_kept(self) -> Comparison { Comparison { plan: @plan, kept: @plan } }
@@ -63,7 +64,7 @@ pub fn Comparison.with_plan(self, plan: Plan) -> Comparison {
   claim result.plan == plan
   claim if not @plan.record.is_empty() {
     result.kept.places == @kept.places
-      and result.kept.room == @kept.with_settings_of(plan.room).room
+      and result.kept.room == @kept.with_settings(plan.room.settings()).room
       and result.kept.roster == plan.roster
   } else if not plan.record.is_empty() {
     result.kept == plan

@@ -6,7 +6,10 @@ import extra/undo as undoing
 import widgets/toasts
 import ./coaching { splits_only_for_pins }
 import ./comparison { Comparison }
-import ./plan { Plan, Room, carries_pins, changes_only, have_same_settings, keeps_pins }
+import ./plan {
+  Plan, PlatformCount, Priority, Room, Settings, carries_pins, changes_only, have_same_settings,
+  keeps_pins,
+}
 import ./roster { Opener, Roster }
 import ./sample
 import ./search
@@ -136,13 +139,14 @@ pub fn rematch() {
   )
 }
 
-pub fn rematch_in(room: Room) {
+pub fn rematch_with(platforms: PlatformCount, priority: Priority) {
   claim before change_to(_) { @plan.record.is_empty() }
-  claim before change_to(next) { next.room == room and keeps_pins(@plan, next) }
+  claim before change_to(next) { next.room == Room { ..@plan.room, platforms, priority } }
+  claim before change_to(next) { keeps_pins(@plan, next) }
   claim before change_to(next) { next.room.priority != :coaches or splits_only_for_pins(next) }
 
   if @has_record { return }
-  changed = @plan.with_room(room) else {
+  changed = @plan.with_room(Room { ..@plan.room, platforms, priority }) else {
     toasts.show(
       "Unpin the lifters on the platform that would go, or move them first.",
       kind: :warning,
@@ -153,12 +157,11 @@ pub fn rematch_in(room: Room) {
   change_to(search.rematch(changed))
 }
 
-// The number of platforms and whom to favor only change with a rematch.
-pub fn retime(timing: Room) {
+pub fn change_settings(settings: Settings) {
   claim before change_to(next) { next.record == @plan.record }
   claim before change_to(next) { next.roster == @plan.roster and next.places == @plan.places }
 
-  change_to(@plan.with_settings_of(timing))
+  change_to(@plan.with_settings(settings))
 }
 
 pub fn toggle_pin(lifter: Int) {

@@ -25,6 +25,12 @@ pub table Priority | seconds: Int | label: Str {
   coaches          | 86_400       | "Coaches first"
 }
 
+// These belong to the session, and not to any one plan for it.
+pub data Settings { bar: Bar, pace: Pace, first_call: TimeOfDay }
+
+// The first two are a plan's own choices, which change by a rematch. The rest are its copy of the
+// session's settings, which change together, as a Settings. They're in one record because that's
+// how they're saved.
 pub data Room {
   platforms: PlatformCount = 4,
   priority: Priority = :balanced,
@@ -33,7 +39,10 @@ pub data Room {
   first_call: TimeOfDay = TimeOfDay { hour: 10, minute: 0, second: 0, ms: 0 },
 }
 
-// These belong to the session, and not to any one plan for it.
+pub fn Room.settings(self) -> Settings {
+  Settings { bar: @bar, pace: @pace, first_call: @first_call }
+}
+
 pub spec fn have_same_settings(a: Room, b: Room) -> Bool {
   a.first_call == b.first_call and a.pace == b.pace and a.bar == b.bar
 }
@@ -197,12 +206,15 @@ pub fn Plan.with_room(self, room: Room) -> Plan? {
   Plan { ..self, room, places }
 }
 
-// Takes the other room's first call, pace and bar.
-pub fn Plan.with_settings_of(self, other: Room) -> Plan {
-  claim result == Plan { ..self, room: result.room } and have_same_settings(result.room, other)
+pub fn Plan.with_settings(self, settings: Settings) -> Plan {
+  claim result == Plan { ..self, room: result.room }
   claim result.room.platforms == @room.platforms and result.room.priority == @room.priority
+  claim result.room.bar == settings.bar
+    and result.room.pace == settings.pace
+    and result.room.first_call == settings.first_call
 
-  Plan { ..self, room: Room { ..other, platforms: @room.platforms, priority: @room.priority } }
+  Settings { bar, pace, first_call } = settings
+  Plan { ..self, room: Room { ..@room, bar, pace, first_call } }
 }
 
 // Whoever was pinned, and is still listed, is pinned to the same platform.

@@ -160,5 +160,5 @@ pub fn Plan.without_record(self) -> Plan { Plan { ..self, record: Record {} } }
 pub fn Plan.with_session_of(self, other: Plan) -> Plan {
   require other.places.size == @places.size
 
-  Plan { ..@with_settings_of(other.room), roster: other.roster, record: other.record }
+  Plan { ..@with_settings(other.room.settings()), roster: other.roster, record: other.record }
 }

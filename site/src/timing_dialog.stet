@@ -1,22 +1,23 @@
 import time { TimeOfDay }
 import widgets/dialog
 import ./desk
-import ./plan { Room }
+import ./plan { Settings }
 import ./plates { Bar }
 import ./stage { Pace }
 
-fn retimed(room: Room, first_call: TimeOfDay?, pace: Pace?, bar: Bar) -> Room? {
-  Room { ..room, first_call: try first_call, pace: try pace, bar }
+// Returns none while a field is blank or wrong.
+fn settings_from(first_call: TimeOfDay?, pace: Pace?, bar: Bar) -> Settings? {
+  Settings { first_call: try first_call, pace: try pace, bar }
 }
 
 pub view TimingDialog(on.close) {
   var first_call: TimeOfDay? = desk.plan.room.first_call
   var pace: Pace? = desk.plan.room.pace
   var bar = desk.plan.room.bar
-  live draft = retimed(desk.plan.room, @first_call, @pace, @bar)
+  live draft = settings_from(@first_call, @pace, @bar)
 
   fn save() {
-    desk.retime(@draft else return)
+    desk.change_settings(@draft else return)
     on.close()
   }
 

@@ -1,10 +1,10 @@
 import icons { Icon }
 import ./desk
-import ./plan { PlatformCount, Priority, Room, max_platforms }
+import ./plan { PlatformCount, Priority, max_platforms }
 
 fn set_platforms(count: Int) {
   platforms = PlatformCount.of(count) else return
-  desk.rematch_in(Room { ..desk.plan.room, platforms })
+  desk.rematch_with(platforms, desk.plan.room.priority)
 }
 
 table explanation(priority: Priority) -> Text {
@@ -42,7 +42,7 @@ pub view Toolbar() {
           aria-pressed={@room.priority == priority}
           disabled={desk.has_record}
           data-tip={explanation(priority)}
-          on.click={if priority != @room.priority { desk.rematch_in(Room { ..@room, priority }) }}
+          on.click={if priority != @room.priority { desk.rematch_with(@room.platforms, priority) }}
         >
           {priority.label}
         </button>
