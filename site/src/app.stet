@@ -5,6 +5,7 @@ import widgets/toasts
 import widgets/tooltips
 import ./board { Board, Legend }
 import ./desk
+import ./dialogs
 import ./lead { Lead }
 import ./lifter_dialog { LifterDialog }
 import ./method { Method }
@@ -52,7 +53,7 @@ view Page() {
       <Platforms/>
     </main>
     <Method/>
-    if desk.opened is some(lifter) { <LifterDialog key={lifter} lifter={lifter}/> }
+    if dialogs.shown is some(:lifter(lifter)) { <LifterDialog key={lifter} lifter={lifter}/> }
     <tooltips.Tooltips/>
     <toasts.ToastList/>
   </div>

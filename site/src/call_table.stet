@@ -3,6 +3,7 @@ import icons { Icon }
 import extra/data_table { column }
 import ./call_list { Line }
 import ./desk
+import ./dialogs
 import ./roster { max_lifters }
 import ./stage { attempts_each }
 import ./wording { brief_time_of_day }
@@ -53,7 +54,7 @@ pub view CallTable(lines: List<Line>) {
         <button
           class="small"
           aria-label="Change {row.name}’s next weight"
-          on.click={desk.open_weight(row.lifter)}
+          on.click={dialogs.open(:weight(row.lifter))}
         >
           <Icon name={icons.pencil}/>"{row.kilos}"
         </button>

@@ -6,6 +6,7 @@ import extra/undo as undoing
 import widgets/toasts
 import ./coaching { splits_only_for_pins }
 import ./comparison { Comparison }
+import ./dialogs
 import ./plan {
   Plan, PlatformCount, Priority, Room, Settings, carries_pins, changes_only, have_same_settings,
   keeps_pins,
@@ -42,12 +43,6 @@ var history = undoing.History<Comparison>.new(max_steps: 200)
 
 // The first lifter of a swap that's under way. Any change to the plan calls the swap off.
 pub var swapping: Int? = none
-
-// The lifter whose dialog is open.
-pub var opened: Int? = none
-
-// The lifter whose next weight is being changed.
-pub var reweighing: Int? = none
 
 pub live plan = @compared.plan
 pub live times = Timetable(@plan)
@@ -89,7 +84,7 @@ fn show(next: Comparison) {
 // Undo, or a half-made change, would otherwise erase what another tab has done.
 fn follow_other_tab() {
   @history.clear()
-  close_lifter()
+  dialogs.close()
   cancel_swap()
 }
 
@@ -258,13 +253,4 @@ pub fn clear_record() {
   claim before change_to(next) { next.record.is_empty() }
 
   change_to(@plan.without_record())
-}
-
-pub fn open_lifter(lifter: Int) { @opened = lifter }
-
-pub fn open_weight(lifter: Int) { @reweighing = lifter }
-
-pub fn close_lifter() {
-  @opened = none
-  @reweighing = none
 }

@@ -1,5 +1,6 @@
 import icons { Icon }
 import ./desk
+import ./dialogs
 import ./plan { Plan }
 import ./timetable { Timetable }
 import ./wording { duration }
@@ -14,7 +15,7 @@ pub view LifterCard(lifter: Int, ...div) {
     <button
       id="name-{lifter}"
       class="plain name"
-      on.click={if swapped is none { desk.open_lifter(lifter) } else { pick_for_swap(lifter) }}
+      on.click={if swapped is none { dialogs.open(:lifter(lifter)) } else { pick_for_swap(lifter) }}
     >
       {who.name}
     </button>

@@ -1,6 +1,7 @@
 // One lifter's openers and platform, with the warm-up that follows from them.
 import widgets/dialog
 import ./desk
+import ./dialogs
 import ./lift_table { LiftTable }
 import ./plan { Plan }
 import ./roster { Half, Opener }
@@ -32,13 +33,13 @@ pub view LifterDialog(lifter: Int) {
 
   fn save() {
     desk.revise(lifter, @snatch else return, @jerk else return, @platform)
-    desk.close_lifter()
+    dialogs.close()
 
     // The card that opened this dialog may have left its platform.
     Window.focus("name-{lifter}")
   }
 
-  <dialog.Dialog aria-label={@who.name} class="wide-dialog" on.close={desk.close_lifter()}>
+  <dialog.Dialog aria-label={@who.name} class="wide-dialog" on.close={dialogs.close()}>
     <form on.submit={save()}>
       <hgroup>
         <h2>{@who.name}</h2>
@@ -65,7 +66,7 @@ pub view LifterDialog(lifter: Int) {
         }
       </div>
       <footer>
-        <button type="button" on.click={desk.close_lifter()}>"Cancel"</button>
+        <button type="button" on.click={dialogs.close()}>"Cancel"</button>
         <button class="primary" disabled={@draft is none}>"Save"</button>
       </footer>
     </form>

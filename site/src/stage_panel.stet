@@ -2,6 +2,7 @@
 import ./call_list { Line }
 import ./call_table { CallTable }
 import ./desk
+import ./dialogs
 import ./weight_dialog { WeightDialog }
 import ./withdrawals { Withdrawals }
 import ./wording { exact_time_of_day }
@@ -31,7 +32,7 @@ pub view StagePanel() {
         }
       </ul>
       <CallTable lines={lines}/>
-      if desk.reweighing is some(lifter) {
+      if dialogs.shown is some(:weight(lifter)) {
         <WeightDialog key={lifter} lifter={lifter} half={half}/>
       }
     }

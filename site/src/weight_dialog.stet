@@ -1,6 +1,7 @@
 // Changes the weight of a lifter's next attempt.
 import widgets/dialog
 import ./desk
+import ./dialogs
 import ./roster { Half }
 import ./stage { Progress }
 import ./weights { Refusal, next_refusal }
@@ -19,10 +20,10 @@ pub view WeightDialog(lifter: Int, half: Half) {
 
   fn save() {
     desk.set_next_kilos(lifter, @kilos else return)
-    desk.close_lifter()
+    dialogs.close()
   }
 
-  <dialog.Dialog aria-label={@title} on.close={desk.close_lifter()}>
+  <dialog.Dialog aria-label={@title} on.close={dialogs.close()}>
     <form on.submit={save()}>
       <h2>{@title}</h2>
       <label>
@@ -31,7 +32,7 @@ pub view WeightDialog(lifter: Int, half: Half) {
       </label>
       <p id="refusal" class="danger" role="status">{@refusal?.reason(half) else ""}</p>
       <footer>
-        <button type="button" on.click={desk.close_lifter()}>"Cancel"</button>
+        <button type="button" on.click={dialogs.close()}>"Cancel"</button>
         <button class="primary" disabled={@refusal is not none}>"Save"</button>
       </footer>
     </form>
