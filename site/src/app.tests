@@ -1,5 +1,5 @@
 import test_tabs { css, open_tab }
-import ./helpers { change_settings, open_five, open_under_way, paste_list, saved }
+import ./helpers { save_settings, open_five, open_under_way, paste_list, saved }
 
 with test_tabs
 
@@ -43,7 +43,7 @@ test "no form that was left open undoes another tab's work" {
   other.type("Snatch opener", "80")
   other.type(css("dialog select"), "Platform 1")
   other.click("Save")
-  change_settings(other, first_call: "14:00", pace: "90", bar: "15 kg (women’s)")
+  save_settings(other, first_call: "14:00", pace: "90", bar: "15 kg (women’s)")
   theirs = saved(other)
   if tab.count(css("dialog")) > 0 { tab.click(css("dialog .primary")) }
   expect saved(other) == theirs

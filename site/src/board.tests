@@ -54,6 +54,20 @@ test "a swap that's interrupted is called off" {
   expect lineup(tab, 1) == ["Bea", "Dina"]
 }
 
+test "Undo and Redo call a swap off, unless there's nothing for them to do" {
+  set_time_limit(120s)
+  tab = open_five()
+  tab.click("Pin Ana")
+  for keys in ["ctrl+z", "ctrl+shift+z"] {
+    tab.click("Swap Cleo")
+    tab.press(keys)
+    expect tab.count(css(".swap-prompt")) == 0
+    tab.click("Swap Cleo")
+    tab.press(keys)
+    tab.click("Cancel the swap")
+  }
+}
+
 test "picking a lifter on the same platform starts the swap over" {
   tab = open_five()
   tab.click("Swap Ana")

@@ -1,10 +1,11 @@
 // The plan that's being tried, and the one that it's measured against.
-import json { Json }
 import ./plan { Plan, have_same_settings }
-import ./roster { Lifter, Roster, are_same_person, have_same_people }
+import ./roster { Lifter, Roster, are_same_person, coach_in, have_same_people }
 import ./score { platforms_of }
 import ./timetable { Timetable }
 import ./wording { duration }
+
+part older_saves
 
 pub type Comparison { pub readonly plan: Plan, pub readonly kept: Plan }
   // A position means the same lifter in both plans.
@@ -14,22 +15,6 @@ pub type Comparison { pub readonly plan: Plan, pub readonly kept: Plan }
   claim @plan.record.is_empty() or @plan.roster == @kept.roster
   // Both have the session's first call, pace and bar.
   claim have_same_settings(@plan.room, @kept.room)
-
-pub Comparison is Json {
-  is_saved = true
-  version = 2
-  fn upgrade(take old: ComparisonV1) -> Comparison {
-    Comparison { plan: old.plan, kept: old.kept.with_settings(old.plan.room.settings()) }
-  }
-}
-
-// In an older save, each plan has its own first call, pace and bar.
-type ComparisonV1 { plan: Plan, kept: Plan }
-  claim @plan.names() == @kept.names()
-  claim @plan.record == @kept.record
-  claim @plan.record.is_empty() or @plan.roster == @kept.roster
-
-pub ComparisonV1 is Json
 
 // A plan for other lifters is nothing to measure against, so then the new plan is the kept one.
 pub fn Comparison.new(plan: Plan, kept: Plan) -> Comparison {
@@ -85,14 +70,6 @@ pub fn Comparison.loses_kept_to(self, roster: Roster) -> Bool {
   claim result == (@plan != @kept and not have_same_people(@kept.roster, roster))
 
   @plan != @kept and @kept.roster.respelled_as(roster) is none
-}
-
-// A plan that an earlier version of the page saved may have a coach such as "-".
-pub fn Comparison.with_real_coaches(self) -> Comparison {
-  claim result.plan.names() == @plan.names()
-  claim result.plan.places == @plan.places and result.kept.places == @kept.places
-
-  Comparison { plan: @plan.with_real_coaches(), kept: @kept.with_real_coaches() }
 }
 
 // For each of these, less is better.

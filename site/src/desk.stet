@@ -1,8 +1,7 @@
-// The page's state, and every change that the organizer can make to it.
+// The plan that's shown, and every change that the organizer can make to it. `compared` has that
+// plan and the kept one, and comes from saving.stet. Each change is a step in history.stet.
 import locale
-import storage
 import time
-import extra/undo as undoing
 import widgets/toasts
 import ./coaching { splits_only_for_pins }
 import ./comparison { Comparison }
@@ -17,29 +16,7 @@ import ./search
 import ./timetable { Timetable }
 import ./wording { listed }
 
-// Only this area outlasts a killed browser. What the kill took comes back as an outside change.
-live saved = storage.slot(
-  "warm-up-room",
-  Comparison(sample.plan(), sample.plan()),
-  area: :unsent,
-  on.outside_change: follow_other_tab(),
-)
-
-// Earlier versions of the page saved here. It isn't copied over as the page opens, since that could
-// overwrite a later plan that's about to come back.
-live older_save = storage.slot(
-  "warm-up-room",
-  Comparison(sample.plan(), sample.plan()),
-  on.outside_change: if not @has_saved { follow_other_tab() },
-)
-
-// This is a var because the prover can't follow a live value that reads `is_unreadable`.
-var was_unreadable = @saved.is_unreadable
-
-live has_saved = @saved.found is not none or @was_unreadable
-live compared = (if @has_saved { @saved.value } else { @older_save.value }).with_real_coaches()
-
-var history = undoing.History<Comparison>.new(max_steps: 200)
+part saving, history
 
 // The first lifter of a swap that's under way. Any change to the plan calls the swap off.
 pub var swapping: Int? = none
@@ -51,15 +28,6 @@ pub live is_changed = @plan != @compared.kept
 pub live hardest_hit = @times.hardest_hit()
 pub live is_sample = @plan.roster == sample.roster()
 pub live has_record = not @plan.record.is_empty()
-pub live can_undo = @history.can_undo()
-pub live can_redo = @history.can_redo()
-
-// Every change goes through here, as one step that can be undone.
-fn step_to(next: Comparison) {
-  if next == @compared { return }
-  @history.record(@compared)
-  show(next)
-}
 
 // This is private, so a view can only change the plan by one of the functions below, whose claims
 // say what they may save.
@@ -74,28 +42,6 @@ pub fn go_back() {
   claim before change_to(next) { next == @compared.kept }
 
   change_to(@compared.kept)
-}
-
-fn show(next: Comparison) {
-  cancel_swap()
-  @saved.set(next)
-}
-
-// Undo, or a half-made change, would otherwise erase what another tab has done.
-fn follow_other_tab() {
-  @history.clear()
-  dialogs.close()
-  cancel_swap()
-}
-
-pub fn undo() {
-  var state = copy @compared
-  if @history.undo(edit state) { show(state) }
-}
-
-pub fn redo() {
-  var state = copy @compared
-  if @history.redo(edit state) { show(state) }
 }
 
 pub fn loses_kept_to(roster: Roster) -> Bool { @compared.loses_kept_to(roster) }

@@ -185,7 +185,7 @@ pub fn type_settings(
   if bar is some(choice) { tab.type(css("dialog select"), choice) }
 }
 
-pub fn change_settings(
+pub fn save_settings(
   tab: BrowserTab,
   first_call: Str? = none,
   pace: Str? = none,

@@ -1,5 +1,5 @@
 import test_tabs { BrowserTab, css, open_tab }
-import ./helpers { change_settings, open_five, paste_list, platform_of }
+import ./helpers { save_settings, open_five, paste_list, platform_of }
 
 with test_tabs
 
@@ -37,7 +37,7 @@ test "an opener that's lighter than the bar is warned of, for as long as it is" 
   expect tab.texts(css("#sheet-{platform} .bar-warning")) == [warning]
   tab.set_printing(false)
 
-  change_settings(tab, bar: "15 kg (women’s)")
+  save_settings(tab, bar: "15 kg (women’s)")
   expect tab.count(css(".bar-warning")) == 0
   tab.click("Undo")
   expect tab.texts(css(".bar-warning")) == [warning, warning]

@@ -5,11 +5,8 @@ import json { Json }
 import time { TimeOfDay }
 import ./plates { Bar }
 import ./record { Record }
-import ./reinstating
 import ./roster { Half, Lifter, Opener, Roster, are_same_person }
 import ./stage { Pace, Progress, Result }
-import ./stage_rules { is_taken_back }
-import ./weights { next_refusal, opener_refusal }
 
 part session
 
@@ -260,7 +257,11 @@ pub fn Plan.with_roster(self, roster: Roster) -> Plan {
   Plan { roster, room: @room, places, record: Record {} }
 }
 
-pub fn Plan.with_real_coaches(self) -> Plan { Plan { ..self, roster: @roster.with_real_coaches() } }
+pub fn Plan.with_coaches(self, coaches: [Text]) -> Plan {
+  require coaches.size == @places.size
+
+  Plan { ..self, roster: @roster.with_coaches(coaches) }
+}
 
 // The pinned lifters whom a new list leaves out, or spells so differently that they're lost.
 pub fn Plan.pins_lost_to(self, roster: Roster) -> List<Int> {

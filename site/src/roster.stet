@@ -131,10 +131,13 @@ pub fn coach_in(cell: Str) -> Text {
   if words_for_nobody.has(unicode.name_key(cell)) { "" } else { cell }
 }
 
-pub fn Roster.with_real_coaches(self) -> Roster {
+pub fn Roster.with_coaches(self, coaches: [Text]) -> Roster {
+  require coaches.size == @lifters.size
   claim result.openers(:snatch) == @openers(:snatch) and result.openers(:jerk) == @openers(:jerk)
 
-  Roster { lifters: @lifters.map(lifter => Lifter { ..lifter, coach: coach_in(lifter.coach) }) }
+  Roster {
+    lifters: List.filled_by(@lifters.size, i => Lifter { ..@lifters[i], coach: coaches[i] }),
+  }
 }
 
 // Lifters are in one team if their coaches have the same name.

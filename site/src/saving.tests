@@ -1,6 +1,6 @@
 import test_tabs { BrowserTab, css, open_blank_tab, open_tab, wait }
 import ./helpers {
-  attempts, change_settings, change_weight, five_lifters, is_kept, lineup, move_to, open_five,
+  attempts, save_settings, change_weight, five_lifters, is_kept, lineup, move_to, open_five,
   open_three, overwrite_save, paste_list, pinned_on, saved, settings,
 }
 
@@ -48,7 +48,7 @@ test "every kind of change to the plan survives a killed browser" {
     expect_to_survive(tab, "Charts", () => tab.click(label))
   }
 
-  expect_to_survive(tab, "Charts", () => change_settings(tab, first_call: "14:00"))
+  expect_to_survive(tab, "Charts", () => save_settings(tab, first_call: "14:00"))
 }
 
 test "every kind of change to the record survives a killed browser, and so does Undo" {
@@ -87,7 +87,7 @@ test "what's saved keeps its form" {
   tab = open_tab("/")
   paste_list(tab, "Ana, Kim, 70, 90")
   tab.click("Pin Ana")
-  change_settings(tab, first_call: "14:00", pace: "70", bar: "15 kg (women’s)")
+  save_settings(tab, first_call: "14:00", pace: "70", bar: "15 kg (women’s)")
   expect saved(tab) == as_saved_today.words().list().join("")
 }
 

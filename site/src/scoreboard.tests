@@ -1,6 +1,6 @@
 import test_tabs { BrowserTab, css, open_tab }
 import ./helpers {
-  change_settings, five_lifters, is_kept, lineup, move_to, open_five, paste_list, platform_of,
+  save_settings, five_lifters, is_kept, lineup, move_to, open_five, paste_list, platform_of,
   settings, three_lifters,
 }
 
@@ -56,7 +56,7 @@ fn open_with_ana_beside_bea() -> BrowserTab {
 const afternoon: List<Text> = ["14:00", "70", "women"]
 
 fn save_the_afternoon(tab: BrowserTab) {
-  change_settings(tab, first_call: "14:00", pace: "70", bar: "15 kg (women’s)")
+  save_settings(tab, first_call: "14:00", pace: "70", bar: "15 kg (women’s)")
 }
 
 test "going back leaves the first call, the pace and the bar alone" {
@@ -86,7 +86,7 @@ test "new settings are no difference between the plans, with or without a record
 
   tab.click("Stage")
   tab.click("No lift for Bea")
-  change_settings(tab, pace: "70")
+  save_settings(tab, pace: "70")
   expect is_kept(tab)
   tab.click("Charts")
   empty = [1, 2, 3, 4].first_where(it => lineup(tab, it).is_empty()) else panic("two are empty")

@@ -2,6 +2,10 @@
 // these moves anyone.
 part of plan
 
+import ./reinstating
+import ./stage_rules { is_taken_back }
+import ./weights { next_refusal, opener_refusal }
+
 pub fn Plan.progress(self, half: Half) -> Progress { @record.progress(@roster, half) }
 
 // Returns none once the session is over.

@@ -1,5 +1,5 @@
 import test_tabs { css, open_tab }
-import ./helpers { change_settings, open_five, type_settings }
+import ./helpers { save_settings, open_five, type_settings }
 
 with test_tabs
 
@@ -17,7 +17,7 @@ test "the start, the pace and the bar change the forecast" {
 
 test "putting the session off changes no comparison" {
   tab = open_five()
-  change_settings(tab, first_call: "14:00")
+  save_settings(tab, first_call: "14:00")
   expect tab.has_text(css("#timing"), "starts at 14:00, and the clean and jerk at about 14:31")
   expect tab.count(css(".chart .kept, .better, .worse")) == 0
 }
@@ -27,7 +27,7 @@ test "a new pace doesn't put back a start that another tab has changed" {
   tab = open_five()
   other = open_tab("/")
   tab.click("Timing and bar")
-  change_settings(other, first_call: "14:00")
+  save_settings(other, first_call: "14:00")
   type_settings(tab, pace: "90")
   tab.click("Save")
   expect tab.has_text(css("#timing"), "starts at 14:00")
