@@ -1,9 +1,6 @@
 // The plan that's being tried, and the one that it's measured against.
 import ./plan { Plan, have_same_settings }
 import ./roster { Lifter, Roster, are_same_person, coach_in, have_same_people }
-import ./score { platforms_of }
-import ./timetable { Timetable }
-import ./wording { duration }
 
 part older_saves
 
@@ -70,25 +67,4 @@ pub fn Comparison.loses_kept_to(self, roster: Roster) -> Bool {
   claim result == (@plan != @kept and not have_same_people(@kept.roster, roster))
 
   @plan != @kept and @kept.roster.respelled_as(roster) is none
-}
-
-// For each of these, less is better.
-pub table Measure | label: Str {
-  worst           | "Worst loss"
-  waiting         | "Total waiting"
-  plates          | "Extra plates"
-  coaches         | "Coaches split"
-}
-
-pub fn Measure.value(self, times: Timetable) -> Int {
-  match self {
-    :worst => times.worst_seconds()
-    :waiting => times.ranking().sum(lifter => times.loss(lifter).waiting)
-    :plates => times.ranking().sum(lifter => times.loss(lifter).plates)
-    :coaches => times.plan.roster.teams().count(team => platforms_of(team, times.plan).size > 1)
-  }
-}
-
-pub fn Measure.format(self, value: Int) -> Text {
-  if self is :worst | :waiting { duration(value) } else { "{value}" }
 }

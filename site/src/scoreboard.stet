@@ -1,6 +1,29 @@
 // The plan's figures, beside those of the plan that was last kept.
-import ./comparison { Measure }
 import ./desk
+import ./score { platforms_of }
+import ./timetable { Timetable }
+import ./wording { duration }
+
+// For each of these, less is better.
+table Measure | label: Str {
+  worst       | "Worst loss"
+  waiting     | "Total waiting"
+  plates      | "Extra plates"
+  coaches     | "Coaches split"
+}
+
+fn Measure.value(self, times: Timetable) -> Int {
+  match self {
+    :worst => times.worst_seconds()
+    :waiting => times.ranking().sum(lifter => times.loss(lifter).waiting)
+    :plates => times.ranking().sum(lifter => times.loss(lifter).plates)
+    :coaches => times.plan.roster.teams().count(team => platforms_of(team, times.plan).size > 1)
+  }
+}
+
+fn Measure.format(self, value: Int) -> Text {
+  if self is :worst | :waiting { duration(value) } else { "{value}" }
+}
 
 pub view Scoreboard() {
   <div class="scoreboard">
