@@ -1,7 +1,7 @@
 // The attempts that are still to come on the stage, as people read them.
+import ./proofs/stage_rules { are_calls_of }
 import ./roster { Half }
 import ./stage { Call }
-import ./stage_rules { are_calls_of }
 import ./timetable { Timetable }
 
 // The time is in seconds since midnight, and `out` is how many of the attempts come before this.

@@ -2,6 +2,8 @@
 import json { Json }
 import unicode
 
+part proofs/roster_proofs
+
 // A session rarely has more than 20 lifters. The limit keeps the search quick.
 pub const max_lifters = 40
 
@@ -96,21 +98,6 @@ pub fn Roster.respelled_as(self, other: Roster) -> Roster? {
   })
 
   Roster { lifters }
-}
-
-pub proof fn nobody_is_listed_twice(roster: Roster, earlier: Size, later: Size) {
-  require earlier < later < roster.lifters.size
-
-  spec first = roster.lifters[earlier]
-  spec second = roster.lifters[later]
-  claim if first.identity() returns _ and second.identity() returns _ {
-    not are_same_person(first, second)
-  }
-}
-
-pub proof fn order_never_matters(pasted: [Lifter], shuffled: [Lifter]) {
-  require is_permutation(pasted, shuffled)
-  claim Roster.from(pasted) == Roster.from(shuffled)
 }
 
 pub fn Roster.set_openers(edit self, lifter: Int, snatch: Opener, jerk: Opener) {

@@ -2,8 +2,8 @@
 // these moves anyone.
 part of plan
 
+import ./proofs/stage_rules { is_taken_back }
 import ./reinstating
-import ./stage_rules { is_taken_back }
 import ./weights { next_refusal, opener_refusal }
 
 pub fn Plan.progress(self, half: Half) -> Progress { @record.progress(@roster, half) }

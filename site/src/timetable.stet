@@ -4,12 +4,12 @@ import time { TimeOfDay }
 import ./loss { Loss, losses }
 import ./plan { Plan }
 import ./plates { Bar }
+import ./proofs/stage_rules { are_calls_of }
 import ./roster { Half }
 import ./sharing {
   Lift, are_rested, leave_time_to_load, never_overlap, plates_before, share, weights_of,
 }
 import ./stage { Call }
-import ./stage_rules { are_calls_of }
 import ./warm_up { WarmUp, lift_seconds, plate_seconds, rest_seconds }
 
 pub const usual_break_seconds = 600

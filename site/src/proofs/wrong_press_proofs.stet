@@ -1,8 +1,8 @@
 // Proves that a wrong press can be put right at once. The plan is then just as it was, and so is
 // the timetable, with every attempt, time and loss.
 import time { TimeOfDay }
-import ./plan { Plan }
-import ./timetable { Timetable }
+import ../plan { Plan }
+import ../timetable { Timetable }
 
 pub proof fn taking_back_restores(
   before: Plan,

@@ -1,5 +1,5 @@
 // What the order of a half has to be, for the proofs.
-import ./stage { Call, Progress, Result }
+import ../stage { Call, Progress, Result }
 
 pub spec fn count_in(calls: [Call], lifter: Int) -> Int { calls.count(it => it.lifter == lifter) }
 

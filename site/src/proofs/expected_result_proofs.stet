@@ -1,10 +1,10 @@
 // Proves that recording just what was expected, when it was expected, changes no time and no loss.
 import time { TimeOfDay }
-import ./plan { Plan }
-import ./roster { Half }
-import ./stage { Call, Progress, Result }
+import ../plan { Plan }
+import ../roster { Half }
+import ../stage { Call, Progress, Result }
+import ../timetable { Timetable, steps_of }
 import ./stage_rules { are_calls_of, are_spaced, count_in, is_expected, kilos_after, last_in }
-import ./timetable { Timetable, steps_of }
 
 // `after` has the attempt that was expected first as a good lift, or else nothing new.
 spec fn goes_on_as(calls: [Call], before: Progress, after: Progress) -> Bool {
